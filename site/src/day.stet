@@ -1,0 +1,72 @@
+// What the inspector enters: where the restaurants are, and when each can receive her.
+import json { Json }
+import ./clock { Minute }
+
+// The grid's size, in blocks.
+pub const grid_width = 24
+pub const grid_height = 18
+
+// The search tries more orders with every restaurant, and this many still finish in a moment.
+pub const max_restaurants = 30
+
+pub type East = Int where 0 <= it <= grid_width, "Enter a number from 0 to 24."
+pub type North = Int where 0 <= it <= grid_height, "Enter a number from 0 to 18."
+pub type VisitLength = Int where 1 <= it <= 1440, "Enter from 1 to 1440 minutes."
+pub type Pace = Int where 1 <= it <= 30, "Enter from 1 to 30 minutes."
+
+// A corner of the grid.
+pub data Spot is Json { east: East, north: North }
+
+// A period in which a visit may start. It includes both of its ends.
+pub data Period is Json { from: Minute, until: Minute } where from <= until
+
+// The periods in `hours` may be in any order, and may overlap.
+pub data Restaurant is Json {
+  name: Text,
+  spot: Spot,
+  visit_minutes: VisitLength,
+  hours: List<Period>,
+}
+
+pub data Day is Json {
+  office: Spot = Spot { east: 12, north: 9 },
+  leaves_at: Minute = 8 * 60,
+  back_by: Minute = 17 * 60,
+  minutes_per_block: Pace = 2,
+  restaurants: List<Restaurant> = [],
+} where restaurants.size <= max_restaurants
+
+// Whether a visit may start at this minute. The claims about permitted hours all rest on this.
+pub fn Restaurant.receives_at(self, minute: Int) -> Bool {
+  @hours.any(period => period.from <= minute <= period.until)
+}
+
+// The first minute at which a visit can start if she arrives at this one, or none if she's too
+// late.
+pub fn Restaurant.earliest_start(self, arrival: Int) -> Int? {
+  claim if result is some(start) { start >= arrival and @receives_at(start) }
+  claim every minute: Int {
+    if minute >= arrival and @receives_at(minute) { result is some(start) and start <= minute }
+  }
+
+  var earliest: Int? = none
+  for period in @hours {
+    if arrival > period.until { continue }
+    start = max(arrival, period.from)
+    earliest = min(start, earliest else start)
+  }
+
+  earliest
+}
+
+// The last minute at which a visit may start.
+pub fn Restaurant.last_start(self) -> Int { @hours.map(period => period.until).max() else 0 }
+
+// Each drive is a straight line, and its time is rounded up to a whole minute.
+pub fn Day.drive_minutes(self, from: Spot, to: Spot) -> Int {
+  across = (to.east - from.east) * @minutes_per_block
+  up = (to.north - from.north) * @minutes_per_block
+  squared = across * across + up * up
+  root = squared.isqrt()
+  if root * root == squared { root } else { root + 1 }
+}
