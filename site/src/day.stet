@@ -36,7 +36,7 @@ pub data Day is Json {
   restaurants: List<Restaurant> = [],
 } where restaurants.size <= max_restaurants
 
-// Whether a visit may start at this minute. The claims about permitted hours all rest on this.
+// Whether a visit may start at this minute.
 pub fn Restaurant.receives_at(self, minute: Int) -> Bool {
   @hours.any(period => period.from <= minute <= period.until)
 }

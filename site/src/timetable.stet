@@ -1,0 +1,95 @@
+// Works out when she arrives everywhere on a route, and whether that keeps everyone's hours.
+import ./day { Day, Spot }
+
+// `restaurant` is a position in the day's list, and `drive` is the minutes that it took to get
+// there. A late visit is timed as if it started on arrival, so that the rest can still be drawn.
+pub data Visit {
+  restaurant: Size,
+  drive: Int,
+  arrives: Int,
+  starts: Int,
+  leaves: Int,
+  is_late: Bool,
+}
+
+pub data Timetable { visits: List<Visit>, drive_back: Int, back_at: Int }
+
+pub fn Timetable.new(day: Day, route: [Size]) -> Timetable {
+  claim result.visits.size == route.size
+  claim every i, visit in result.visits { visit.restaurant == route[i] }
+
+  // She's never in two places at once, and no drive or visit is cut short.
+  claim every i in 0..route.size { follows_on(day, result.visits, i) }
+  claim result.drive_back
+    == day.drive_minutes(spot_after(day, result.visits, route.size), day.office)
+  claim result.back_at == time_after(day, result.visits, route.size) + result.drive_back
+
+  claim every visit in result.visits { is_marked_fairly(day, visit) }
+
+  var visits = List<Visit>(), spot = day.office, now: Int = day.leaves_at
+  for done, restaurant in route {
+    invariant visits.size == done
+    invariant spot == spot_after(day, visits, done) and now == time_after(day, visits, done)
+    invariant every i in 0..done { follows_on(day, visits, i) }
+    invariant every visit in visits { is_marked_fairly(day, visit) }
+
+    visit = next_visit(day, spot, now, restaurant)
+    (spot, now) = (day.restaurants[restaurant].spot, visit.leaves)
+    visits.push(visit)
+  }
+
+  drive_back = day.drive_minutes(spot, day.office)
+  Timetable { visits, drive_back, back_at: now + drive_back }
+}
+
+fn next_visit(day: Day, from: Spot, now: Int, restaurant: Size) -> Visit {
+  claim is_marked_fairly(day, result)
+
+  kitchen = day.restaurants[restaurant]
+  drive = day.drive_minutes(from, kitchen.spot)
+  arrives = now + drive
+  permitted = kitchen.earliest_start(arrives)
+  starts = permitted else arrives
+  leaves = starts + kitchen.visit_minutes
+  Visit { restaurant, drive, arrives, starts, leaves, is_late: permitted is none }
+}
+
+// The minutes of driving, from the office and back to it.
+pub fn Timetable.driving(self) -> Int { @visits.sum(visit => visit.drive) + @drive_back }
+
+pub fn Timetable.waiting(self) -> Int { @visits.sum(visit => visit.starts - visit.arrives) }
+
+pub spec fn starts_in_hours(day: Day, visit: Visit) -> Bool {
+  visit.restaurant < day.restaurants.size
+    and any period in day.restaurants[visit.restaurant].hours {
+      period.from <= visit.starts <= period.until
+    }
+}
+
+// A visit is only called late if waiting couldn't help, and any other starts in permitted hours.
+spec fn is_marked_fairly(day: Day, visit: Visit) -> Bool {
+  if not visit.is_late { return starts_in_hours(day, visit) }
+  visit.restaurant < day.restaurants.size
+    and every period in day.restaurants[visit.restaurant].hours { period.until < visit.arrives }
+}
+
+// The visit at `i` comes a full drive after the one before, and lasts its full length.
+spec fn follows_on(day: Day, visits: [Visit], i: Int) -> Bool {
+  visit = visits[i]
+  visit.restaurant < day.restaurants.size
+    and visit.drive
+      == day.drive_minutes(spot_after(day, visits, i), day.restaurants[visit.restaurant].spot)
+    and visit.arrives == time_after(day, visits, i) + visit.drive
+    and visit.starts >= visit.arrives
+    and visit.leaves == visit.starts + day.restaurants[visit.restaurant].visit_minutes
+}
+
+// Where she is after the first `count` visits.
+spec fn spot_after(day: Day, visits: [Visit], count: Int) -> Spot {
+  if count == 0 { day.office } else { day.restaurants[visits[count - 1].restaurant].spot }
+}
+
+// When she's free after the first `count` visits.
+spec fn time_after(day: Day, visits: [Visit], count: Int) -> Int {
+  if count == 0 { day.leaves_at } else { visits[count - 1].leaves }
+}
