@@ -1,0 +1,51 @@
+// An order of visits, and the moves that change one. It knows nothing of places or times.
+
+// The numbers in a move are positions on the route, apart from `restaurant`. A stretch includes
+// both of its ends, and `to` is where the visit is once it has been moved.
+pub type Move =
+  | insert(restaurant: Size, at: Size)
+  | reverse(first: Size, last: Size)
+  | relocate(from: Size, to: Size)
+  | leave_out(at: Size)
+
+// A restaurant is known by its position in the day's list, which has `count` of them.
+pub type Order {
+  pub readonly count: Size,
+  pub readonly route: List<Size>,
+  pub readonly unplaced: List<Size>,
+}
+  // Every restaurant appears exactly once, on the route or in the unplaced list.
+  claim every restaurant: Size {
+    @route.count_of(restaurant) + @unplaced.count_of(restaurant)
+      == if restaurant < @count { 1 } else { 0 }
+  }
+
+pub fn Order.all_unplaced(count: Size) -> Order {
+  claim result.count == count and result.route.is_empty()
+
+  var unplaced = List<Size>()
+  for restaurant in 0..count { unplaced.push(restaurant) }
+  Order { count, route: [], unplaced }
+}
+
+// The order after a move, or none if the move doesn't apply to this order or would change nothing.
+pub fn Order.after(self, move: Move) -> Order? {
+  claim if result is some(order) { order.count == @count }
+
+  var route = @route, unplaced = @unplaced
+  match move {
+    :insert(restaurant, at) if at <= route.size => {
+      _ = unplaced.remove(try unplaced.find(restaurant))
+      route.insert(at, restaurant)
+    }
+    :reverse(first, last) if first < last < route.size => route[first..last + 1].reverse()
+    :relocate(from, to) if from != to and max(from, to) < route.size => {
+      restaurant = route.remove(from)
+      route.insert(to, restaurant)
+    }
+    :leave_out(at) if at < route.size => unplaced.insert(0, route.remove(at))
+    else => return none
+  }
+
+  Order { count: @count, route, unplaced }
+}
