@@ -34,7 +34,7 @@ pub data Day is Json {
   back_by: Minute = 17 * 60,
   minutes_per_block: Pace = 2,
   restaurants: List<Restaurant> = [],
-} where restaurants.size <= max_restaurants
+} where leaves_at <= back_by and restaurants.size <= max_restaurants
 
 // Whether a visit may start at this minute.
 pub fn Restaurant.receives_at(self, minute: Int) -> Bool {

@@ -1,6 +1,6 @@
 // Short ways for tests to describe a day.
 import ./clock { Minute }
-import ./day { East, North, Period, Restaurant, Spot, VisitLength }
+import ./day { Day, East, North, Period, Restaurant, Spot, VisitLength }
 
 pub fn at(time: Str) -> Minute { clock.parse(time) else panic("That isn't a time.") }
 
@@ -14,4 +14,21 @@ pub fn kitchen(
 ) -> Restaurant {
   periods = hours.words().list().map(word => Period { from: at(word[..5]), until: at(word[6..]) })
   Restaurant { name, spot: Spot { east, north }, visit_minutes, hours: periods }
+}
+
+// The office and three restaurants are at the corners of a rectangle. Its sides take 6 and 8
+// minutes to drive, and its diagonals 10. Going round from 08:00, she'd reach the Cafe at 08:40.
+pub fn rectangle(
+  bakery: Str = "00:00-23:59",
+  grill: Str = "00:00-23:59",
+  cafe: Str = "00:00-23:59",
+) -> Day {
+  Day {
+    office: Spot { east: 2, north: 2 },
+    restaurants: [
+      kitchen("Bakery", 5, 2, hours: bakery),
+      kitchen("Grill", 5, 6, hours: grill),
+      kitchen("Cafe", 2, 6, hours: cafe),
+    ],
+  }
 }

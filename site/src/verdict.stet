@@ -1,0 +1,29 @@
+// Decides whether a trial is kept. The search's trials and the inspector's own both come here.
+import ./day { Day }
+import ./timetable { Timetable, starts_in_hours }
+
+pub type Verdict = kept | misses_hours | back_late | fewer_stops | no_shorter
+
+pub fn judge(day: Day, current: [Size], proposed: [Size]) -> Verdict {
+  claim (result == :kept) == (is_workable(day, proposed) and improves(day, current, proposed))
+
+  timetable = Timetable(day, proposed)
+  if timetable.visits.any(visit => visit.is_late) { return :misses_hours }
+  if timetable.back_at > day.back_by { return :back_late }
+  if proposed.size < current.size { return :fewer_stops }
+  if proposed.size > current.size { return :kept }
+  if timetable.driving() < Timetable(day, current).driving() { :kept } else { :no_shorter }
+}
+
+// Every visit starts in its kitchen's hours, and she's back at the office in time.
+pub spec fn is_workable(day: Day, route: [Size]) -> Bool {
+  timetable = Timetable(day, route)
+  timetable.back_at <= day.back_by
+    and every visit in timetable.visits { starts_in_hours(day, visit) }
+}
+
+// Either it makes more stops, or it makes as many in strictly fewer minutes of driving.
+pub spec fn improves(day: Day, before: [Size], after: [Size]) -> Bool {
+  if after.size != before.size { return after.size > before.size }
+  Timetable(day, after).driving() < Timetable(day, before).driving()
+}
