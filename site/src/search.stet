@@ -1,0 +1,76 @@
+// The record of a search: every trial that has been made, and every version that has been accepted.
+import ./agenda
+import ./day { Day }
+import ./order { Move, Order }
+import ./timetable { Timetable }
+import ./verdict { Verdict, improves, is_workable, judge }
+
+// An accepted route. `parent` is the version that it improved on, and `step` is the number of the
+// trial that made it, counting from 1. Both are 0 for the empty route that a search begins with.
+pub data Version { order: Order, driving: Int, parent: Size, step: Size }
+
+// `order` is the result of the move, and `against` is the version that it had to beat.
+pub data Trial { move: Move, order: Order, driving: Int, against: Size, verdict: Verdict }
+
+// `waiting` has the moves that are still to be tried on the newest version, with the next one last.
+pub type Search {
+  pub readonly day: Day,
+  pub readonly versions: List<Version>,
+  pub readonly trials: List<Trial>,
+  waiting: List<Move>,
+}
+  claim @versions.size > 0
+  // With Order's own claim, this says that each of the day's restaurants appears exactly once.
+  claim every version in @versions { version.order.count == @day.restaurants.size }
+  claim every trial in @trials { trial.order.count == @day.restaurants.size }
+  // No accepted route starts a visit outside its permitted hours.
+  claim every version in @versions { is_workable(@day, version.order.route) }
+  // A version that adds no stop has strictly less driving than the one that it was made from.
+  claim every number, version in @versions {
+    number == 0
+      or (version.parent < number
+        and improves(@day, @versions[version.parent].order.route, version.order.route))
+  }
+  claim every version in @versions {
+    version.driving == Timetable(@day, version.order.route).driving()
+  }
+
+pub fn Search.new(take day: Day) -> Search {
+  order = Order.all_unplaced(day.restaurants.size)
+  driving = Timetable(day, order.route).driving()
+  waiting = agenda.moves_to_try(day, order, is_growing: true).reversed()
+  Search { day, versions: [Version { order, driving, parent: 0, step: 0 }], trials: [], waiting }
+}
+
+pub fn Search.is_finished(self) -> Bool { @waiting.is_empty() }
+
+pub fn Search.newest(self) -> Size { @versions.size - 1 }
+
+// Makes one more trial, unless the search has finished.
+pub fn Search.try_next(edit self) {
+  move = @waiting.pop() else return
+  order = @versions[@newest()].order.after(move) else panic("The move was made for this order.")
+  @record(move, order, against: @newest())
+}
+
+pub fn Search.finish(edit self) {
+  while not @is_finished() { @try_next() }
+}
+
+fn Search.record(edit self, move: Move, take order: Order, against: Size) {
+  proved require order.count == @day.restaurants.size
+
+  // She can always step back, since no version is ever lost or altered.
+  claim @versions.size >= old @versions.size
+  claim every number, version in old @versions { identical(@versions[number], version) }
+
+  is_growing = order.route.size > @versions[against].order.route.size
+  outcome = judge(@day, @versions[against].order.route, order.route)
+  driving = Timetable(@day, order.route).driving()
+  if outcome == :kept {
+    @versions.push(Version { order, driving, parent: against, step: @trials.size + 1 })
+    @waiting = agenda.moves_to_try(@day, order, is_growing).reversed()
+  }
+
+  @trials.push(Trial { move, order, driving, against, verdict: outcome })
+}
