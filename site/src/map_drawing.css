@@ -1,0 +1,31 @@
+text { text-anchor: middle; dominant-baseline: central; }
+
+.grid line { stroke: var(--grid); }
+.grid line.major { stroke: var(--grid-major); }
+.grid text { fill: var(--muted-foreground); font-size: 12px; }
+
+.leg { color: var(--route); }
+.leg line { stroke: currentColor; stroke-width: 2.5; stroke-linecap: round; }
+.leg path { fill: currentColor; }
+.leg.added { color: var(--kept); }
+.leg.added.rejected { color: var(--late); }
+.leg.added line { stroke-width: 4; }
+.leg.dropped line { stroke: var(--muted-foreground); stroke-width: 2; stroke-dasharray: 2 7; }
+
+.name {
+  fill: var(--foreground);
+  font-size: 14px;
+  paint-order: stroke;
+  stroke: var(--paper);
+  stroke-width: 5;
+  stroke-linejoin: round;
+}
+
+.office path { fill: var(--office); stroke: var(--paper); stroke-width: 2; }
+.office .name { font-weight: 700; }
+
+.marker circle { fill: var(--route); stroke: var(--paper); stroke-width: 2; }
+.marker text { fill: var(--paper); font-size: 13px; font-weight: 700; }
+.marker.unplaced circle { fill: var(--paper); stroke: var(--route); }
+.marker.late circle { fill: var(--late); }
+.marker .halo { opacity: 0.25; stroke: none; }

@@ -1,0 +1,12 @@
+import ./helpers { kitchen }
+
+test "a name moves aside for a neighbor's, and stays on the map" {
+  day = Day {
+    restaurants: [kitchen("Harbor Fish Fry", 0, 5), kitchen("A very long name for a cafe", 1, 5)],
+  }
+
+  [first, second] = labels(day) else panic("There are two restaurants.")
+  expect first.y > y_of(5) and second.y < y_of(5)
+  expect first.x == 52
+  expect second.text == "A very long name fo…"
+}
