@@ -18,7 +18,7 @@
 }
 
 @media screen {
-  body { background: var(--desk); }
+  html, body { background: var(--desk); }
 }
 
 .app { max-width: 96rem; margin-inline: auto; padding: 0 1.25rem 3rem; }

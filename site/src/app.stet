@@ -1,5 +1,7 @@
+import widgets/tooltips
 import ./player { Player }
 import ./route_map { RouteMap }
+import ./timeline { Legend, Timeline }
 
 view Page() {
   <div class="app">
@@ -10,7 +12,12 @@ view Page() {
       <Player/>
       <div class="boards">
         <section class="panel"><RouteMap/></section>
+        <section class="panel">
+          <header><h2>"Arrivals and permitted hours"</h2><Legend/></header>
+          <Timeline/>
+        </section>
       </div>
     </main>
+    <tooltips.Tooltips/>
   </div>
 }

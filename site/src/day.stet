@@ -62,6 +62,10 @@ pub fn Restaurant.earliest_start(self, arrival: Int) -> Int? {
 // The last minute at which a visit may start.
 pub fn Restaurant.last_start(self) -> Int { @hours.map(period => period.until).max() else 0 }
 
+pub fn Restaurant.hours_text(self) -> Text {
+  @hours.map(period => "{clock.time(period.from)}–{clock.time(period.until)}").join(", ")
+}
+
 // Each drive is a straight line, and its time is rounded up to a whole minute.
 pub fn Day.drive_minutes(self, from: Spot, to: Spot) -> Int {
   across = (to.east - from.east) * @minutes_per_block

@@ -27,7 +27,7 @@ pub view Drawing(day: Day, frame: Frame) {
   }
   <Office spot={day.office}/>
   for i, restaurant in day.restaurants key i {
-    stop = frame.order.route.find(i)
+    stop = frame.order.route.find(Size(i))
     is_late = stop is some(at) and frame.timetable.visits[at].is_late
     <Marker spot={restaurant.spot} stop={stop} is_late={is_late}/>
   }

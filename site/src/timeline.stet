@@ -1,0 +1,130 @@
+// Draws each arrival against the hours in which its kitchen can receive her.
+import icons { Icon }
+import ./clock
+import ./day { Restaurant }
+import ./planner
+import ./time_axis { TimeAxis }
+import ./timetable { Visit }
+
+live axis = TimeAxis(planner.today, planner.shown.timetable)
+
+pub view Timeline() {
+  live order = planner.shown.order
+
+  <div class="timeline">
+    <Ticks/>
+    <ul class="on-route" aria-label="Route">
+      for restaurant in @order.route { <li><RestaurantLane restaurant={restaurant}/></li> }
+    </ul>
+    if not @order.route.is_empty() { <ReturnLane/> }
+    <h3>"Unplaced ({@order.unplaced.size})"</h3>
+    <ul class="off-route" aria-label="Unplaced">
+      for restaurant in @order.unplaced { <li><RestaurantLane restaurant={restaurant}/></li> }
+    </ul>
+  </div>
+}
+
+pub view Legend() {
+  <div class="legend" aria-hidden="true">
+    <span><i class="permitted"></i>"May start"</span>
+    <span><i class="drive"></i>"Drive"</span>
+    <span><i class="arrival"></i>"Arrive"</span>
+    <span><i class="wait"></i>"Wait"</span>
+    <span><i class="visit"></i>"Visit"</span>
+  </div>
+}
+
+view Ticks() {
+  <div class="lane ticks" aria-hidden="true">
+    <div class="track">
+      for tick in @axis.ticks() {
+        <span style.left="{@axis.at(tick)}%">{clock.time(tick)}</span>
+      }
+    </div>
+    <span class="when">"Arrives"</span>
+  </div>
+}
+
+view RestaurantLane(restaurant: Size) {
+  kitchen = planner.today.restaurants.get(restaurant) else return
+  stop = planner.shown.order.route.find(restaurant)
+  visit = stop.map(position => planner.shown.timetable.visits[position])
+
+  <div class="lane" class.late={visit?.is_late else false}>
+    <span class="stop" class.open={stop is none}>
+      if stop is some(position) { "{position + 1}" }
+    </span>
+    <span class="who">{kitchen.name}</span>
+    <div
+      class="track"
+      role="img"
+      aria-label="May start {kitchen.hours_text()}"
+      data-tip="May start {kitchen.hours_text()}"
+    >
+      for i, period in kitchen.hours key i {
+        if not @axis.shows_any_of(period) { continue }
+        <Bar kind="permitted" from={period.from} until={period.until}/>
+      }
+      <Rules/>
+      if visit is some(made) { <VisitBars kitchen={kitchen} visit={made}/> }
+    </div>
+    <span class="when">
+      if visit is some(made) { <Arrival kitchen={kitchen} visit={made}/> }
+    </span>
+  </div>
+}
+
+view VisitBars(kitchen: Restaurant, visit: Visit) {
+  if visit.is_late {
+    <Bar kind="overdue" from={kitchen.last_start()} until={visit.arrives}/>
+  }
+  <Bar kind="drive" from={visit.arrives - visit.drive} until={visit.arrives}/>
+  <Bar kind="wait" from={visit.arrives} until={visit.starts}/>
+  <Bar kind="visit" from={visit.starts} until={visit.leaves}/>
+  <i class="arrival" style.left="{@axis.at(visit.arrives)}%"></i>
+}
+
+view Arrival(kitchen: Restaurant, visit: Visit) {
+  <b>{clock.time(visit.arrives)}</b>
+  if visit.is_late {
+    " {visit.arrives - kitchen.last_start()} min late"
+  } else if visit.starts > visit.arrives {
+    " waits {visit.starts - visit.arrives} min"
+  }
+}
+
+view ReturnLane() {
+  (day, timetable) = (planner.today, planner.shown.timetable)
+  overrun = timetable.back_at - day.back_by
+
+  <div class="lane return" class.late={overrun > 0}>
+    <span class="stop"><Icon name={icons.house}/></span>
+    <span class="who">"Back at the office"</span>
+    <div
+      class="track"
+      role="img"
+      aria-label="Due back by {clock.time(day.back_by)}"
+      data-tip="Due back by {clock.time(day.back_by)}"
+    >
+      <Bar kind="permitted" from={day.leaves_at} until={day.back_by}/>
+      <Rules/>
+      if overrun > 0 {
+        <Bar kind="overdue" from={day.back_by} until={timetable.back_at}/>
+      }
+      <Bar kind="drive" from={timetable.back_at - timetable.drive_back} until={timetable.back_at}/>
+      <i class="arrival" style.left="{@axis.at(timetable.back_at)}%"></i>
+    </div>
+    <span class="when">
+      <b>{clock.time(timetable.back_at)}</b>
+      if overrun > 0 { " {overrun} min late" }
+    </span>
+  </div>
+}
+
+view Rules() {
+  for tick in @axis.ticks() { <i class="rule" style.left="{@axis.at(tick)}%"></i> }
+}
+
+view Bar(kind: Literal, from: Int, until: Int) {
+  <i class={kind} style.left="{@axis.at(from)}%" style.right="{@axis.from_end(until)}%"></i>
+}
