@@ -1,4 +1,5 @@
 import widgets/tooltips
+import ./banner { Banner }
 import ./player { Player }
 import ./route_map { RouteMap }
 import ./timeline { Legend, Timeline }
@@ -10,6 +11,7 @@ view Page() {
     </header>
     <main>
       <Player/>
+      <Banner/>
       <div class="boards">
         <section class="panel"><RouteMap/></section>
         <section class="panel">

@@ -8,3 +8,10 @@ pub fn step(tab: BrowserTab, times: Int) {
 pub fn route(tab: BrowserTab) -> List<Text> { tab.texts(css(".on-route .who")) }
 
 pub fn unplaced(tab: BrowserTab) -> List<Text> { tab.texts(css(".off-route .who")) }
+
+pub fn headline(tab: BrowserTab) -> Text { tab.texts(css(".story h2")).join("") }
+
+pub fn detail(tab: BrowserTab) -> Text { tab.texts(css(".story p")).join("") }
+
+// The driving, the waiting, the stops and the time that she's back.
+pub fn figures(tab: BrowserTab) -> List<Text> { tab.texts(css(".figures dd")) }

@@ -1,0 +1,27 @@
+// The story of the step that's showing, with its figures.
+import ./clock
+import ./narration { Story }
+import ./planner
+
+pub view Banner() {
+  live story = Story(planner.log, planner.shown)
+  live timetable = planner.shown.timetable
+
+  <section class="panel banner tone-{@story.tone.name}" aria-label="This step">
+    <div class="story" role="status">
+      <h2>
+        <span class="verdict">{@story.badge}</span>" "<span class="title">{@story.title}</span>
+      </h2>
+      <p>{@story.detail}</p>
+    </div>
+    <dl class="figures">
+      <div><dt>"Driving"</dt><dd>"{@timetable.driving()} "<small>"min"</small></dd></div>
+      <div><dt>"Waiting"</dt><dd>"{@timetable.waiting()} "<small>"min"</small></dd></div>
+      <div>
+        <dt>"Stops"</dt>
+        <dd>"{@timetable.visits.size} "<small>"of {planner.today.restaurants.size}"</small></dd>
+      </div>
+      <div><dt>"Back at"</dt><dd>{clock.time(@timetable.back_at)}</dd></div>
+    </dl>
+  </section>
+}

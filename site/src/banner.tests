@@ -1,0 +1,36 @@
+import test_tabs { open_tab }
+import ./page_helpers { detail, figures, headline, route, step }
+
+with test_tabs
+
+test "a cheaper insertion fails, and the next cheapest is kept" {
+  tab = open_tab("/")
+  expect headline(tab) == "Start 12 grease traps to inspect, and no route yet"
+  step(tab, 4)
+  expect headline(tab) == "Rejected Insert Rosa's Tacos between the office and Dawn Donuts"
+  expect detail(tab)
+    == "This would add 11 min of driving, but you'd reach Dawn Donuts at 09:02, "
+      + "47 min after its last permitted start at 08:15."
+  expect figures(tab) == ["53 min", "14 min", "4 of 12", "10:57"]
+  step(tab, 1)
+  expect headline(tab) == "Kept Insert Rosa's Tacos between Dawn Donuts and Golden Wok"
+  expect detail(tab)
+    == "This adds 13 min of driving, and every visit starts within its hours. It's version 4."
+  expect figures(tab) == ["55 min", "0 min", "4 of 12", "10:45"]
+}
+
+test "reversals and a moved visit untangle the sample" {
+  tab = open_tab("/")
+  step(tab, 33)
+  expect headline(tab) == "Kept Reverse the stretch from Harbor Fish Fry to Curry Leaf"
+  expect detail(tab).starts_with("This saves 16 min of driving")
+  step(tab, 4)
+  expect headline(tab) == "Rejected Move Golden Wok to between the office and Dawn Donuts"
+  expect detail(tab)
+    .starts_with("This would save 8 min of driving, but you'd reach Dawn Donuts at 08:46")
+  tab.click("Skip to result")
+  expect headline(tab) == "Result Version 14 makes 11 stops in 140 min of driving"
+  expect detail(tab).ends_with("Early Bird Bakery doesn't fit anywhere on it.")
+  expect figures(tab) == ["140 min", "29 min", "11 of 12", "16:04"]
+  expect route(tab)[..3] == ["Dawn Donuts", "Golden Wok", "Curry Leaf"]
+}

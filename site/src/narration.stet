@@ -1,0 +1,98 @@
+// Says in words what a step tried, and why it was kept or turned down.
+import ./clock
+import ./day { Day }
+import ./frame { Frame }
+import ./search { Search, Trial }
+
+pub type Tone = plain | kept | rejected
+pub data Story { tone: Tone = :plain, badge: Text, title: Text, detail: Text }
+
+pub fn Story.new(search: Search, frame: Frame) -> Story {
+  if frame.step == 0 { return opening(search.day) }
+  trial = frame.trial else return ending(search)
+  Story {
+    tone: if frame.is_rejected() { :rejected } else { :kept },
+    badge: if frame.is_rejected() { "Rejected" } else { "Kept" },
+    title: describe_move(search.day, trial),
+    detail: explain_verdict(search, frame, trial),
+  }
+}
+
+fn opening(day: Day) -> Story {
+  if day.restaurants.is_empty() {
+    return Story {
+      badge: "Start",
+      title: "No restaurants yet",
+      detail: "Click a corner of the grid to place the first one.",
+    }
+  }
+
+  Story {
+    badge: "Start",
+    title: "{day.restaurants.size.with_noun("grease trap", "grease traps")} to inspect, and no route yet",
+    detail: "Press Play. Stops go in where they add least driving, and then the route is untangled. A shorter order only counts if every kitchen can still receive you.",
+  }
+}
+
+fn ending(search: Search) -> Story {
+  version = search.versions[search.newest()]
+  stops = version.order.route.size.with_noun("stop", "stops")
+  left_out = match version.order.unplaced[..] {
+    [] => "Every restaurant is on the route."
+    [only] => "{search.day.restaurants[only].name} doesn't fit anywhere on it."
+    else => "{version.order.unplaced.size} restaurants don't fit anywhere on it."
+  }
+
+  Story {
+    badge: "Result",
+    title: "Version {search.newest()} makes {stops} in {version.driving} min of driving",
+    detail: "No one reversal or moved visit shortens this route within the hours. {left_out}",
+  }
+}
+
+pub fn describe_move(day: Day, trial: Trial) -> Text {
+  // A stop's position on the route is one less than its position here.
+  office: List<Text> = ["the office"]
+  places = office + trial.order.route.map(stop => day.restaurants[stop].name) + office
+  match trial.move {
+    :insert(_, _) if trial.order.route.size == 1 => "Drive to {places[1]} and back"
+    :insert(_, at) => "Insert {places[at + 1]} between {places[at]} and {places[at + 2]}"
+    :reverse(first, last) => "Reverse the stretch from {places[last + 1]} to {places[first + 1]}"
+    :relocate(_, to) => "Move {places[to + 1]} to between {places[to]} and {places[to + 2]}"
+    :leave_out(_) => "Leave out {day.restaurants[trial.order.unplaced[0]].name}"
+  }
+}
+
+fn explain_verdict(search: Search, frame: Frame, trial: Trial) -> Text {
+  change = trial.driving - search.versions[trial.against].driving
+  (would, does) = if change < 0 {
+    ("This would save {-change} min of driving", "This saves {-change} min of driving")
+  } else if change > 0 {
+    ("This would add {change} min of driving", "This adds {change} min of driving")
+  } else {
+    ("This would take just as much driving", "This adds no driving")
+  }
+
+  match trial.verdict {
+    :kept => "{does}, and every visit starts within its hours. It's version {frame.version}."
+    :misses_hours => "{would}, but {lateness(search.day, frame)}"
+    :back_late => "{would}, but {overrun(search.day, frame)}"
+    :fewer_stops => "{would}, but it makes fewer stops than version {trial.against}."
+    :no_shorter => "{would}. It keeps the hours, but only a strictly shorter order replaces version {trial.against}."
+  }
+}
+
+fn lateness(day: Day, frame: Frame) -> Text {
+  late = frame.timetable.visits.filter(visit => visit.is_late)
+  (kitchen, arrives) = (day.restaurants[late[0].restaurant], late[0].arrives)
+  first =
+    "you'd reach {kitchen.name} at {clock.time(arrives)}, {arrives - kitchen.last_start()} min "
+      + "after its last permitted start at {clock.time(kitchen.last_start())}."
+  if late.size == 1 { return first }
+  "{first} {(late.size - 1).with_noun("more visit", "more visits")} would be late too."
+}
+
+fn overrun(day: Day, frame: Frame) -> Text {
+  back_at = frame.timetable.back_at
+  "you'd be back at {clock.time(back_at)}, {back_at - day.back_by} min after your day ends."
+}
