@@ -3,6 +3,7 @@ import ./banner { Banner }
 import ./player { Player }
 import ./route_map { RouteMap }
 import ./timeline { Legend, Timeline }
+import ./version_list { VersionList }
 
 view Page() {
   <div class="app">
@@ -19,6 +20,7 @@ view Page() {
           <Timeline/>
         </section>
       </div>
+      <VersionList/>
     </main>
     <tooltips.Tooltips/>
   </div>

@@ -8,7 +8,7 @@ pub view Banner() {
   live timetable = planner.shown.timetable
 
   <section class="panel banner tone-{@story.tone.name}" aria-label="This step">
-    <div class="story" role="status">
+    <div class="story" role="status" aria-live={if planner.is_playing { "off" } else { "polite" }}>
       <h2>
         <span class="verdict">{@story.badge}</span>" "<span class="title">{@story.title}</span>
       </h2>

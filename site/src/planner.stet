@@ -5,13 +5,18 @@ import ./search { Search }
 
 pub var log = Search(sample_day)
 var step: Size = 0
+pub var is_playing = false
 
 pub live today = @log.day
 pub live shown = Frame(@log, @step)
 pub live last_step = frame.last_step(@log)
 pub live is_at_end = @log.is_finished() and @step == @last_step
 
-pub fn go_to(wanted: Int) { @step = wanted.clamp(0, @last_step) }
+// Whenever she moves by hand, playing stops, so that she can look at what she chose.
+pub fn go_to(wanted: Int) {
+  @is_playing = false
+  @step = wanted.clamp(0, @last_step)
+}
 
 pub fn step_back() { go_to(@step - 1) }
 
@@ -20,7 +25,24 @@ pub fn step_forward() {
   go_to(@step + 1)
 }
 
+pub fn skip_to_next_version() {
+  from = @step
+  while not @log.is_finished() and @log.versions[@log.newest()].step <= from { @log.try_next() }
+  go_to(@log.versions.first_where(version => version.step > from)?.step else @last_step)
+}
+
 pub fn skip_to_result() {
   @log.finish()
   go_to(@last_step)
+}
+
+pub fn play_or_pause() {
+  if @is_playing { return go_to(@step) }
+  if @is_at_end { go_to(0) }
+  play_on()
+}
+
+pub fn play_on() {
+  step_forward()
+  @is_playing = not @is_at_end
 }

@@ -46,6 +46,17 @@ pub fn Search.is_finished(self) -> Bool { @waiting.is_empty() }
 
 pub fn Search.newest(self) -> Size { @versions.size - 1 }
 
+// The version with the most stops, and of those the least driving.
+pub fn Search.best(self) -> Size {
+  ranks = @versions.map(version => (version.order.unplaced.size, version.driving))
+  var best: Size = 0
+  for number in 1..ranks.size {
+    if ranks[number] <= ranks[best] { best = number }
+  }
+
+  best
+}
+
 // Makes one more trial, unless the search has finished.
 pub fn Search.try_next(edit self) {
   move = @waiting.pop() else return

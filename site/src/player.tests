@@ -1,0 +1,58 @@
+import test_tabs { css, open_tab, wait }
+import ./page_helpers { figures, headline, route, step }
+
+with test_tabs
+
+test "it plays a trial at a time, until it's paused or she steps by hand" {
+  tab = open_tab("/")
+  tab.click("Play")
+  wait(3700ms)
+  expect tab.texts(css(".tally > *")) == ["Trial 4", "3 kept", "1 rejected"]
+  tab.click("Pause")
+  wait(10s)
+  expect tab.texts(css(".tally b")) == ["Trial 4"]
+  tab.click("Play")
+  tab.click("Previous trial")
+  wait(10s)
+  expect tab.texts(css(".tally b")) == ["Trial 4"]
+}
+
+test "it stops at the result, and a replay adds no trials" {
+  tab = open_tab("/")
+  tab.type("Speed", "Fast")
+  for button in ["Play", "Replay"] {
+    tab.click(button)
+    expect headline(tab) == "Kept Drive to Noodle Bar and back"
+    wait(14s)
+    expect tab.texts(css(".tally > *")) == ["51 trials", "14 kept", "37 rejected"]
+  }
+}
+
+test "the chart has a bar for each trial, and its slider moves among them" {
+  tab = open_tab("/")
+  step(tab, 4)
+  expect tab.attribute(css("path.kept"), "d") == "M1.2 0v18h.6V0zM2.2 0v35h.6V0zM3.2 0v42h.6V0z"
+  expect tab.attribute(css("path.rejected"), "d") == "M4.2 0v53h.6V0z"
+  expect tab.texts(css(".versions [aria-pressed=true] > *")) == ["v3 · 3 stops", "42 min"]
+  tab.type("Trial", "2")
+  expect route(tab) == ["Golden Wok", "Noodle Bar"]
+}
+
+test "she steps back to a version, and the later ones are still there" {
+  tab = open_tab("/")
+  tab.click("Skip to result")
+  tab.click("Version 11: 11 stops, 167 min of driving")
+  expect figures(tab)[0] == "167 min" and route(tab)[1] == "Harbor Fish Fry"
+  minutes = [0, 18, 35, 42, 55, 70, 90, 114, 138, 146, 155, 167, 151, 144, 140]
+  expect tab.texts(css(".versions b")) == minutes.map(driving => "{driving} min")
+  expect tab.count(css(".versions .best")) == 1
+    and tab.count(css(".versions li:last-child .best")) == 1
+  tab.click("Next kept move")
+  expect figures(tab)[0] == "151 min"
+}
+
+test "the next kept move passes over trials that fail" {
+  tab = open_tab("/")
+  for _ in 0..4 { tab.click("Next kept move") }
+  expect tab.texts(css(".tally > *")) == ["Trial 5", "4 kept", "1 rejected"]
+}

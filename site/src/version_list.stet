@@ -1,0 +1,45 @@
+// Every route that has been accepted, to step back to.
+import icons { Icon }
+import ./narration
+import ./planner
+import ./search { Search }
+
+pub view VersionList() {
+  <section class="panel">
+    <header>
+      <h2>"Versions"</h2>
+      <small>"Each of these keeps every kitchen's hours. Step back to any that you prefer."</small>
+    </header>
+    <ol class="versions">
+      for number in 0..planner.log.versions.size { <li><VersionButton number={number}/></li> }
+    </ol>
+  </section>
+}
+
+view VersionButton(number: Size) {
+  version = planner.log.versions.get(number) else return
+  stops = version.order.route.size.with_noun("stop", "stops")
+
+  <button
+    class="plain"
+    aria-label="Version {number}: {stops}, {version.driving} min of driving"
+    aria-pressed={planner.shown.version == number}
+    data-tip={origin(planner.log, number)}
+    on.click={planner.go_to(version.step)}
+  >
+    <small>"v{number} · {stops}"</small>
+    <b>
+      "{version.driving} min"
+      if number > 0 and number == planner.log.best() {
+        <span class="best" role="img" aria-label="Best so far"><Icon name={icons.star}/></span>
+      }
+    </b>
+  </button>
+}
+
+fn origin(search: Search, number: Size) -> Text {
+  if number == 0 { return "The empty route" }
+  version = search.versions[number]
+  move = narration.describe_move(search.day, search.trials[version.step - 1])
+  "From version {version.parent}: {move}"
+}
