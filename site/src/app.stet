@@ -1,6 +1,10 @@
+import icons { Icon }
 import widgets/tooltips
 import ./banner { Banner }
+import ./planner
 import ./player { Player }
+import ./restaurant_form { RestaurantDialog }
+import ./restaurant_table { RestaurantTable }
 import ./route_map { RouteMap }
 import ./timeline { Legend, Timeline }
 import ./version_list { VersionList }
@@ -9,6 +13,9 @@ view Page() {
   <div class="app">
     <header class="masthead">
       <h1>"Untangling an Inspection Round"</h1>
+      <button class="ghost" on.click={restaurant_form.open_new(planner.today.free_spot())}>
+        <Icon name={icons.plus}/>"Add restaurant"
+      </button>
     </header>
     <main>
       <Player/>
@@ -21,7 +28,9 @@ view Page() {
         </section>
       </div>
       <VersionList/>
+      <RestaurantTable/>
     </main>
+    <RestaurantDialog/>
     <tooltips.Tooltips/>
   </div>
 }

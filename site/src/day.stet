@@ -74,3 +74,22 @@ pub fn Day.drive_minutes(self, from: Spot, to: Spot) -> Int {
   root = squared.isqrt()
   if root * root == squared { root } else { root + 1 }
 }
+
+// Something that stands on the grid. A restaurant is known by its position in the day's list.
+pub type Place = office | restaurant(Size)
+
+pub fn Day.place_at(self, spot: Spot) -> Place? {
+  if spot == @office { return :office }
+  :restaurant(try @restaurants.find_where(restaurant => restaurant.spot == spot))
+}
+
+// An empty corner, to suggest for a new restaurant.
+pub fn Day.free_spot(self) -> Spot {
+  for north in 1..grid_height by 3 {
+    for east in 3..grid_width by 3 {
+      if @place_at(Spot { east, north }) is none { return Spot { east, north } }
+    }
+  }
+
+  panic("Those are more corners than a day has places.")
+}

@@ -15,3 +15,10 @@ pub fn detail(tab: BrowserTab) -> Text { tab.texts(css(".story p")).join("") }
 
 // The driving, the waiting, the stops and the time that she's back.
 pub fn figures(tab: BrowserTab) -> List<Text> { tab.texts(css(".figures dd")) }
+
+pub fn problem(tab: BrowserTab) -> Text { tab.texts(css("form .alert")).join("") }
+
+// The row of the table of restaurants that has this name.
+pub fn entry(tab: BrowserTab, name: Str) -> Text {
+  tab.texts(css(".restaurants tbody tr", showing: name)).join("")
+}

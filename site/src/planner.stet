@@ -1,4 +1,5 @@
 // The page's state: the search so far, and the step of it that she's looking at.
+import ./day { Day }
 import ./frame { Frame }
 import ./sample { sample_day }
 import ./search { Search }
@@ -12,9 +13,25 @@ pub live shown = Frame(@log, @step)
 pub live last_step = frame.last_step(@log)
 pub live is_at_end = @log.is_finished() and @step == @last_step
 
+// The old versions may not keep the new day's hours, so the search starts again. If she was looking
+// at the result, she gets the new one at once.
+pub fn change_day(day: Day) {
+  if day == @today { return }
+  wants_result = @is_at_end and @step > 0
+  go_to(0)
+  @log = Search(day)
+  if wants_result { skip_to_result() }
+}
+
+pub fn remove_restaurant(name: Str) {
+  change_day(Day { ..@today, restaurants: @today.restaurants.filter(other => other.name != name) })
+}
+
+pub fn pause() { @is_playing = false }
+
 // Whenever she moves by hand, playing stops, so that she can look at what she chose.
 pub fn go_to(wanted: Int) {
-  @is_playing = false
+  pause()
   @step = wanted.clamp(0, @last_step)
 }
 
@@ -37,7 +54,7 @@ pub fn skip_to_result() {
 }
 
 pub fn play_or_pause() {
-  if @is_playing { return go_to(@step) }
+  if @is_playing { return pause() }
   if @is_at_end { go_to(0) }
   play_on()
 }

@@ -1,0 +1,94 @@
+// A restaurant as it's being typed, and the checks that it has to pass to join the day.
+import unicode
+import ./clock
+import ./day { Day, East, North, Period, Restaurant, Spot, VisitLength, max_restaurants }
+
+pub data Problem { message: Text }
+
+pub data PeriodDraft { from: Text = "", until: Text = "" }
+
+// `replaces` names the restaurant that's being changed. A position wouldn't do, since another tab
+// can change the list while the form is open.
+pub data Draft {
+  replaces: Text? = none,
+  name: Text = "",
+  east: East? = none,
+  north: North? = none,
+  visit_minutes: VisitLength? = 30,
+  hours: List<PeriodDraft> = [PeriodDraft { from: "09:00", until: "16:00" }],
+}
+
+pub fn Draft.from_restaurant(restaurant: Restaurant) -> Draft {
+  Draft {
+    replaces: restaurant.name,
+    name: restaurant.name,
+    east: restaurant.spot.east,
+    north: restaurant.spot.north,
+    visit_minutes: restaurant.visit_minutes,
+    hours: restaurant.hours.map(period => PeriodDraft {
+      from: clock.time(period.from),
+      until: clock.time(period.until),
+    }),
+  }
+}
+
+// The day with this restaurant added to it, or changed in it.
+pub fn Draft.applied_to(self, take day: Day) -> Day {
+  others = day.restaurants.filter(other => other.name != @replaces)
+  if others.size >= max_restaurants {
+    refuse("A round can have {max_restaurants} restaurants at most.")
+  }
+
+  restaurant = Restaurant {
+    name: @checked_name(others),
+    spot: @checked_spot(day.office, others),
+    visit_minutes: @visit_minutes else refuse("Say how long the visit takes."),
+    hours: @checked_hours(),
+  }
+
+  match day.restaurants.find_where(other => other.name == @replaces) {
+    some(position) => day.restaurants[position] = restaurant
+    none => day.restaurants.push(restaurant)
+  }
+
+  day
+}
+
+fn Draft.checked_name(self, others: [Restaurant]) -> Text {
+  name = unicode.trim(@name)
+  if name.is_empty() { refuse("Give the restaurant a name.") }
+  if others.any(other => unicode.name_key(other.name) == unicode.name_key(name)) {
+    refuse("{name} is already on this round. Add its street to tell the two apart.")
+  }
+
+  name
+}
+
+// Two markers on one corner would hide each other.
+fn Draft.checked_spot(self, office: Spot, others: [Restaurant]) -> Spot {
+  (some(east), some(north)) = (@east, @north) else refuse("Say where it is on the grid.")
+  spot = Spot { east, north }
+  if spot == office { refuse("The office is on that corner. Use the next one.") }
+  if others.first_where(other => other.spot == spot) is some(neighbor) {
+    refuse("{neighbor.name} is on that corner. Use the next one.")
+  }
+
+  spot
+}
+
+fn Draft.checked_hours(self) -> List<Period> {
+  var hours = List<Period>()
+  for period in @hours {
+    from = clock.parse(period.from) else refuse("Fill in both ends of each period.")
+    until = clock.parse(period.until) else refuse("Fill in both ends of each period.")
+    if until < from {
+      refuse("A period can't end before it starts. If it runs past midnight, end it at 23:59.")
+    }
+
+    hours.push(Period { from, until })
+  }
+
+  hours.sorted_by(period => period.from)
+}
+
+pub fn refuse(message: Str) -> never { fail Problem { message } }

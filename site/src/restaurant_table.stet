@@ -1,0 +1,76 @@
+// The day's restaurants, as she entered them.
+import fields
+import icons { Icon }
+import extra/data_table { Query, column }
+import ./day { max_restaurants }
+import ./planner
+import ./restaurant_form
+
+pub data Entry { position: Size, name: Text, hours: Text, minutes: Int, east: Int, north: Int }
+pub Entry is fields.Fields
+
+pub view RestaurantTable() {
+  var query = Query { page_size: max_restaurants }
+  live entries = List.filled_by(planner.today.restaurants.size, position => entry_at(position))
+  live columns = [
+    column("name", "Restaurant", cell_class: "wrap"),
+    column("hours", "A visit may start", cell_class: "wrap"),
+    column("minutes", "Visit (min)"),
+    column("east", "East"),
+    column("north", "North"),
+    data_table.actions_column("Actions", width: 96),
+  ]
+  live table = data_table.table(
+    @entries,
+    entry => "{entry.position}",
+    @columns,
+    @query,
+    on.query: @query = value,
+  )
+
+  <section class="panel restaurants">
+    <header><h2>"Restaurants"</h2></header>
+    <data_table.Table
+      table={@table}
+      label="Restaurants"
+      empty="There are none yet. Click the grid to place one."
+    >
+      view cell(entry, field) {
+        if field == "actions" {
+          <Actions entry={entry}/>
+        } else {
+          "{@table.cell_text(entry, field)}"
+        }
+      }
+    </data_table.Table>
+  </section>
+}
+
+fn entry_at(position: Size) -> Entry {
+  restaurant = planner.today.restaurants[position]
+  Entry {
+    position,
+    name: restaurant.name,
+    hours: restaurant.hours_text(),
+    minutes: restaurant.visit_minutes,
+    east: restaurant.spot.east,
+    north: restaurant.spot.north,
+  }
+}
+
+view Actions(entry: Entry) {
+  <button
+    class="icon ghost small"
+    aria-label="Edit {entry.name}"
+    on.click={restaurant_form.open(entry.position)}
+  >
+    <Icon name={icons.pencil}/>
+  </button>
+  <button
+    class="icon ghost small"
+    aria-label="Remove {entry.name}"
+    on.click={planner.remove_restaurant(entry.name)}
+  >
+    <Icon name={icons.trash_2}/>
+  </button>
+}
