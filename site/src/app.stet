@@ -1,6 +1,7 @@
 import icons { Icon }
 import widgets/tooltips
 import ./banner { Banner }
+import ./day_form { DayDialog }
 import ./planner
 import ./player { Player }
 import ./restaurant_form { RestaurantDialog }
@@ -16,6 +17,7 @@ view Page() {
       <button class="ghost" on.click={restaurant_form.open_new(planner.today.free_spot())}>
         <Icon name={icons.plus}/>"Add restaurant"
       </button>
+      <button class="ghost" on.click={day_form.open()}><Icon name={icons.clock}/>"Your day"</button>
     </header>
     <main>
       <Player/>
@@ -31,6 +33,7 @@ view Page() {
       <RestaurantTable/>
     </main>
     <RestaurantDialog/>
+    <DayDialog/>
     <tooltips.Tooltips/>
   </div>
 }

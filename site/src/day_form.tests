@@ -1,0 +1,31 @@
+import test_tabs { css, open_tab }
+import ./page_helpers { detail, figures, problem, step, unplaced }
+
+with test_tabs
+
+test "her start, her speed and her office all change the times" {
+  tab = open_tab("/")
+  tab.click("Your day")
+  tab.type("Leave the office at", "09:30")
+  tab.type("Office, blocks east", "7")
+  tab.type("Office, blocks north", "1")
+  tab.type("Minutes to drive a block", "5")
+  tab.click("Save")
+  step(tab, 1)
+  expect figures(tab) == ["20 min", "0 min", "1 of 12", "10:20"]
+}
+
+test "a day that's too short for any visit leaves everything unplaced" {
+  tab = open_tab("/")
+  tab.click("Your day")
+  tab.type("Be back by", "07:00")
+  tab.click("Save")
+  expect problem(tab) == "Your day has to end after it starts."
+  tab.type("Be back by", "08:30")
+  tab.click("Save")
+  step(tab, 1)
+  expect detail(tab).ends_with("but you'd be back at 09:39, 69 min after your day ends.")
+  expect tab.texts(css(".lane.late")) == ["Back at the office 09:39 69 min late"]
+  tab.click("Skip to result")
+  expect unplaced(tab).size == 12
+}
