@@ -40,7 +40,6 @@
 .panel > header small { color: var(--muted-foreground); }
 
 .boards { display: grid; grid-template-columns: minmax(0, 5fr) minmax(0, 7fr); gap: 0.75rem; }
-.map { display: block; width: 100%; }
 
 .fields { display: grid; grid-auto-columns: minmax(0, 1fr); grid-auto-flow: column; align-items: end; gap: 0.75rem; }
 .period { display: flex; align-items: center; gap: 0.5rem; }

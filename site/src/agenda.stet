@@ -48,7 +48,7 @@ fn relocations(stops: Size) -> List<Move> {
 type Drives { minutes: List<List<Int>> }
 
 fn Drives.new(day: Day) -> Drives {
-  spots = day.restaurants.map(restaurant => restaurant.spot) + [day.office]
+  spots = day.spots()
   Drives { minutes: spots.map(from => spots.map(to => day.drive_minutes(from, to))) }
 }
 

@@ -23,7 +23,12 @@ view Page() {
       <Player/>
       <Banner/>
       <div class="boards">
-        <section class="panel"><RouteMap/></section>
+        <section class="panel">
+          <header>
+            <h2>"Map"</h2><small>"Click to add a restaurant. Drag one to move it."</small>
+          </header>
+          <RouteMap/>
+        </section>
         <section class="panel">
           <header><h2>"Arrivals and permitted hours"</h2><Legend/></header>
           <Timeline/>

@@ -17,6 +17,10 @@ pub type Pace = Int where 1 <= it <= 30, "Enter from 1 to 30 minutes."
 // A corner of the grid.
 pub data Spot is Json { east: East, north: North }
 
+pub fn Spot.clamped(east: Int, north: Int) -> Spot {
+  Spot { east: east.clamp(0, grid_width), north: north.clamp(0, grid_height) }
+}
+
 // A period in which a visit may start. It includes both of its ends.
 pub data Period is Json { from: Minute, until: Minute } where from <= until
 
@@ -82,6 +86,21 @@ pub fn Day.place_at(self, spot: Spot) -> Place? {
   if spot == @office { return :office }
   :restaurant(try @restaurants.find_where(restaurant => restaurant.spot == spot))
 }
+
+// The day with a place moved to another corner, or none if something else is there.
+pub fn Day.moving(self, place: Place, to: Spot) -> Day? {
+  if @place_at(to) is some(occupant) and occupant != place { return none }
+  var moved = self
+  match place {
+    :office => moved.office = to
+    :restaurant(position) => moved.restaurants[position].spot = to
+  }
+
+  moved
+}
+
+// Where each restaurant is, and then the office.
+pub fn Day.spots(self) -> List<Spot> { @restaurants.map(restaurant => restaurant.spot) + [@office] }
 
 // An empty corner, to suggest for a new restaurant.
 pub fn Day.free_spot(self) -> Spot {

@@ -1,5 +1,5 @@
 // Where things go on the map, in the units of its SVG.
-import ./day { Day, Spot, grid_height, grid_width }
+import ./day { Day, Place, Spot, grid_height, grid_width }
 
 pub const block = 24
 pub const margin = 32
@@ -12,6 +12,23 @@ const label_height = 16
 
 pub fn x_of(east: Int) -> Int { margin + east * block }
 pub fn y_of(north: Int) -> Int { height - margin - north * block }
+
+pub data Point { x: F64, y: F64 }
+
+pub fn Point.nearest_corner(self) -> Spot {
+  east = ((@x - F64(x_of(0))) / F64(block)).round()
+  north = ((F64(y_of(0)) - @y) / F64(block)).round()
+  Spot { east: east.to_int_clamped(0, grid_width), north: north.to_int_clamped(0, grid_height) }
+}
+
+pub fn Point.nearest_place(self, day: Day, reach: F64) -> Place? {
+  nearest = try day.spots().min_by(spot => @distance_to(spot))
+  if @distance_to(nearest) <= reach { day.place_at(nearest) } else { none }
+}
+
+fn Point.distance_to(self, spot: Spot) -> F64 {
+  (@x - F64(x_of(spot.east))).hypot(@y - F64(y_of(spot.north)))
+}
 
 pub data Leg { from: Spot, to: Spot }
 
@@ -33,7 +50,7 @@ pub data Label { text: Text, x: Int, y: Int }
 // Puts each restaurant's name on the side of its marker where it covers least. That doesn't depend
 // on the route, so the names stay still while the search plays.
 pub fn labels(day: Day) -> List<Label> {
-  spots = day.restaurants.map(restaurant => restaurant.spot) + [day.office]
+  spots = day.spots()
 
   // A marker takes about as much room as a label of three letters.
   var taken = spots.map(spot => Label { text: "(1)", x: x_of(spot.east), y: y_of(spot.north) })

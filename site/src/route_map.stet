@@ -1,10 +1,138 @@
-// The map of the step that's showing.
+// The map, on which she places restaurants and drags them about.
+import ./day { Day, Place, Spot }
+import ./day_form
 import ./map_drawing { Drawing }
-import ./map_layout { height, width }
+import ./map_layout { height, width, x_of, y_of }
 import ./planner
+import ./restaurant_form
+
+// `day` is the day as it was at the press, and `preview` is what a drop would make of it.
+data Drag { pointer: Int, place: Place, day: Day, preview: Day }
 
 pub view RouteMap() {
-  <svg class="map" viewBox="0 0 {width} {height}" role="group" aria-label="Map">
-    <Drawing day={planner.today} frame={planner.shown}/>
+  var drag: Drag? = none
+  var empty_corner: Spot? = none
+
+  // The browser ends a drag with a click, which mustn't open a form.
+  var has_dragged = false
+
+  task cancel_on_escape {
+    run while @drag is not none
+
+    await Window.wait_for_key("Escape")
+    @drag = none
+  }
+
+  fn press(event: PointerEvent) {
+    if @drag is not none or event.button != 0 { return }
+    @has_dragged = false
+    place = place_under(event) else return
+    planner.pause()
+    @drag = Drag { pointer: event.id, place, day: planner.today, preview: planner.today }
+  }
+
+  fn follow(event: PointerEvent) {
+    corner = corner_under(event)
+    is_free = @drag is none and not event.touch and place_under(event) is none
+    @empty_corner = if is_free { corner } else { none }
+    held = @drag else return
+    if held.pointer != event.id { return }
+    if place_under(event) != held.place { @has_dragged = true }
+    if @has_dragged {
+      @drag = Drag { ..held, preview: held.day.moving(held.place, corner) else return }
+    }
+  }
+
+  fn release(event: PointerEvent) {
+    held = @drag else return
+    if held.pointer != event.id { return }
+    @drag = none
+    if held.day == planner.today { planner.change_day(held.preview) }
+  }
+
+  fn click(event: PointerEvent) {
+    if @has_dragged { return }
+    match place_under(event) {
+      some(place) => open_form(place)
+      none => restaurant_form.open_new(corner_under(event))
+    }
+  }
+
+  <svg
+    class="map"
+    class.dragging={@drag is not none}
+    viewBox="0 0 {width} {height}"
+    role="group"
+    aria-label="Map"
+    on.pointerdown={press(event)}
+    on.pointermove={follow(event)}
+    on.pointerup={release(event)}
+    on.pointercancel={@drag = none}
+    on.pointerleave={@empty_corner = none}
+    on.touchmove={if @drag is not none { event.prevent_default() }}
+    on.click={click(event)}
+  >
+    drawn = if @drag is some(held) and held.day == planner.today {
+      held.preview
+    } else {
+      planner.today
+    }
+    <Drawing day={drawn} frame={planner.shown}/>
+    if @empty_corner is some(corner) {
+      <path class="plus" d="M{x_of(corner.east) - 7} {y_of(corner.north)}h14m-7 -7v14"/>
+    }
+    <Handle name="Office" place={:office} spot={drawn.office}/>
+    for i, restaurant in drawn.restaurants key i {
+      <Handle name={restaurant.name} place={:restaurant(Size(i))} spot={restaurant.spot}/>
+    }
   </svg>
+}
+
+// Lies over a marker, so that the keys can move it or open its form.
+view Handle(name: Str, place: Place, spot: Spot) {
+  fn nudge(east: Int, north: Int) {
+    corner = Spot.clamped(spot.east + east, spot.north + north)
+    planner.change_day(planner.today.moving(place, corner) else return)
+  }
+
+  <circle
+    class="handle"
+    cx={x_of(spot.east)}
+    cy={y_of(spot.north)}
+    r="15"
+    role="button"
+    tabindex="0"
+    aria-label="{name}, {spot.east} east and {spot.north} north"
+    on.keydown={
+      match event.key {
+        "ArrowLeft" => nudge(-1, 0)
+        "ArrowRight" => nudge(1, 0)
+        "ArrowUp" => nudge(0, 1)
+        "ArrowDown" => nudge(0, -1)
+        "Enter" | " " => open_form(place)
+        else => return
+      }
+      event.prevent_default()
+      event.stop_propagation()
+    }
+  />
+}
+
+fn open_form(place: Place) {
+  match place {
+    :office => day_form.open()
+    :restaurant(position) => restaurant_form.open(position)
+  }
+}
+
+fn point_of(event: PointerEvent) -> map_layout.Point {
+  scale = F64(width) / event.width
+  map_layout.Point { x: event.x * scale, y: event.y * scale }
+}
+
+fn corner_under(event: PointerEvent) -> Spot { point_of(event).nearest_corner() }
+
+// A finger covers more than a block of a phone's map, so it reaches further than a mouse.
+fn place_under(event: PointerEvent) -> Place? {
+  point_of(event).nearest_place(planner.today, reach: if event.touch { 30.0 } else { 17.0 })
 }

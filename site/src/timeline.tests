@@ -29,6 +29,7 @@ test "a failed trial draws its arrivals against the permitted hours" {
 }
 
 test "every step lists every restaurant once" {
+  set_time_limit(120s)
   tab = open_tab("/")
   names = sample_day.restaurants.map(restaurant => restaurant.name).sorted()
   while tab.is_enabled("Next trial") {

@@ -1,0 +1,74 @@
+import test_tabs { BrowserTab, css, open_tab, role }
+import ./page_helpers { entry, headline, step }
+
+with test_tabs
+
+fn point(tab: BrowserTab, east: Int, north: Int) {
+  tab.point_at(css(".map"), F64(32 + east * 24), F64(464 - north * 24))
+}
+
+// Picks up Noodle Bar, and holds it over each of these corners in turn.
+fn carry(tab: BrowserTab, corners: [(Int, Int)]) {
+  point(tab, 7, 3)
+  tab.pointer_down()
+  for (east, north) in corners { point(tab, east, north) }
+}
+
+test "the lines join the right corners" {
+  tab = open_tab("/")
+  step(tab, 3)
+  ends =
+    ["x1", "y1", "x2", "y2"].map(name => tab.attribute(css(".map .dropped line"), name) else "")
+  expect ends == ["248", "296", "104", "272"]  // That's from the office to Golden Wok.
+  expect tab.attribute(css(".map .marker", text: "3"), "transform") == "translate(200 392)"
+  step(tab, 1)
+  expect tab.texts(css(".map .marker.late")) == ["2"]
+}
+
+test "a click on an empty corner places a restaurant, and one on a marker edits it" {
+  tab = open_tab("/")
+  point(tab, 1, 2)
+  tab.pointer_down()
+  tab.pointer_up()
+  tab.type("Name", "Pho 88")
+  tab.press("enter")
+  expect entry(tab, "Pho 88") == "Pho 88 09:00–16:00 30 1 2"
+  carry(tab, [])
+  tab.pointer_up()
+  expect tab.value("Name") == "Noodle Bar"
+}
+
+test "a restaurant that's dropped on another stays at the last free corner" {
+  tab = open_tab("/")
+  tab.click("Skip to result")
+  carry(tab, [(12, 4), (14, 2)])
+  tab.pointer_up()
+  expect entry(tab, "Noodle Bar").ends_with("30 12 4") and tab.count(role(:dialog)) == 0
+  expect headline(tab).starts_with("Result")
+}
+
+test "a drag that's canceled, or brought back, changes nothing" {
+  tab = open_tab("/")
+  step(tab, 2)
+  carry(tab, [(12, 4)])
+  tab.press("escape")
+  tab.pointer_up()
+  carry(tab, [(12, 4), (7, 3)])
+  tab.pointer_up()
+  tab.finger_down(css(".map"), 200.0, 392.0)
+  tab.finger_move(css(".map"), 320.0, 368.0)
+  tab.cancel_touch()
+  expect entry(tab, "Noodle Bar").ends_with("30 7 3") and tab.count(css(".versions li")) == 3
+  expect tab.count(role(:dialog)) == 0
+}
+
+test "a finger and the arrow keys both move a restaurant" {
+  tab = open_tab("/")
+  tab.finger_down(css(".map"), 200.0, 392.0)
+  tab.finger_move(css(".map"), 200.0, 464.0)
+  tab.finger_up()
+  tab.press_in("Noodle Bar, 7 east and 0 north", "left")
+  tab.press("down")
+  tab.press("up")
+  expect entry(tab, "Noodle Bar").ends_with("30 6 1")
+}
