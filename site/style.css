@@ -51,3 +51,8 @@ footer .apart { margin-right: auto; }
   .panel { padding-inline: 0.6rem; }
   .boards { grid-template-columns: minmax(0, 1fr); }
 }
+
+@media print {
+  :root { --paper: white; --background: white; color-scheme: light; }
+  .app { display: none; }
+}

@@ -7,6 +7,7 @@ import ./player { Player }
 import ./restaurant_form { RestaurantDialog }
 import ./restaurant_table { RestaurantTable }
 import ./route_map { RouteMap }
+import ./sheet { PrintButton, Sheet }
 import ./timeline { Legend, Timeline }
 import ./version_list { VersionList }
 
@@ -18,6 +19,7 @@ view Page() {
         <Icon name={icons.plus}/>"Add restaurant"
       </button>
       <button class="ghost" on.click={day_form.open()}><Icon name={icons.clock}/>"Your day"</button>
+      <PrintButton/>
     </header>
     <main>
       <Player/>
@@ -41,4 +43,5 @@ view Page() {
     <DayDialog/>
     <tooltips.Tooltips/>
   </div>
+  <Sheet/>
 }

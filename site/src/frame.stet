@@ -33,7 +33,7 @@ pub fn Frame.new(search: Search, step: Size) -> Frame {
   }
 }
 
-fn of_version(search: Search, step: Size, version: Size) -> Frame {
+pub fn of_version(search: Search, step: Size, version: Size) -> Frame {
   order = search.versions[version].order
   timetable = Timetable(search.day, order.route)
   Frame { step, version, trial: none, order, timetable, before: order.route }

@@ -1,0 +1,93 @@
+// What goes on paper. It's always an accepted version, even while a rejected trial is on the
+// screen. It stays in the page, hidden, so that the browser's own Print command gets it too.
+import fields
+import icons { Icon }
+import extra/data_table { Query, column }
+import ./clock
+import ./day { max_restaurants }
+import ./frame
+import ./map_drawing { Drawing }
+import ./map_layout { height, width }
+import ./planner
+import ./unplaced
+
+live number = planner.shown.version
+live printed = frame.of_version(planner.log, 0, @number)
+
+pub view PrintButton() {
+  <button class="primary" disabled={planner.today.restaurants.is_empty()} on.click={print()}>
+    <Icon name={icons.printer}/>"Print version {@number}"
+  </button>
+}
+
+fn print() {
+  planner.pause()
+  Window.print()
+}
+
+pub view Sheet() {
+  (day, timetable) = (planner.today, @printed.timetable)
+
+  <article class="day-sheet">
+    <h1>"Inspection round, version {@number}"</h1>
+    <p class="summary">
+      "{timetable.visits.size.with_noun("stop", "stops")} and {timetable.driving()} min of driving."
+      if not timetable.visits.is_empty() {
+        " Leave the office at {clock.time(day.leaves_at)}, and be back at "
+        "{clock.time(timetable.back_at)} after a last drive of {timetable.drive_back} min."
+      }
+    </p>
+    <Stops/>
+    <Unplaced/>
+    <svg viewBox="0 0 {width} {height}" role="img" aria-label="The route">
+      <Drawing day={day} frame={@printed}/>
+    </svg>
+  </article>
+}
+
+pub data Stop { stop: Text, drive: Text, arrives: Text, starts: Text, leaves: Text, hours: Text }
+pub Stop is fields.Fields
+
+view Stops() {
+  live stops = List.filled_by(@printed.order.route.size, position => stop_at(position))
+  live columns = [
+    column("stop", "Stop", sortable: false, cell_class: "wrap"),
+    column("drive", "Drive", sortable: false),
+    column("arrives", "Arrive", sortable: false),
+    column("starts", "Start", sortable: false),
+    column("leaves", "Leave", sortable: false),
+    column("hours", "May start", sortable: false, cell_class: "wrap"),
+  ]
+  live table =
+    data_table.table(@stops, row => row.stop, @columns, Query { page_size: max_restaurants })
+
+  <data_table.Table table={@table} label="Stops" empty="This version has no stops." cards={false}/>
+}
+
+fn stop_at(position: Size) -> Stop {
+  visit = @printed.timetable.visits[position]
+  kitchen = planner.today.restaurants[visit.restaurant]
+  Stop {
+    stop: "{position + 1}. {kitchen.name}",
+    drive: "{visit.drive} min",
+    arrives: clock.time(visit.arrives),
+    starts: clock.time(visit.starts),
+    leaves: clock.time(visit.leaves),
+    hours: kitchen.hours_text(),
+  }
+}
+
+view Unplaced() {
+  <h2>"Unplaced stops ({@printed.order.unplaced.size})"</h2>
+  if @printed.order.unplaced.is_empty() { <p>"Every restaurant is on the route."</p> }
+  <ul>
+    for restaurant in @printed.order.unplaced {
+      kitchen = planner.today.restaurants[restaurant]
+      <li>
+        <b>{kitchen.name}</b>
+        " ({kitchen.visit_minutes} min, may start {kitchen.hours_text()}). "
+        {unplaced.reason(planner.today, @printed.order, restaurant).text}
+      </li>
+    }
+  </ul>
+}
