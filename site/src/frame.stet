@@ -1,5 +1,4 @@
-// What the page shows at one step of a search. Step 0 is the empty route, each trial is a step, and
-// a search that has finished has one more for its result.
+// What the page shows at one step of a search.
 import ./order { Order }
 import ./search { Search, Trial }
 import ./timetable { Timetable }
@@ -15,17 +14,12 @@ pub data Frame {
   before: List<Size>,
 }
 
-pub fn last_step(search: Search) -> Size {
-  has_result = search.is_finished() and not search.trials.is_empty()
-  if has_result { search.trials.size + 1 } else { search.trials.size }
-}
-
 pub fn Frame.new(search: Search, step: Size) -> Frame {
-  if step == 0 { return of_version(search, step, 0) }
-  trial = search.trials.get(step - 1) else return of_version(search, step, search.newest())
+  version = search.version_at(step)
+  trial = search.trial_at(step) else return Frame { ..of_version(search, version), step }
   Frame {
     step,
-    version: search.versions.find_where(version => version.step == step) else trial.against,
+    version,
     trial,
     order: trial.order,
     timetable: Timetable(search.day, trial.order.route),
@@ -33,8 +27,8 @@ pub fn Frame.new(search: Search, step: Size) -> Frame {
   }
 }
 
-pub fn of_version(search: Search, step: Size, version: Size) -> Frame {
-  order = search.versions[version].order
+pub fn of_version(search: Search, version: Size) -> Frame {
+  (order, step) = (search.versions[version].order, search.versions[version].step)
   timetable = Timetable(search.day, order.route)
   Frame { step, version, trial: none, order, timetable, before: order.route }
 }

@@ -10,10 +10,11 @@ pub data Story { tone: Tone = :plain, badge: Text, title: Text, detail: Text }
 pub fn Story.new(search: Search, frame: Frame) -> Story {
   if frame.step == 0 { return opening(search.day) }
   trial = frame.trial else return ending(search)
+  move = describe_move(search.day, trial)
   Story {
     tone: if frame.is_rejected() { :rejected } else { :kept },
     badge: if frame.is_rejected() { "Rejected" } else { "Kept" },
-    title: describe_move(search.day, trial),
+    title: if trial.own_from is none { move } else { "Your trial: {move}" },
     detail: explain_verdict(search, frame, trial),
   }
 }
@@ -43,10 +44,12 @@ fn ending(search: Search) -> Story {
     else => "{version.order.unplaced.size} restaurants don't fit anywhere on it."
   }
 
+  // This can happen once she has branched off from an earlier version.
+  better = if search.best() == search.newest() { "" } else { " Version {search.best()} is better." }
   Story {
     badge: "Result",
     title: "Version {search.newest()} makes {stops} in {version.driving} min of driving",
-    detail: "No one reversal or moved visit shortens this route within the hours. {left_out}",
+    detail: "No single reversal or moved visit shortens it within the hours. {left_out}{better}",
   }
 }
 

@@ -22,3 +22,10 @@ pub fn problem(tab: BrowserTab) -> Text { tab.texts(css("form .alert")).join("")
 pub fn entry(tab: BrowserTab, name: Str) -> Text {
   tab.texts(css(".restaurants tbody tr", showing: name)).join("")
 }
+
+pub fn reverse_stretch(tab: BrowserTab, from: Str, to: Str) {
+  tab.click("Reverse a stretch")
+  tab.type("From", from)
+  tab.type("To", to)
+  tab.click("Try it")
+}

@@ -1,6 +1,7 @@
 // The page's state: the search so far, and the step of it that she's looking at.
 import ./day { Day }
 import ./frame { Frame }
+import ./order { Move }
 import ./sample { sample_day }
 import ./search { Search }
 
@@ -10,7 +11,7 @@ pub var is_playing = false
 
 pub live today = @log.day
 pub live shown = Frame(@log, @step)
-pub live last_step = frame.last_step(@log)
+pub live last_step = @log.last_step()
 pub live is_at_end = @log.is_finished() and @step == @last_step
 
 // The old versions may not keep the new day's hours, so the search starts again. If she was looking
@@ -51,6 +52,10 @@ pub fn skip_to_next_version() {
 pub fn skip_to_result() {
   @log.finish()
   go_to(@last_step)
+}
+
+pub fn try_own(move: Move) {
+  if @log.try_own(@step, move) { go_to(@log.trials.size) }
 }
 
 pub fn play_or_pause() {

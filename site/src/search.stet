@@ -9,8 +9,16 @@ import ./verdict { Verdict, improves, is_workable, judge }
 // trial that made it, counting from 1. Both are 0 for the empty route that a search begins with.
 pub data Version { order: Order, driving: Int, parent: Size, step: Size }
 
-// `order` is the result of the move, and `against` is the version that it had to beat.
-pub data Trial { move: Move, order: Order, driving: Int, against: Size, verdict: Verdict }
+// `order` is the result of the move, and `against` is the version that it had to beat. If she
+// made the move herself, `own_from` is the step that she was looking at.
+pub data Trial {
+  move: Move,
+  order: Order,
+  driving: Int,
+  against: Size,
+  verdict: Verdict,
+  own_from: Size?,
+}
 
 // `waiting` has the moves that are still to be tried on the newest version, with the next one last.
 pub type Search {
@@ -57,18 +65,46 @@ pub fn Search.best(self) -> Size {
   best
 }
 
+// Step 0 is the empty route, each trial is a step, and a finished search has one more for its
+// result.
+pub fn Search.last_step(self) -> Size {
+  if @is_finished() and not @trials.is_empty() { @trials.size + 1 } else { @trials.size }
+}
+
+pub fn Search.trial_at(self, step: Size) -> read Trial? {
+  if step == 0 { none } else { @trials.get(step - 1) }
+}
+
+// The version that stands after a step. A rejected trial leaves the one that it failed to beat.
+pub fn Search.version_at(self, step: Size) -> Size {
+  if @versions.find_where(version => version.step == step) is some(made) { return made }
+  @trial_at(step)?.against else @newest()
+}
+
+pub fn Search.order_at(self, step: Size) -> Order {
+  if @trial_at(step) is some(trial) { trial.order } else { @versions[@version_at(step)].order }
+}
+
 // Makes one more trial, unless the search has finished.
 pub fn Search.try_next(edit self) {
   move = @waiting.pop() else return
   order = @versions[@newest()].order.after(move) else panic("The move was made for this order.")
-  @record(move, order, against: @newest())
+  @record(move, order, against: @newest(), own_from: none)
+}
+
+// Tries a move of her own on the order at a step, even a rejected one, so that she can get to a
+// better route by way of worse ones. If it's kept, the search goes on from there.
+pub fn Search.try_own(edit self, step: Size, move: Move) -> Bool {
+  order = @order_at(step).after(move) else return false
+  @record(move, order, against: @version_at(step), own_from: step)
+  true
 }
 
 pub fn Search.finish(edit self) {
   while not @is_finished() { @try_next() }
 }
 
-fn Search.record(edit self, move: Move, take order: Order, against: Size) {
+fn Search.record(edit self, move: Move, take order: Order, against: Size, own_from: Size?) {
   proved require order.count == @day.restaurants.size
 
   // She can always step back, since no version is ever lost or altered.
@@ -83,5 +119,5 @@ fn Search.record(edit self, move: Move, take order: Order, against: Size) {
     @waiting = agenda.moves_to_try(@day, order, is_growing).reversed()
   }
 
-  @trials.push(Trial { move, order, driving, against, verdict: outcome })
+  @trials.push(Trial { move, order, driving, against, verdict: outcome, own_from })
 }

@@ -12,7 +12,7 @@ import ./planner
 import ./unplaced
 
 live number = planner.shown.version
-live printed = frame.of_version(planner.log, 0, @number)
+live printed = frame.of_version(planner.log, @number)
 
 pub view PrintButton() {
   <button class="primary" disabled={planner.today.restaurants.is_empty()} on.click={print()}>

@@ -1,4 +1,19 @@
-.timeline ul { margin: 0; padding: 0; list-style: none; }
+/* The sortable rows lose their cards, so that they line up as one chart. */
+.timeline :global(.sortable) { gap: 0; min-height: 1.7rem; margin: 0; padding: 0; }
+.timeline :global(.sortable-row) { gap: 0; min-height: 0; padding: 0; border: 0; background: var(--paper); }
+.timeline :global(.sortable-row:hover) { background: var(--desk); }
+.timeline :global(.sortable-handle) { width: 1.5rem; min-width: 0; height: 1.6rem; min-height: 0; margin: 0; opacity: 0.6; }
+.ticks, .return { margin-left: 1.5rem; }
+
+.on-route:not(:has(*))::before {
+  content: "No stops yet";
+  padding-left: 1.5rem;
+  border: 1px dashed var(--grid-major);
+  border-radius: 0.3rem;
+  color: var(--muted-foreground);
+  font-size: 0.87rem;
+  line-height: 1.5rem;
+}
 
 h3 {
   margin: 0.35rem 0 0.1rem;
@@ -8,9 +23,22 @@ h3 {
   text-transform: uppercase;
 }
 
+footer {
+  display: flex;
+  flex-wrap: wrap;
+  align-items: center;
+  justify-content: space-between;
+  gap: 0.3rem 1rem;
+  margin-top: 0.4rem;
+  color: var(--muted-foreground);
+  font-size: 0.87rem;
+}
+
 .lane {
+  flex: 1;
+  min-width: 0;
   display: grid;
-  grid-template-columns: 1.3rem 8rem minmax(0, 1fr) 8.6rem;
+  grid-template-columns: 1.3rem 8rem minmax(0, 1fr) 8rem;
   align-items: center;
   gap: 0 0.5rem;
   min-height: 1.7rem;

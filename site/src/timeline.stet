@@ -1,27 +1,58 @@
 // Draws each arrival against the hours in which its kitchen can receive her.
 import icons { Icon }
+import extra/sortable
 import ./clock
 import ./day { Restaurant }
 import ./planner
+import ./reverse_form { ReverseButton }
 import ./time_axis { TimeAxis }
 import ./timetable { Visit }
 
 live axis = TimeAxis(planner.today, planner.shown.timetable)
 
+// The positions of the two lists on the board that rows are dragged on.
+const route_list = 0
+const unplaced_list = 1
+
 pub view Timeline() {
   live order = planner.shown.order
+  live board = sortable.board(
+    [@order.route, @order.unplaced],
+    restaurant => restaurant,
+    restaurant => planner.today.restaurants.get(restaurant)?.name else "",
+    on.move: try_drop(value),
+  )
+
+  task hold_still {
+    run while @board.holding is not none
+
+    planner.pause()
+  }
 
   <div class="timeline">
     <Ticks/>
-    <ul class="on-route" aria-label="Route">
-      for restaurant in @order.route { <li><RestaurantLane restaurant={restaurant}/></li> }
-    </ul>
+    <sortable.Column board={@board} index={route_list} label="Route" class="on-route">
+      view row(restaurant) { <RestaurantLane restaurant={restaurant}/> }
+    </sortable.Column>
     if not @order.route.is_empty() { <ReturnLane/> }
     <h3>"Unplaced ({@order.unplaced.size})"</h3>
-    <ul class="off-route" aria-label="Unplaced">
-      for restaurant in @order.unplaced { <li><RestaurantLane restaurant={restaurant}/></li> }
-    </ul>
+    <sortable.Column board={@board} index={unplaced_list} label="Unplaced" class="off-route">
+      view row(restaurant) { <RestaurantLane restaurant={restaurant}/> }
+    </sortable.Column>
+    <footer>
+      "Think you can do better? Drag a row to try your own order."
+      <ReverseButton/>
+    </footer>
   </div>
+}
+
+fn try_drop(drop: sortable.Move<Size>) {
+  match (drop.from.list == route_list, drop.to.list == route_list) {
+    (true, true) => planner.try_own(:relocate(drop.from.index, drop.to.index))
+    (true, false) => planner.try_own(:leave_out(drop.from.index))
+    (false, true) => planner.try_own(:insert(drop.id, drop.to.index))
+    (false, false) => {}
+  }
 }
 
 pub view Legend() {

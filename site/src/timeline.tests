@@ -1,5 +1,5 @@
 import test_tabs { BrowserTab, css, open_tab }
-import ./page_helpers { route, step, unplaced }
+import ./page_helpers { detail, headline, route, step, unplaced }
 import ./sample { sample_day }
 
 with test_tabs
@@ -38,4 +38,41 @@ test "every step lists every restaurant once" {
   }
 
   expect unplaced(tab) == ["Early Bird Bakery"] and tab.count(css(".lane.late")) == 0
+}
+
+// Lifts a row by its handle, moves it with these keys, and drops it.
+fn move_row(tab: BrowserTab, name: Str, keys: [Str]) {
+  tab.press_in(css(".timeline li button[aria-label*=\"{name}\"]"), "space")
+  for key in keys { tab.press(key) }
+  tab.press("space")
+}
+
+test "she moves a visit herself, and it's judged like any other trial" {
+  tab = open_tab("/")
+  tab.click("Skip to result")
+  tab.drag(css(".who", text: "Golden Wok"), css(".who", text: "Dawn Donuts"))
+  expect headline(tab)
+    == "Rejected Your trial: Move Golden Wok to between the office and Dawn Donuts"
+  expect tab.texts(css(".lane.late")) == ["2 Dawn Donuts 08:46 31 min late"]
+  expect tab.is_visible("Print version 14")
+}
+
+test "she places a restaurant herself, but leaving one out is no improvement" {
+  tab = open_tab("/")
+  move_row(tab, "Early Bird Bakery", ["left"])
+  expect headline(tab) == "Kept Your trial: Drive to Early Bird Bakery and back"
+  move_row(tab, "Early Bird Bakery", ["right"])
+  expect headline(tab) == "Rejected Your trial: Leave out Early Bird Bakery"
+  expect detail(tab)
+    == "This would save 50 min of driving, but it makes fewer stops than version 1."
+  tab.click("Skip to result")
+  expect route(tab).has("Early Bird Bakery")
+}
+
+test "every row's bars line up with the hours above them" {
+  tab = open_tab("/")
+  step(tab, 4)
+  tracks = tab.bounding_boxes(css(".track"))
+  expect tracks.size == 14 and tracks[0].width > 300.0
+  expect tracks.all(track => track.x == tracks[0].x and track.width == tracks[0].width)
 }
