@@ -26,6 +26,7 @@
 
 .masthead { display: flex; flex-wrap: wrap; align-items: center; gap: 0.5rem; padding-block: 0.7rem; }
 .masthead h1 { margin: 0 auto 0 0; font-size: 1.45rem; }
+.tools { display: flex; flex-wrap: wrap; gap: 0.25rem; }
 
 .panel {
   min-width: 0;

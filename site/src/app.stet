@@ -1,25 +1,20 @@
-import icons { Icon }
 import widgets/tooltips
 import ./banner { Banner }
 import ./day_form { DayDialog }
-import ./planner
 import ./player { Player }
 import ./restaurant_form { RestaurantDialog }
 import ./restaurant_table { RestaurantTable }
 import ./route_map { RouteMap }
-import ./sheet { PrintButton, Sheet }
+import ./sheet { Sheet }
 import ./timeline { Legend, Timeline }
+import ./toolbar { Toolbar }
 import ./version_list { VersionList }
 
 view Page() {
   <div class="app">
     <header class="masthead">
       <h1>"Untangling an Inspection Round"</h1>
-      <button class="ghost" on.click={restaurant_form.open_new(planner.today.free_spot())}>
-        <Icon name={icons.plus}/>"Add restaurant"
-      </button>
-      <button class="ghost" on.click={day_form.open()}><Icon name={icons.clock}/>"Your day"</button>
-      <PrintButton/>
+      <Toolbar/>
     </header>
     <main>
       <Player/>

@@ -1,4 +1,5 @@
 // An order of visits, and the moves that change one. It knows nothing of places or times.
+import json { Json }
 
 // The numbers in a move are positions on the route, apart from `restaurant`. A stretch includes
 // both of its ends, and `to` is where the visit is once it has been moved.
@@ -7,6 +8,8 @@ pub type Move =
   | reverse(first: Size, last: Size)
   | relocate(from: Size, to: Size)
   | leave_out(at: Size)
+
+pub Move is Json
 
 // A restaurant is known by its position in the day's list, which has `count` of them.
 pub type Order {

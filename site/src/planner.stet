@@ -1,12 +1,18 @@
 // The page's state: the search so far, and the step of it that she's looking at.
+import storage
+import extra/undo
 import ./day { Day }
 import ./frame { Frame }
 import ./order { Move }
 import ./sample { sample_day }
-import ./search { Search }
+import ./saved { Saved }
 
-pub var log = Search(sample_day)
-var step: Size = 0
+live stored =
+  storage.slot("round", Saved { day: sample_day }, on.outside_change: follow_other_tab())
+
+pub var log = @stored.value.replay()
+var step: Size = min(@stored.value.step, @log.last_step())
+pub var history = undo.History<Saved>.new()
 pub var is_playing = false
 
 pub live today = @log.day
@@ -19,10 +25,49 @@ pub live is_at_end = @log.is_finished() and @step == @last_step
 pub fn change_day(day: Day) {
   if day == @today { return }
   wants_result = @is_at_end and @step > 0
-  go_to(0)
-  @log = Search(day)
+  replace_round(Saved { day })
   if wants_result { skip_to_result() }
 }
+
+pub fn replace_round(round: Saved) {
+  @history.record(Saved(@log, @step))
+  restore(round)
+  save()
+}
+
+pub fn undo_change() {
+  var round = Saved(@log, @step)
+  if @history.undo(edit round) { restore(round) }
+  save()
+}
+
+pub fn redo_change() {
+  var round = Saved(@log, @step)
+  if @history.redo(edit round) { restore(round) }
+  save()
+}
+
+// This doesn't save, or the two tabs would echo each other. Undo would erase the other's work.
+fn follow_other_tab() {
+  @history.clear()
+  restore(@stored.value)
+}
+
+// A frozen tab misses what others save, and its next step would then write over that.
+task catch_up_on_waking {
+  loop {
+    await Window.wait_for(["visibilitychange", "pageshow", "focus"])
+    @stored.read_again()
+  }
+}
+
+fn restore(round: Saved) {
+  pause()
+  @log = round.replay()
+  @step = min(round.step, @last_step)
+}
+
+fn save() { @stored.set(Saved(@log, @step)) }
 
 pub fn remove_restaurant(name: Str) {
   change_day(Day { ..@today, restaurants: @today.restaurants.filter(other => other.name != name) })
@@ -34,6 +79,7 @@ pub fn pause() { @is_playing = false }
 pub fn go_to(wanted: Int) {
   pause()
   @step = wanted.clamp(0, @last_step)
+  save()
 }
 
 pub fn step_back() { go_to(@step - 1) }

@@ -1,0 +1,59 @@
+import test_tabs { css, open_blank_tab, open_tab, wait }
+import ./page_helpers { headline, reverse_stretch, route, unplaced }
+
+with test_tabs
+
+test "a reload, or undoing a change, brings back her versions and her place" {
+  tab = open_tab("/")
+  tab.click("Skip to result")
+  tab.click("Version 11: 11 stops, 167 min of driving")
+  reverse_stretch(tab, "10. Golden Wok", "11. Noodle Bar")
+  tab.click("Version 12: 11 stops, 151 min of driving")
+  before = tab.texts(css("main"))
+  tab.reload()
+  expect tab.texts(css("main")) == before and tab.is_disabled("Undo")
+  tab.click("Remove Golden Wok")
+  expect tab.count(css(".versions li")) == 1
+  tab.click("Undo")
+  expect tab.texts(css("main")) == before
+  tab.click("Redo")
+  tab.reload()
+  expect unplaced(tab).size == 11
+}
+
+test "a tab that's playing follows another's change, and doesn't write over it" {
+  (first, second) = (open_tab("/"), open_tab("/"))
+  first.click("Remove Luigi's")
+  first.click("Play")
+  second.click("Remove Golden Wok")
+  wait(5s)
+  for tab in [first, second] { expect route(tab).is_empty() and unplaced(tab).size == 10 }
+  expect first.is_disabled("Undo")
+}
+
+test "an open form still changes the right restaurant after another tab removes one" {
+  (first, second) = (open_tab("/"), open_tab("/"))
+  first.click("Edit Noodle Bar")
+  first.type("Name", "Ramen Bar")
+  second.click("Remove Early Bird Bakery")
+  first.click("Save")
+  expect unplaced(second)[..2] == ["Ramen Bar", "Rosa's Tacos"]
+}
+
+test "a tab that slept through a change catches up when it's shown" {
+  tab = open_tab("/")
+  tab.hide()
+  tab.store(:local, "round", `{"day":{}}`, is_heard: false)
+  tab.show()
+  expect headline(tab) == "Start No restaurants yet"
+}
+
+test "the page works with storage that's damaged and full" {
+  tab = open_blank_tab()
+  tab.store(:local, "round", `{"day":{"leaves_at":900,"back_by":10}}`)
+  tab.visit("/")
+  tab.set_storage_full(true)
+  tab.click("Remove Golden Wok")
+  tab.click("Next trial")
+  expect route(tab).size == 1 and unplaced(tab).size == 10
+}

@@ -1,0 +1,34 @@
+// The buttons at the top of the page.
+import icons { Icon }
+import ./day_form
+import ./planner
+import ./restaurant_form
+import ./sheet { PrintButton }
+
+pub view Toolbar() {
+  <div class="tools">
+    <button class="ghost" on.click={restaurant_form.open_new(planner.today.free_spot())}>
+      <Icon name={icons.plus}/>"Add restaurant"
+    </button>
+    <button class="ghost" on.click={day_form.open()}><Icon name={icons.clock}/>"Your day"</button>
+    <button
+      class="icon ghost"
+      aria-label="Undo"
+      data-tip="Undo a change to the day"
+      disabled={not planner.history.can_undo()}
+      on.click={planner.undo_change()}
+    >
+      <Icon name={icons.undo_2}/>
+    </button>
+    <button
+      class="icon ghost"
+      aria-label="Redo"
+      data-tip="Redo"
+      disabled={not planner.history.can_redo()}
+      on.click={planner.redo_change()}
+    >
+      <Icon name={icons.redo_2}/>
+    </button>
+    <PrintButton/>
+  </div>
+}
