@@ -1,3 +1,4 @@
+import widgets/toasts
 import widgets/tooltips
 import ./banner { Banner }
 import ./day_form { DayDialog }
@@ -36,6 +37,7 @@ view Page() {
     </main>
     <RestaurantDialog/>
     <DayDialog/>
+    <toasts.ToastList/>
     <tooltips.Tooltips/>
   </div>
   <Sheet/>

@@ -54,6 +54,14 @@ pub fn Draft.applied_to(self, take day: Day) -> Day {
   day
 }
 
+// Fails unless each of a day's restaurants would get through the form.
+pub fn check_restaurants(day: Day) {
+  var checked = Day { ..day, restaurants: [] }
+  for restaurant in day.restaurants {
+    checked = Draft { ..Draft.from_restaurant(restaurant), replaces: none }.applied_to(checked)
+  }
+}
+
 fn Draft.checked_name(self, others: [Restaurant]) -> Text {
   name = unicode.trim(@name)
   if name.is_empty() { refuse("Give the restaurant a name.") }
@@ -77,6 +85,7 @@ fn Draft.checked_spot(self, office: Spot, others: [Restaurant]) -> Spot {
 }
 
 fn Draft.checked_hours(self) -> List<Period> {
+  if @hours.is_empty() { refuse("Say when the kitchen can receive you.") }
   var hours = List<Period>()
   for period in @hours {
     from = clock.parse(period.from) else refuse("Fill in both ends of each period.")

@@ -5,6 +5,7 @@ import extra/data_table { Query, column }
 import ./day { max_restaurants }
 import ./planner
 import ./restaurant_form
+import ./rounds { FileButtons }
 
 pub data Entry { position: Size, name: Text, hours: Text, minutes: Int, east: Int, north: Int }
 pub Entry is fields.Fields
@@ -29,7 +30,7 @@ pub view RestaurantTable() {
   )
 
   <section class="panel restaurants">
-    <header><h2>"Restaurants"</h2></header>
+    <header><h2>"Restaurants"</h2><FileButtons/></header>
     <data_table.Table
       table={@table}
       label="Restaurants"

@@ -3,10 +3,12 @@ import icons { Icon }
 import ./day_form
 import ./planner
 import ./restaurant_form
+import ./rounds { NewRoundButton }
 import ./sheet { PrintButton }
 
 pub view Toolbar() {
   <div class="tools">
+    <NewRoundButton/>
     <button class="ghost" on.click={restaurant_form.open_new(planner.today.free_spot())}>
       <Icon name={icons.plus}/>"Add restaurant"
     </button>
