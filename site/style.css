@@ -23,6 +23,7 @@
 
 .app { max-width: 96rem; margin-inline: auto; padding: 0 1.25rem 3rem; }
 .app main { display: grid; grid-template-columns: minmax(0, 1fr); gap: 0.75rem; }
+.app > footer { margin-top: 1rem; color: var(--muted-foreground); font-size: 0.87rem; }
 
 .masthead { display: flex; flex-wrap: wrap; align-items: center; gap: 0.5rem; padding-block: 0.7rem; }
 .masthead h1 { margin: 0 auto 0 0; font-size: 1.45rem; }

@@ -2,6 +2,7 @@ import widgets/toasts
 import widgets/tooltips
 import ./banner { Banner }
 import ./day_form { DayDialog }
+import ./keys { KeysHelp }
 import ./player { Player }
 import ./restaurant_form { RestaurantDialog }
 import ./restaurant_table { RestaurantTable }
@@ -12,6 +13,13 @@ import ./toolbar { Toolbar }
 import ./version_list { VersionList }
 
 view Page() {
+  <div on.keydown={keys.press(event)}>
+    <Screen/>
+    <Sheet/>
+  </div>
+}
+
+view Screen() {
   <div class="app">
     <header class="masthead">
       <h1>"Untangling an Inspection Round"</h1>
@@ -20,25 +28,29 @@ view Page() {
     <main>
       <Player/>
       <Banner/>
-      <div class="boards">
-        <section class="panel">
-          <header>
-            <h2>"Map"</h2><small>"Click to add a restaurant. Drag one to move it."</small>
-          </header>
-          <RouteMap/>
-        </section>
-        <section class="panel">
-          <header><h2>"Arrivals and permitted hours"</h2><Legend/></header>
-          <Timeline/>
-        </section>
-      </div>
+      <Boards/>
       <VersionList/>
       <RestaurantTable/>
     </main>
+    <footer>"Your round is kept in this browser, and isn't sent anywhere. "<KeysHelp/></footer>
     <RestaurantDialog/>
     <DayDialog/>
     <toasts.ToastList/>
     <tooltips.Tooltips/>
   </div>
-  <Sheet/>
+}
+
+view Boards() {
+  <div class="boards">
+    <section class="panel">
+      <header>
+        <h2>"Map"</h2><small>"Click to add a restaurant. Drag one to move it."</small>
+      </header>
+      <RouteMap/>
+    </section>
+    <section class="panel">
+      <header><h2>"Arrivals and permitted hours"</h2><Legend/></header>
+      <Timeline/>
+    </section>
+  </div>
 }
