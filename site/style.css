@@ -18,11 +18,12 @@
 }
 
 @media screen {
+  html { scroll-padding-top: 8rem; }
   html, body { background: var(--desk); }
 }
 
 .app { max-width: 96rem; margin-inline: auto; padding: 0 1.25rem 3rem; }
-.app main { display: grid; grid-template-columns: minmax(0, 1fr); gap: 0.75rem; }
+.app main { display: grid; grid-template-columns: minmax(0, 1fr); gap: 0.6rem; }
 .app > footer { margin-top: 1rem; color: var(--muted-foreground); font-size: 0.87rem; }
 
 .masthead { display: flex; flex-wrap: wrap; align-items: center; gap: 0.5rem; padding-block: 0.7rem; }
@@ -30,6 +31,7 @@
 .tools { display: flex; flex-wrap: wrap; gap: 0.25rem; }
 
 .panel {
+  --background: var(--paper);
   min-width: 0;
   padding: 0.7rem 1rem;
   border: 1px solid var(--grid-major);
@@ -37,21 +39,35 @@
   background: var(--paper);
 }
 
-.panel > header { display: flex; flex-wrap: wrap; align-items: center; gap: 0.25rem 0.75rem; min-height: 1.9rem; }
-.panel > header h2 { margin: 0 auto 0 0; font-size: 1.05rem; }
-.panel > header small { color: var(--muted-foreground); }
+.panel header { display: flex; flex-wrap: wrap; align-items: center; gap: 0.25rem 0.75rem; min-height: 1.9rem; }
+.panel header h2 { margin: 0 auto 0 0; font-size: 1.05rem; }
+.panel header small { color: var(--muted-foreground); }
 
-.boards { display: grid; grid-template-columns: minmax(0, 5fr) minmax(0, 7fr); gap: 0.75rem; }
+.boards { display: grid; grid-template-columns: minmax(0, 44fr) minmax(0, 56fr); gap: 0.6rem; }
+
+/* With many restaurants the timeline is the taller, and the map stays in view beside it. */
+.beside { position: sticky; top: 5rem; }
+
+.legend { display: flex; flex-wrap: wrap; gap: 0 0.8rem; color: var(--muted-foreground); font-size: 0.78rem; }
+.legend span { display: flex; align-items: center; gap: 0.3rem; }
 
 .fields { display: grid; grid-auto-columns: minmax(0, 1fr); grid-auto-flow: column; align-items: end; gap: 0.75rem; }
 .period { display: flex; align-items: center; gap: 0.5rem; }
 .fields input, .period input { width: 100%; min-width: 0; }
+.row-actions { display: inline-flex; }
+.row-actions button { margin: 0; }
 footer .apart { margin-right: auto; }
 
 @media (max-width: 60rem) {
   .app { padding-inline: 0.6rem; }
   .panel { padding-inline: 0.6rem; }
   .boards { grid-template-columns: minmax(0, 1fr); }
+}
+
+@media (max-width: 26rem) {
+  .period { gap: 0.3rem; }
+  .period input { padding-inline: 0.4rem; }
+  .period input::-webkit-calendar-picker-indicator { display: none; }
 }
 
 @media print {

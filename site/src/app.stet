@@ -6,7 +6,7 @@ import ./keys { KeysHelp }
 import ./player { Player }
 import ./restaurant_form { RestaurantDialog }
 import ./restaurant_table { RestaurantTable }
-import ./route_map { RouteMap }
+import ./route_map { MapLegend, RouteMap }
 import ./sheet { Sheet }
 import ./timeline { Legend, Timeline }
 import ./toolbar { Toolbar }
@@ -42,11 +42,14 @@ view Screen() {
 
 view Boards() {
   <div class="boards">
-    <section class="panel">
-      <header>
-        <h2>"Map"</h2><small>"Click to add a restaurant. Drag one to move it."</small>
-      </header>
-      <RouteMap/>
+    <section class="panel" aria-label="Map">
+      <div class="beside">
+        <header>
+          <h2>"Map"</h2><small>"Click to add a restaurant. Drag one to move it."</small>
+        </header>
+        <RouteMap/>
+        <MapLegend/>
+      </div>
     </section>
     <section class="panel">
       <header><h2>"Arrivals and permitted hours"</h2><Legend/></header>

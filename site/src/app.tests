@@ -17,3 +17,13 @@ test "the map numbers the stops as they go in" {
   tab.click("Skip to result")
   expect tab.count(css(".map .marker.unplaced")) == 1 and tab.is_disabled("Next trial")
 }
+
+test "it fits a phone" {
+  tab = open_tab("/")
+  tab.resize(360, 760)
+  tab.click("Skip to result")
+  expect not tab.overflows_horizontally(css("html"))
+    and not tab.overflows_horizontally(css(".player"))
+  tab.click("Edit Noodle Bar")
+  expect not tab.overflows_horizontally(css("dialog"))
+}

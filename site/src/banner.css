@@ -12,7 +12,7 @@
 
 /* The text has room for its longest usual case, so that the page stays still as the search plays. */
 .story { flex: 1; min-width: 0; min-height: 4.4rem; overflow-wrap: anywhere; }
-h2 { margin: 0 0 0.2rem; font-size: 1.1rem; }
+h2 { margin: 0 0 0.2rem; font-size: 1.1rem; text-wrap: wrap; }
 p { margin: 0; line-height: 1.35; }
 
 .verdict {

@@ -21,7 +21,12 @@ pub view Banner() {
         <dt>"Stops"</dt>
         <dd>"{@timetable.visits.size} "<small>"of {planner.today.restaurants.size}"</small></dd>
       </div>
-      <div><dt>"Back at"</dt><dd>{clock.time(@timetable.back_at)}</dd></div>
+      <div>
+        <dt>"Back at"</dt>
+        <dd>
+          if @timetable.visits.is_empty() { "–" } else { {clock.time(@timetable.back_at)} }
+        </dd>
+      </div>
     </dl>
   </section>
 }

@@ -29,3 +29,10 @@ text { text-anchor: middle; dominant-baseline: central; }
 .marker.unplaced circle { fill: var(--paper); stroke: var(--route); }
 .marker.late circle { fill: var(--late); }
 .marker .halo { opacity: 0.25; stroke: none; }
+
+@media (prefers-reduced-motion: no-preference) {
+  .leg.added line { stroke-dasharray: 760; animation: draw 0.5s ease-in; }
+}
+
+/* The longest drive, from corner to corner, is 720 units. */
+@keyframes draw { from { stroke-dashoffset: 760; } }

@@ -53,7 +53,8 @@ pub view Player() {
 
 view PlayButton() {
   <button
-    class="primary play"
+    class="play"
+    class.primary={not planner.is_at_end}
     disabled={planner.today.restaurants.is_empty()}
     on.click={planner.play_or_pause()}
   >

@@ -60,18 +60,20 @@ fn entry_at(position: Size) -> Entry {
 }
 
 view Actions(entry: Entry) {
-  <button
-    class="icon ghost small"
-    aria-label="Edit {entry.name}"
-    on.click={restaurant_form.open(entry.position)}
-  >
-    <Icon name={icons.pencil}/>
-  </button>
-  <button
-    class="icon ghost small"
-    aria-label="Remove {entry.name}"
-    on.click={planner.remove_restaurant(entry.name)}
-  >
-    <Icon name={icons.trash_2}/>
-  </button>
+  <span class="row-actions">
+    <button
+      class="icon ghost small"
+      aria-label="Edit {entry.name}"
+      on.click={restaurant_form.open(entry.position)}
+    >
+      <Icon name={icons.pencil}/>
+    </button>
+    <button
+      class="icon ghost small"
+      aria-label="Remove {entry.name}"
+      on.click={planner.remove_restaurant(entry.name)}
+    >
+      <Icon name={icons.trash_2}/>
+    </button>
+  </span>
 }

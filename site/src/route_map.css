@@ -4,3 +4,10 @@
 .handle { fill: transparent; stroke-width: 3; outline: none; cursor: grab; }
 .handle:hover, .handle:focus-visible { stroke: var(--office); }
 .dragging, .dragging .handle { cursor: grabbing; }
+
+.legend { justify-content: center; margin-top: 0.6rem; }
+.legend i { width: 1.3rem; }
+.same { border-top: 2px solid var(--route); }
+.new { border-top: 3px solid var(--kept); }
+.new.failed { border-color: var(--late); }
+.old { border-top: 2px dotted var(--muted-foreground); }

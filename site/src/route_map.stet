@@ -62,8 +62,7 @@ pub view RouteMap() {
     class="map"
     class.dragging={@drag is not none}
     viewBox="0 0 {width} {height}"
-    role="group"
-    aria-label="Map"
+    role="presentation"
     on.pointerdown={press(event)}
     on.pointermove={follow(event)}
     on.pointerup={release(event)}
@@ -86,6 +85,14 @@ pub view RouteMap() {
       <Handle name={restaurant.name} place={:restaurant(Size(i))} spot={restaurant.spot}/>
     }
   </svg>
+}
+
+pub view MapLegend() {
+  <div class="legend" aria-hidden="true">
+    <span><i class="same"></i>"Route"</span>
+    <span><i class="new" class.failed={planner.shown.is_rejected()}></i>"Added by the trial"</span>
+    <span><i class="old"></i>"Dropped by the trial"</span>
+  </div>
 }
 
 // Lies over a marker, so that the keys can move it or open its form.

@@ -15,7 +15,11 @@ live number = planner.shown.version
 live printed = frame.of_version(planner.log, @number)
 
 pub view PrintButton() {
-  <button class="primary" disabled={planner.today.restaurants.is_empty()} on.click={print()}>
+  <button
+    class.primary={planner.is_at_end}
+    disabled={planner.today.restaurants.is_empty()}
+    on.click={print()}
+  >
     <Icon name={icons.printer}/>"Print version {@number}"
   </button>
 }
@@ -52,7 +56,7 @@ view Stops() {
   live stops = List.filled_by(@printed.order.route.size, position => stop_at(position))
   live columns = [
     column("stop", "Stop", sortable: false, cell_class: "wrap"),
-    column("drive", "Drive", sortable: false),
+    column("drive", "Drive", sortable: false, width: 72),
     column("arrives", "Arrive", sortable: false),
     column("starts", "Start", sortable: false),
     column("leaves", "Leave", sortable: false),

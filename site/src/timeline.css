@@ -2,7 +2,7 @@
 .timeline :global(.sortable) { gap: 0; min-height: 1.7rem; margin: 0; padding: 0; }
 .timeline :global(.sortable-row) { gap: 0; min-height: 0; padding: 0; border: 0; background: var(--paper); }
 .timeline :global(.sortable-row:hover) { background: var(--desk); }
-.timeline :global(.sortable-handle) { width: 1.5rem; min-width: 0; height: 1.6rem; min-height: 0; margin: 0; opacity: 0.6; }
+.timeline :global(.sortable-handle) { width: 1.5rem; min-width: 0; height: 1.6rem; min-height: 0; margin: 0; padding: 0.2rem 0.42rem; opacity: 0.6; }
 .ticks, .return { margin-left: 1.5rem; }
 
 .on-route:not(:has(*))::before {
@@ -90,8 +90,6 @@ footer {
 .track .arrival { translate: -50% -50%; }
 .late .arrival, .late .drive { border-color: var(--late); }
 
-.legend { display: flex; flex-wrap: wrap; gap: 0 0.8rem; color: var(--muted-foreground); font-size: 0.78rem; }
-.legend span { display: flex; align-items: center; gap: 0.3rem; }
 .legend i:not(.arrival) { width: 1rem; max-height: 0.8rem; }
 
 @media (prefers-reduced-motion: no-preference) {

@@ -9,6 +9,7 @@ path { fill: currentColor; }
 path.rejected { opacity: 0.45; }
 .kept { color: var(--kept); }
 .rejected { color: var(--late); }
+.standing { fill: none; stroke: var(--route); stroke-width: 1.5; vector-effect: non-scaling-stroke; }
 .cursor { fill: var(--grid); stroke: var(--route); stroke-width: 1.5; vector-effect: non-scaling-stroke; }
 
 input { position: absolute; inset: 0 auto 0 0; height: 100%; min-width: 0; margin: 0; opacity: 0; cursor: ew-resize; }

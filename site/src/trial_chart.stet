@@ -14,9 +14,12 @@ pub view TrialChart() {
     <div class="chart">
       // The picture is upside down, so that a bar's height is its minutes.
       <svg viewBox="0 0 {@slots} {@tallest}" preserveAspectRatio="none" aria-hidden="true">
-        <rect class="cursor" x={planner.shown.step} width="1" height={@tallest}/>
+        if planner.last_step > 0 {
+          <rect class="cursor" x={planner.shown.step} width="1" height={@tallest}/>
+        }
         <path class="rejected" d={bars(planner.log, are_kept: false)}/>
         <path class="kept" d={bars(planner.log, are_kept: true)}/>
+        <path class="standing" d={standing_line(planner.log)}/>
       </svg>
       if planner.log.trials.is_empty() {
         <p>"Each trial will leave a bar here, as tall as its driving."</p>
@@ -37,11 +40,11 @@ pub view TrialChart() {
         if planner.shown.trial is none {
           {planner.log.trials.size.with_noun("trial", "trials")}
         } else {
-          "Trial {planner.shown.step}"
+          "Trial {planner.shown.step.with_commas()}"
         }
       </b>
       <span class="kept">"{@kept} kept"</span>
-      <span class="rejected">"{planner.log.trials.size - @kept} rejected"</span>
+      <span class="rejected">"{(planner.log.trials.size - @kept).with_commas()} rejected"</span>
     </p>
   </div>
 }
@@ -51,6 +54,23 @@ fn bars(search: Search, are_kept: Bool) -> Text {
   var path = ""
   for i, trial in search.trials {
     if (trial.verdict == :kept) == are_kept { path.add("M{i + 1}.2 0v{trial.driving}h.6V0z") }
+  }
+
+  path
+}
+
+// The driving of the version that stands after each trial. A red bar that ends below this line is a
+// shorter order that failed.
+fn standing_line(search: Search) -> Text {
+  var path = "M1 0"
+  for trial in search.trials {
+    driving = if trial.verdict == :kept {
+      trial.driving
+    } else {
+      search.versions[trial.against].driving
+    }
+
+    path.add("V{driving}h1")
   }
 
   path

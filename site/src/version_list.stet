@@ -8,7 +8,7 @@ pub view VersionList() {
   <section class="panel">
     <header>
       <h2>"Versions"</h2>
-      <small>"Each of these keeps every kitchen's hours. Step back to any that you prefer."</small>
+      <small>"Step back to any"</small>
     </header>
     <ol class="versions">
       for number in 0..planner.log.versions.size { <li><VersionButton number={number}/></li> }
