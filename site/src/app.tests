@@ -1,4 +1,9 @@
+import json
 import test_tabs { css, open_tab }
+import ./day { Day }
+import ./helpers { at, kitchen }
+import ./page_helpers { headline }
+import ./saved { Saved }
 
 with test_tabs
 
@@ -26,4 +31,41 @@ test "it fits a phone" {
     and not tab.overflows_horizontally(css(".player"))
   tab.click("Edit Noodle Bar")
   expect not tab.overflows_horizontally(css("dialog"))
+}
+
+// Thirty restaurants whose hours have nothing to do with where they are. More of them fit than a
+// data table has on a page by default.
+fn crowded_day() -> Day {
+  restaurants = List.filled_by(30, i => {
+    hour = 6 + i * 5 % 13
+    kitchen(
+      "Kitchen {i}",
+      i * 7 % 25,
+      i * 11 % 19,
+      hours: "{hour.zero_pad(2)}:00-{(hour + 4).zero_pad(2)}:00",
+    )
+  })
+
+  Day { leaves_at: at("06:00"), back_by: at("23:00"), restaurants }
+}
+
+test "the largest round is planned and printed in full, and takes no more" {
+  set_time_limit(120s)
+  tab = open_tab("/")
+  tab.store(:local, "round", json.encode(Saved { day: crowded_day() }))
+  tab.click("Skip to result")
+  expect headline(tab) == "Result Version 35 makes 29 stops in 457 min of driving"
+  expect tab.count(css(".timeline li")) == 30 and tab.count(css(".restaurants tbody tr")) == 30
+  tab.click("Add restaurant")
+  tab.click("Save")
+  expect tab.is_visible("A round can have 30 restaurants at most.")
+  tab.set_printing(true)
+  expect tab.count(css(".day-sheet tbody tr")) == 29 and tab.count(css(".day-sheet li")) == 1
+}
+
+test "nothing that she presses at random breaks the page" {
+  set_time_limit(180s)
+  tab = open_tab("/")
+  tab.click("Skip to result")
+  tab.run_random_steps(80)
 }
