@@ -87,6 +87,10 @@ pub fn Search.order_at(self, step: Size) -> Order {
 
 // Makes one more trial, unless the search has finished.
 pub fn Search.try_next(edit self) {
+  // Letting the search go on never leaves her with a worse route than she had.
+  claim @versions.size == old @versions.size
+    or improves(@day, old @versions[@newest()].order.route, @versions[@newest()].order.route)
+
   move = @waiting.pop() else return
   order = @versions[@newest()].order.after(move) else panic("The move was made for this order.")
   @record(move, order, against: @newest(), own_from: none)
