@@ -1,5 +1,5 @@
 import test_tabs { css, open_tab }
-import ./page_helpers { detail, figures, problem, step, unplaced }
+import ./page_helpers { detail, figures, headline, problem, step, unplaced }
 
 with test_tabs
 
@@ -27,5 +27,5 @@ test "a day that's too short for any visit leaves everything unplaced" {
   expect detail(tab).ends_with("but you'd be back at 09:39, 69 min after your day ends.")
   expect tab.texts(css(".lane.late")) == ["Back at the office 09:39 69 min late"]
   tab.click("Skip to result")
-  expect unplaced(tab).size == 12
+  expect unplaced(tab).size == 12 and headline(tab) == "Result No visit fits in your day"
 }

@@ -37,6 +37,14 @@ fn opening(day: Day) -> Story {
 
 fn ending(search: Search) -> Story {
   version = search.versions[search.newest()]
+  if version.order.route.is_empty() {
+    return Story {
+      badge: "Result",
+      title: "No visit fits in your day",
+      detail: "Check each kitchen's hours, and your own under Your day.",
+    }
+  }
+
   stops = version.order.route.size.with_noun("stop", "stops")
   left_out = match version.order.unplaced[..] {
     [] => "Every restaurant is on the route."

@@ -1,6 +1,7 @@
 // The page's state: the search so far, and the step of it that she's looking at.
 import storage
 import extra/undo
+import widgets/toasts
 import ./day { Day }
 import ./frame { Frame }
 import ./order { Move }
@@ -71,6 +72,7 @@ fn save() { @stored.set(Saved(@log, @step)) }
 
 pub fn remove_restaurant(name: Str) {
   change_day(Day { ..@today, restaurants: @today.restaurants.filter(other => other.name != name) })
+  toasts.show("{name} has been removed. Undo brings it back.")
 }
 
 pub fn pause() { @is_playing = false }

@@ -75,6 +75,18 @@ test "she removes a period, and then restaurants" {
   tab.click("Edit Noodle Bar")
   tab.click("Remove")
   tab.click("Remove Dawn Donuts")
+  expect tab.is_visible("Dawn Donuts has been removed. Undo brings it back.")
   names = route(tab) + unplaced(tab)
   expect names.size == 10 and not names.has("Noodle Bar") and not names.has("Dawn Donuts")
+}
+
+test "a number that's out of range isn't saved" {
+  tab = open_tab("/")
+  for (field, text) in [("Blocks east", "25"), ("Blocks north", "-1"), ("Visit (minutes)", "0")] {
+    tab.click("Edit Noodle Bar")
+    tab.type(field, text)
+    tab.click("Save")
+    tab.click("Cancel")
+    expect entry(tab, "Noodle Bar").ends_with("30 7 3")
+  }
 }
