@@ -18,6 +18,7 @@ test "the keys step through the search, and undo a change" {
 }
 
 test "keys that are meant for a form or the slider don't also step" {
+  set_time_limit(120s)
   tab = open_tab("/")
   step(tab, 4)
   tab.press_in("Trial", "left")

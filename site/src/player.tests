@@ -35,6 +35,7 @@ test "the chart has a bar for each trial, and its slider moves among them" {
   expect tab.attribute(css("path.rejected"), "d") == "M4.2 0v53h.6V0z"
   expect tab.attribute(css("path.standing"), "d") == "M1 0V18h1V35h1V42h1V42h1"
   expect tab.texts(css(".versions [aria-pressed=true] > *")) == ["v3 · 3 stops", "42 min"]
+  expect tab.attribute(css(".cursor"), "x") == "4"
   tab.type("Trial", "2")
   expect route(tab) == ["Golden Wok", "Noodle Bar"]
 }

@@ -16,7 +16,10 @@ fn carry(tab: BrowserTab, corners: [(Int, Int)]) {
 
 test "the lines join the right corners" {
   tab = open_tab("/")
-  step(tab, 3)
+  step(tab, 1)
+  arrow = tab.attribute(css(".map .driven:has([x1='248']) path"), "transform") else ""
+  expect arrow.contains("rotate(116.5")  // That's down and to the left, toward Noodle Bar.
+  step(tab, 2)
   ends =
     ["x1", "y1", "x2", "y2"].map(name => tab.attribute(css(".map .dropped line"), name) else "")
   expect ends == ["248", "296", "104", "272"]  // That's from the office to Golden Wok.
@@ -71,4 +74,13 @@ test "a finger and the arrow keys both move a restaurant" {
   tab.press("down")
   tab.press("up")
   expect entry(tab, "Noodle Bar").ends_with("30 6 1")
+}
+
+test "a drop doesn't write over a change that was made during the drag" {
+  tab = open_tab("/")
+  tab.press_in("Luigi's, 14 east and 2 north", "up")
+  carry(tab, [(12, 4)])
+  tab.press("ctrl+z")
+  tab.pointer_up()
+  expect entry(tab, "Luigi's").ends_with("30 14 2") and entry(tab, "Noodle Bar").ends_with("30 7 3")
 }

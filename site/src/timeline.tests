@@ -26,6 +26,8 @@ test "a failed trial draws its arrivals against the permitted hours" {
   expect style_of(tab, "{tacos} .wait") == "left: 2.67%; right: 95%;"
   expect style_of(tab, "{tacos} .visit") == "left: 5%; right: 90.83%;"
   expect style_of(tab, ".late .overdue") == "left: 2.5%; right: 89.67%;"
+  expect style_of(tab, ".return .drive") == "left: 28%; right: 70.5%;"
+  expect style_of(tab, ".return .permitted") == "left: 0%; right: 10%;"
 }
 
 test "every step lists every restaurant once" {
@@ -67,6 +69,16 @@ test "she places a restaurant herself, but leaving one out is no improvement" {
     == "This would save 50 min of driving, but it makes fewer stops than version 1."
   tab.click("Skip to result")
   expect route(tab).has("Early Bird Bakery")
+}
+
+test "a restaurant goes in where she drops it, and she's told if that ends up worse" {
+  tab = open_tab("/")
+  tab.click("Skip to result")
+  tab.click("Version 1: 1 stop, 18 min of driving")
+  move_row(tab, "Early Bird Bakery", ["left", "down"])
+  expect route(tab) == ["Noodle Bar", "Early Bird Bakery"]
+  tab.click("Skip to result")
+  expect detail(tab).ends_with("Version 14 is better.")
 }
 
 test "every row's bars line up with the hours above them" {
