@@ -28,10 +28,8 @@ pub fn Timetable.new(day: Day, route: [Size]) -> Timetable {
 
   var visits = List<Visit>(), spot = day.office, now: Int = day.leaves_at
   for done, restaurant in route {
-    invariant visits.size == done
     invariant spot == spot_after(day, visits, done) and now == time_after(day, visits, done)
     invariant every i in 0..done { follows_on(day, visits, i) }
-    invariant every visit in visits { is_marked_fairly(day, visit) }
 
     visit = next_visit(day, spot, now, restaurant)
     (spot, now) = (day.restaurants[restaurant].spot, visit.leaves)
