@@ -3,6 +3,7 @@ import widgets/tooltips
 import ./banner { Banner }
 import ./day_form { DayDialog }
 import ./keys { KeysHelp }
+import ./planner
 import ./player { Player }
 import ./restaurant_form { RestaurantDialog }
 import ./restaurant_table { RestaurantTable }
@@ -53,7 +54,13 @@ view Boards() {
     </section>
     <section class="panel">
       <header><h2>"Arrivals and permitted hours"</h2><Legend/></header>
-      <Timeline/>
+      if planner.today.restaurants.is_empty() {
+        <p class="empty">
+          "Each restaurant that you place gets a row here, with its permitted hours."
+        </p>
+      } else {
+        <Timeline/>
+      }
     </section>
   </div>
 }

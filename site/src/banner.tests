@@ -24,7 +24,9 @@ test "reversals and a moved visit untangle the sample" {
   step(tab, 33)
   expect headline(tab) == "Kept Reverse the stretch from Harbor Fish Fry to Curry Leaf"
   expect detail(tab).starts_with("This saves 16 min of driving")
-  step(tab, 4)
+  step(tab, 1)
+  expect detail(tab).ends_with("You'd be late for 5 other visits too.")
+  step(tab, 3)
   expect headline(tab) == "Rejected Move Golden Wok to between the office and Dawn Donuts"
   expect detail(tab)
     .starts_with("This would save 8 min of driving, but you'd reach Dawn Donuts at 08:46")

@@ -24,7 +24,7 @@ fn opening(day: Day) -> Story {
     return Story {
       badge: "Start",
       title: "No restaurants yet",
-      detail: "Click a corner of the grid to place the first one.",
+      detail: "Click anywhere on the grid to place the first one.",
     }
   }
 
@@ -100,7 +100,7 @@ fn lateness(day: Day, frame: Frame) -> Text {
     "you'd reach {kitchen.name} at {clock.time(arrives)}, {arrives - kitchen.last_start()} min "
       + "after its last permitted start at {clock.time(kitchen.last_start())}."
   if late.size == 1 { return first }
-  "{first} {(late.size - 1).with_noun("more visit", "more visits")} would be late too."
+  "{first} You'd be late for {(late.size - 1).with_noun("other visit", "other visits")} too."
 }
 
 fn overrun(day: Day, frame: Frame) -> Text {
