@@ -1,5 +1,6 @@
 import test_tabs { open_tab }
-import ./page_helpers { detail, figures, headline, route, step }
+import ./helpers { rectangle }
+import ./page_helpers { detail, figures, headline, open_day, route, step }
 
 with test_tabs
 
@@ -35,4 +36,25 @@ test "reversals and a moved visit untangle the sample" {
   expect detail(tab).ends_with("Early Bird Bakery doesn't fit anywhere on it.")
   expect figures(tab) == ["140 min", "29 min", "11 of 12", "16:04"]
   expect route(tab)[..3] == ["Dawn Donuts", "Golden Wok", "Curry Leaf"]
+}
+
+test "the result counts the restaurants that don't fit" {
+  too_early = "06:00-07:00"
+  (day, title, left_out) = each(
+    (rectangle(), "Version 3 makes 3 stops in 28", "Every restaurant is on the route."),
+    (
+      rectangle(cafe: too_early),
+      "Version 2 makes 2 stops in 24",
+      "Cafe doesn't fit anywhere on it.",
+    ),
+    (
+      rectangle(grill: too_early, cafe: too_early),
+      "Version 1 makes 1 stop in 12",
+      "2 restaurants don't fit anywhere on it.",
+    ),
+  )
+  tab = open_day(day)
+  tab.click("Skip to result")
+  expect headline(tab) == "Result {title} min of driving"
+  expect detail(tab) == "No single reversal or moved visit shortens it within the hours. {left_out}"
 }

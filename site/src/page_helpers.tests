@@ -1,5 +1,16 @@
 // Steps and questions that several of the page's tests share.
-import test_tabs { BrowserTab, css }
+import json
+import test_tabs { BrowserTab, css, open_blank_tab }
+import ./day { Day }
+import ./saved { Saved }
+
+// Opens the page on this day, before its first trial.
+pub fn open_day(day: Day) -> BrowserTab {
+  tab = open_blank_tab()
+  tab.store(:local, "round", json.encode(Saved { day }))
+  tab.visit("/")
+  tab
+}
 
 pub fn step(tab: BrowserTab, times: Int) {
   for _ in 0..times { tab.click("Next trial") }

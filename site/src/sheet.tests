@@ -1,5 +1,7 @@
 import test_tabs { css, open_tab }
-import ./page_helpers { step }
+import ./day { Day }
+import ./helpers { kitchen, rectangle }
+import ./page_helpers { open_day, step }
 
 with test_tabs
 
@@ -29,4 +31,55 @@ test "while a rejected trial shows, the version that it failed to beat is printe
   expect tab.texts(css(".day-sheet tbody tr > :first-child"))
     == ["1. Dawn Donuts", "2. Golden Wok", "3. Noodle Bar"]
   expect tab.count(css(".day-sheet li")) == 9 and tab.count(css(".day-sheet .marker.unplaced")) == 9
+}
+
+// She can get to the Bakery or the Grill in time, but not both. She misses the Cafe's first period,
+// and the Diner's is over before she sets out.
+fn awkward_day() -> Day {
+  day = rectangle(bakery: "08:00-08:10", grill: "08:00-08:10", cafe: "07:00-08:05 09:00-10:00")
+  diner = kitchen("Diner", 20, 2, hours: "05:00-07:00", visit_minutes: 45)
+  Day { ..day, restaurants: day.restaurants + [diner] }
+}
+
+test "each start is printed beside all of its kitchen's hours" {
+  tab = open_day(awkward_day())
+  tab.click("Skip to result")
+  tab.set_printing(true)
+  expect tab.texts(css(".day-sheet tr")) == [
+    "Stop Drive Arrive Start Leave May start",
+    "1. Bakery 6 min 08:06 08:06 08:16 08:00–08:10",
+    "2. Cafe 10 min 08:26 09:00 09:10 07:00–08:05, 09:00–10:00",
+  ]
+}
+
+test "an earlier version is printed with its own reason for each unplaced stop" {
+  tab = open_day(awkward_day())
+  tab.click("Skip to result")
+  tab.click("Version 1: 1 stop, 12 min of driving")
+
+  // The trial that's showing has the Grill on its route, which mustn't get onto the paper.
+  step(tab, 1)
+  tab.set_printing(true)
+  expect tab.texts(css(".day-sheet > :is(h1, h2, p)")) == [
+    "Inspection round, version 1",
+    "1 stop and 12 min of driving. Leave the office at 08:00, and be back at 08:22 after a last drive of 6 min.",
+    "Unplaced stops (3)",
+  ]
+  expect tab.texts(css(".day-sheet li")) == [
+    "Grill (10 min, may start 08:00–08:10). There's no place for it on this route that keeps all the hours.",
+    "Cafe (10 min, may start 07:00–08:05, 09:00–10:00). It would still fit on this route.",
+    "Diner (45 min, may start 05:00–07:00). It won't fit in your day, even as the only stop.",
+  ]
+}
+
+test "the printout says when nothing is left out, and when there are no stops" {
+  tab = open_day(rectangle())
+  tab.set_printing(true)
+  expect tab.texts(css(".day-sheet > :is(h2, p)"))
+    == ["0 stops and 0 min of driving.", "Unplaced stops (3)"]
+  tab.set_printing(false)
+  tab.click("Skip to result")
+  tab.set_printing(true)
+  expect tab.texts(css(".day-sheet > :is(h2, p)"))[1..]
+    == ["Unplaced stops (0)", "Every restaurant is on the route."]
 }

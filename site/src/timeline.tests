@@ -1,5 +1,7 @@
 import test_tabs { BrowserTab, css, open_tab }
-import ./page_helpers { detail, headline, route, step, unplaced }
+import ./day { Day }
+import ./helpers { at, rectangle }
+import ./page_helpers { detail, headline, open_day, route, step, unplaced }
 import ./sample { sample_day }
 
 with test_tabs
@@ -28,6 +30,26 @@ test "a failed trial draws its arrivals against the permitted hours" {
   expect style_of(tab, ".late .overdue") == "left: 2.5%; right: 89.67%;"
   expect style_of(tab, ".return .drive") == "left: 28%; right: 70.5%;"
   expect style_of(tab, ".return .permitted") == "left: 0%; right: 10%;"
+}
+
+// The first trial goes to the Bakery, which she reaches at 08:06, and has her back at 08:22.
+test "the last permitted minute isn't drawn as late, for a visit or for her return" {
+  tab = open_day(Day { ..rectangle(bakery: "08:00-08:06"), back_by: at("08:22") })
+  step(tab, 1)
+  expect tab.texts(css(".on-route .lane, .lane.return"))
+    == ["1 Bakery 08:06", "Back at the office 08:22"]
+  expect tab.count(css(".late, .overdue")) == 0
+}
+
+test "a visit or a return that's one minute over is drawn as late" {
+  tab = open_day(Day { ..rectangle(bakery: "08:00-08:05 06:00-07:00"), back_by: at("08:21") })
+  step(tab, 1)
+  expect tab.texts(css(".lane.late"))
+    == ["1 Bakery 08:06 1 min late", "Back at the office 08:22 1 min late"]
+
+  // The axis runs from 08:00 to 09:00.
+  expect style_of(tab, ".on-route .overdue") == "left: 8.33%; right: 90%;"
+  expect style_of(tab, ".return .overdue") == "left: 35%; right: 63.33%;"
 }
 
 test "every step lists every restaurant once" {
