@@ -72,12 +72,21 @@ pub fn Restaurant.hours_text(self) -> Text {
 
 // Each drive is a straight line, and its time is rounded up to a whole minute.
 pub fn Day.drive_minutes(self, from: Spot, to: Spot) -> Int {
+  // The exact time is a square root, so these compare squares.
+  spec blocks_squared = square(to.east - from.east) + square(to.north - from.north)
+  spec exact_squared = blocks_squared * square(@minutes_per_block)
+  claim result >= 0 and square(result) >= exact_squared
+  claim result == 0 or square(result - 1) < exact_squared
+  claim never panics
+
   across = (to.east - from.east) * @minutes_per_block
   up = (to.north - from.north) * @minutes_per_block
   squared = across * across + up * up
   root = squared.isqrt()
   if root * root == squared { root } else { root + 1 }
 }
+
+spec fn square(number: Int) -> Int { number * number }
 
 // Something that stands on the grid. A restaurant is known by its position in the day's list.
 pub type Place = office | restaurant(Size)

@@ -2,7 +2,7 @@
 import ./agenda
 import ./day { Day }
 import ./order { Move, Order }
-import ./timetable { Timetable }
+import ./timetable { Timetable, driving_along }
 import ./verdict { Verdict, improves, is_workable, judge }
 
 // An accepted route. `parent` is the version that it improved on, and `step` is the number of the
@@ -39,9 +39,7 @@ pub type Search {
       or (version.parent < number
         and improves(@day, @versions[version.parent].order.route, version.order.route))
   }
-  claim every version in @versions {
-    version.driving == Timetable(@day, version.order.route).driving()
-  }
+  claim every version in @versions { version.driving == driving_along(@day, version.order.route) }
 
 pub fn Search.new(take day: Day) -> Search {
   order = Order.all_unplaced(day.restaurants.size)

@@ -25,11 +25,14 @@ pub fn Timetable.new(day: Day, route: [Size]) -> Timetable {
   claim result.back_at == time_after(day, result.visits, route.size) + result.drive_back
 
   claim every visit in result.visits { is_marked_fairly(day, visit) }
+  claim result.driving() == driving_along(day, route)
 
   var visits = List<Visit>(), spot = day.office, now: Int = day.leaves_at
   for done, restaurant in route {
     invariant spot == spot_after(day, visits, done) and now == time_after(day, visits, done)
     invariant every i in 0..done { follows_on(day, visits, i) }
+    invariant spot == spot_of(day, route, done - 1)
+    invariant visits.sum(visit => visit.drive) == first_drives(day, route, done)
 
     visit = next_visit(day, spot, now, restaurant)
     (spot, now) = (day.restaurants[restaurant].spot, visit.leaves)
@@ -56,6 +59,27 @@ fn next_visit(day: Day, from: Spot, now: Int, restaurant: Size) -> Visit {
 pub fn Timetable.driving(self) -> Int { @visits.sum(visit => visit.drive) + @drive_back }
 
 pub fn Timetable.waiting(self) -> Int { @visits.sum(visit => visit.starts - visit.arrives) }
+
+// What a route's driving means: the drive to each stop and the drive back, whatever the hours.
+pub spec fn driving_along(day: Day, route: [Size]) -> Int {
+  first_drives(day, route, route.size + 1)
+}
+
+// The minutes that a route's first `count` drives take.
+pub spec fn first_drives(day: Day, route: [Size], count: Int) -> Int {
+  if count <= 0 { return 0 }
+  first_drives(day, route, count - 1)
+    + day.drive_minutes(spot_of(day, route, count - 2), spot_of(day, route, count - 1))
+}
+
+// Before the first stop and after the last, she's at the office.
+pub spec fn spot_of(day: Day, route: [Size], stop: Int) -> Spot {
+  if 0 <= stop < route.size and route[stop] < day.restaurants.size {
+    day.restaurants[route[stop]].spot
+  } else {
+    day.office
+  }
+}
 
 pub spec fn starts_in_hours(day: Day, visit: Visit) -> Bool {
   visit.restaurant < day.restaurants.size

@@ -1,6 +1,6 @@
 // Decides whether a trial is kept. The search's trials and the inspector's own both come here.
 import ./day { Day }
-import ./timetable { Timetable, starts_in_hours }
+import ./timetable { Timetable, driving_along, starts_in_hours }
 
 pub type Verdict = kept | misses_hours | back_late | fewer_stops | no_shorter
 
@@ -25,5 +25,5 @@ pub spec fn is_workable(day: Day, route: [Size]) -> Bool {
 // Either it makes more stops, or it makes as many in strictly fewer minutes of driving.
 pub spec fn improves(day: Day, before: [Size], after: [Size]) -> Bool {
   if after.size != before.size { return after.size > before.size }
-  Timetable(day, after).driving() < Timetable(day, before).driving()
+  driving_along(day, after) < driving_along(day, before)
 }
