@@ -64,7 +64,12 @@ pub fn Restaurant.earliest_start(self, arrival: Int) -> Int? {
 }
 
 // The last minute at which a visit may start.
-pub fn Restaurant.last_start(self) -> Int { @hours.map(period => period.until).max() else 0 }
+pub fn Restaurant.last_start(self) -> Int {
+  claim @hours.is_empty() or @receives_at(result)
+  claim every period in @hours { period.until <= result }
+
+  @hours.map(period => period.until).max() else 0
+}
 
 pub fn Restaurant.hours_text(self) -> Text {
   @hours.map(period => "{clock.time(period.from)}–{clock.time(period.until)}").join(", ")

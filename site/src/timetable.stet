@@ -25,7 +25,17 @@ pub fn Timetable.new(day: Day, route: [Size]) -> Timetable {
   claim result.back_at == time_after(day, result.visits, route.size) + result.drive_back
 
   claim every visit in result.visits { is_marked_fairly(day, visit) }
+  claim every visit in result.visits { waits_no_longer_than_needed(day, visit) }
   claim result.driving() == driving_along(day, route)
+
+  // If she could keep all the hours on this route by any choice of times, these times keep them.
+  claim every starts: List<Int> {
+    if keeps_all_hours(day, route, starts) {
+      result.back_at <= day.back_by and every visit in result.visits { not visit.is_late }
+    }
+  } by {
+    no_plan_is_earlier(day, route, result.visits, starts, route.size)
+  }
 
   var visits = List<Visit>(), spot = day.office, now: Int = day.leaves_at
   for done, restaurant in route {
@@ -45,6 +55,7 @@ pub fn Timetable.new(day: Day, route: [Size]) -> Timetable {
 
 fn next_visit(day: Day, from: Spot, now: Int, restaurant: Size) -> Visit {
   claim is_marked_fairly(day, result)
+  claim waits_no_longer_than_needed(day, result)
 
   kitchen = day.restaurants[restaurant]
   drive = day.drive_minutes(from, kitchen.spot)
@@ -95,6 +106,35 @@ spec fn is_marked_fairly(day: Day, visit: Visit) -> Bool {
     and every period in day.restaurants[visit.restaurant].hours { period.until < visit.arrives }
 }
 
+// She couldn't have started at any minute of her wait. A late visit has no wait at all.
+spec fn waits_no_longer_than_needed(day: Day, visit: Visit) -> Bool {
+  if visit.is_late { return visit.starts == visit.arrives }
+  visit.restaurant < day.restaurants.size
+    and every period in day.restaurants[visit.restaurant].hours {
+      period.until < visit.arrives or visit.starts <= max(visit.arrives, period.from)
+    }
+}
+
+// Whether she could start a route's visits at these times, and be back by the end of her day. They
+// needn't be the times that the page would choose.
+pub spec fn keeps_all_hours(day: Day, route: [Size], starts: [Int]) -> Bool {
+  starts.size == route.size
+    and route.all(restaurant => restaurant < day.restaurants.size)
+    and arrival(day, route, starts, route.size) <= day.back_by
+    and every stop, start in starts {
+      start >= arrival(day, route, starts, stop)
+        and any period in day.restaurants[route[stop]].hours {
+          period.from <= start <= period.until
+        }
+    }
+}
+
+spec fn arrival(day: Day, route: [Size], starts: [Int], stop: Int) -> Int {
+  drive = day.drive_minutes(spot_of(day, route, stop - 1), spot_of(day, route, stop))
+  if stop == 0 { return day.leaves_at + drive }
+  starts[stop - 1] + day.restaurants[route[stop - 1]].visit_minutes + drive
+}
+
 // The visit at `i` comes a full drive after the one before, and lasts its full length.
 spec fn follows_on(day: Day, visits: [Visit], i: Int) -> Bool {
   visit = visits[i]
@@ -114,4 +154,21 @@ spec fn spot_after(day: Day, visits: [Visit], count: Int) -> Spot {
 // When she's free after the first `count` visits.
 spec fn time_after(day: Day, visits: [Visit], count: Int) -> Int {
   if count == 0 { day.leaves_at } else { visits[count - 1].leaves }
+}
+
+// By starting each visit as soon as she may, she's never behind any other plan for the same route.
+proof fn no_plan_is_earlier(day: Day, route: [Size], visits: [Visit], starts: [Int], count: Int) {
+  require keeps_all_hours(day, route, starts) and 0 <= count <= route.size
+  require visits.size == route.size and every i, visit in visits { visit.restaurant == route[i] }
+  require every i in 0..route.size { follows_on(day, visits, i) }
+  require every visit in visits { is_marked_fairly(day, visit) }
+  require every visit in visits { waits_no_longer_than_needed(day, visit) }
+  claim every i in 0..count { not visits[i].is_late and visits[i].starts <= starts[i] }
+
+  if count > 0 {
+    no_plan_is_earlier(day, route, visits, starts, count - 1)
+    prove follows_on(day, visits, count - 1)
+    prove visits[count - 1].arrives <= arrival(day, route, starts, count - 1)
+    prove visits[count - 1].arrives <= starts[count - 1]
+  }
 }

@@ -1,11 +1,25 @@
 // Decides whether a trial is kept. The search's trials and the inspector's own both come here.
 import ./day { Day }
-import ./timetable { Timetable, driving_along, starts_in_hours }
+import ./timetable { Timetable, driving_along, keeps_all_hours, starts_in_hours }
 
 pub type Verdict = kept | misses_hours | back_late | fewer_stops | no_shorter
 
 pub fn judge(day: Day, current: [Size], proposed: [Size]) -> Verdict {
   claim (result == :kept) == (is_workable(day, proposed) and improves(day, current, proposed))
+
+  // An improvement is never turned down if there's any way for her to keep the hours on it.
+  claim every starts: List<Int> {
+    if keeps_all_hours(day, proposed, starts) and improves(day, current, proposed) {
+      result == :kept
+    }
+  }
+
+  // The reason that she's given is true.
+  spec times = Timetable(day, proposed)
+  claim (result == :misses_hours) == any visit in times.visits { visit.is_late }
+  claim if result == :back_late { times.back_at > day.back_by }
+  claim if result == :fewer_stops { is_workable(day, proposed) and proposed.size < current.size }
+  claim if result == :no_shorter { is_workable(day, proposed) and proposed.size == current.size }
 
   timetable = Timetable(day, proposed)
   if timetable.visits.any(visit => visit.is_late) { return :misses_hours }
