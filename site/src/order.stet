@@ -33,7 +33,11 @@ pub fn Order.all_unplaced(count: Size) -> Order {
 
 // The order after a move, or none if the move doesn't apply to this order or would change nothing.
 pub fn Order.after(self, move: Move) -> Order? {
-  claim if result is some(order) { order.count == @count }
+  claim (result is not none) == applies(self, move)
+  claim if result is some(order) { order.count == @count and order.route == moved(self, move) }
+
+  // The page names the restaurant that was left out by looking at the top of the list.
+  claim if result is some(order) and move is :leave_out(at) { order.unplaced.first() == @route[at] }
 
   var route = @route, unplaced = @unplaced
   match move {
@@ -51,4 +55,26 @@ pub fn Order.after(self, move: Move) -> Order? {
   }
 
   Order { count: @count, route, unplaced }
+}
+
+pub spec fn applies(order: Order, move: Move) -> Bool {
+  stops = order.route.size
+  match move {
+    :insert(restaurant, at) => order.unplaced.has(restaurant) and at <= stops
+    :reverse(first, last) => first < last and last < stops
+    :relocate(from, to) => from != to and from < stops and to < stops
+    :leave_out(at) => at < stops
+  }
+}
+
+// The route that a move leaves.
+pub spec fn moved(order: Order, move: Move) -> [Size] {
+  route = order.route
+  if not applies(order, move) { return route }
+  match move {
+    :insert(restaurant, at) => route[..at] + [restaurant] + route[at..]
+    :reverse(first, last) => route[..first] + route[first..last + 1].reversed() + route[last + 1..]
+    :relocate(from, to) => route.without(from)[..to] + [route[from]] + route.without(from)[to..]
+    :leave_out(at) => route.without(at)
+  }
 }

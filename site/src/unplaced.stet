@@ -1,7 +1,7 @@
 // Why a restaurant isn't on a route.
 import ./day { Day }
 import ./order { Order }
-import ./verdict { judge }
+import ./verdict { is_workable, judge }
 
 pub table Reason | text: Str {
   would_fit      | "It would still fit on this route."
@@ -10,6 +10,11 @@ pub table Reason | text: Str {
 }
 
 pub fn reason(day: Day, order: Order, restaurant: Size) -> Reason {
+  spec has_room = any at in 0..=order.route.size { fits_at(day, order, restaurant, at) }
+  claim (result == :impossible) == not is_workable(day, [restaurant])
+  claim if result == :would_fit { has_room }
+  claim if result == :no_room { not has_room }
+
   if judge(day, [], [restaurant]) != :kept { return :impossible }
   for at in 0..=order.route.size {
     longer = order.after(:insert(restaurant, at)) else panic("The restaurant is unplaced.")
@@ -17,4 +22,8 @@ pub fn reason(day: Day, order: Order, restaurant: Size) -> Reason {
   }
 
   :no_room
+}
+
+spec fn fits_at(day: Day, order: Order, restaurant: Size, at: Size) -> Bool {
+  order.after(:insert(restaurant, at)) is some(longer) and is_workable(day, longer.route)
 }
