@@ -22,6 +22,7 @@ pub type Order {
     @route.count_of(restaurant) + @unplaced.count_of(restaurant)
       == if restaurant < @count { 1 } else { 0 }
   }
+  claim @route.size + @unplaced.size == @count
 
 pub fn Order.all_unplaced(count: Size) -> Order {
   claim result.count == count and result.route.is_empty()

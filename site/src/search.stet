@@ -1,7 +1,7 @@
 // The record of a search: every trial that has been made, and every version that has been accepted.
 import ./agenda
 import ./day { Day }
-import ./order { Move, Order }
+import ./order { Move, Order, applies }
 import ./timetable { Timetable, driving_along }
 import ./verdict { Verdict, improves, is_workable, judge }
 
@@ -40,8 +40,45 @@ pub type Search {
         and improves(@day, @versions[version.parent].order.route, version.order.route))
   }
   claim every version in @versions { version.driving == driving_along(@day, version.order.route) }
+  // What's recorded of a trial is true of its order.
+  claim every trial in @trials { is_recorded_truly(@day, @versions, trial) }
+  // After the empty route, the versions are just the trials that were kept, in the same order.
+  claim @versions[0].step == 0 and @versions[0].order.route.is_empty()
+  claim every number, version in @versions { number == 0 or was_kept(@trials, version) }
+  claim every earlier, trial in @trials {
+    if trial.verdict == :kept {
+      any version in @versions { version.step == earlier + 1 }
+    }
+  }
+  claim every later in 0..@versions.size {
+    every earlier in 0..later { @versions[earlier].step < @versions[later].step }
+  }
+  // She can always step back, since nothing loses or alters a version or a trial.
+  claim every method { only_adds(old self, self) }
+
+spec fn is_recorded_truly(day: Day, versions: [Version], trial: Trial) -> Bool {
+  trial.against < versions.size
+    and trial.verdict == judge(day, versions[trial.against].order.route, trial.order.route)
+    and trial.driving == driving_along(day, trial.order.route)
+}
+
+spec fn was_kept(trials: [Trial], version: Version) -> Bool {
+  if not (1 <= version.step <= trials.size) { return false }
+  trial = trials[version.step - 1]
+  trial.verdict == :kept and trial.order == version.order and trial.against == version.parent
+}
+
+spec fn only_adds(before: Search, after: Search) -> Bool {
+  identical(after.day, before.day)
+    and after.versions.size >= before.versions.size
+    and after.trials.size >= before.trials.size
+    and (every number, version in before.versions { identical(after.versions[number], version) })
+    and (every number, trial in before.trials { identical(after.trials[number], trial) })
+}
 
 pub fn Search.new(take day: Day) -> Search {
+  claim identical(result.day, day) and result.trials.is_empty()
+
   order = Order.all_unplaced(day.restaurants.size)
   driving = Timetable(day, order.route).driving()
   waiting = agenda.moves_to_try(day, order, is_growing: true).reversed()
@@ -54,9 +91,23 @@ pub fn Search.newest(self) -> Size { @versions.size - 1 }
 
 // The version with the most stops, and of those the least driving.
 pub fn Search.best(self) -> Size {
+  claim result < @versions.size
+  claim every other in @versions {
+    not improves(@day, @versions[result].order.route, other.order.route)
+  }
+
+  // A tie goes to the later one, so she's never sent back to a version that's only as good.
+  claim every later in result + 1..@versions.size {
+    improves(@day, @versions[later].order.route, @versions[result].order.route)
+  }
+
   ranks = @versions.map(version => (version.order.unplaced.size, version.driving))
   var best: Size = 0
   for number in 1..ranks.size {
+    invariant best < number
+    invariant every other in 0..number { ranks[best] <= ranks[other] }
+    invariant every later in best + 1..number { ranks[best] < ranks[later] }
+
     if ranks[number] <= ranks[best] { best = number }
   }
 
@@ -75,6 +126,21 @@ pub fn Search.trial_at(self, step: Size) -> read Trial? {
 
 // The version that stands after a step. A rejected trial leaves the one that it failed to beat.
 pub fn Search.version_at(self, step: Size) -> Size {
+  claim result < @versions.size
+  claim every number, version in @versions {
+    if version.step == step { result == number }
+  }
+
+  claim if @trial_at(step) is some(trial) {
+    if trial.verdict == :kept {
+      @versions[result].order == trial.order
+    } else {
+      result == trial.against
+    }
+  }
+
+  claim if step > @trials.size { result == @newest() }
+
   if @versions.find_where(version => version.step == step) is some(made) { return made }
   @trial_at(step)?.against else @newest()
 }
@@ -88,6 +154,15 @@ pub fn Search.try_next(edit self) {
   // Letting the search go on never leaves her with a worse route than she had.
   claim @versions.size == old @versions.size
     or improves(@day, old @versions[@newest()].order.route, @versions[@newest()].order.route)
+  claim if old @is_finished() {
+    identical(self, old self)
+  } else {
+    @trials.size == old @trials.size + 1
+      and @trials.last() is some(trial)
+      and trial.own_from is none
+      and trial.against == old @newest()
+      and @versions[trial.against].order.after(trial.move) == trial.order
+  }
 
   move = @waiting.pop() else return
   order = @versions[@newest()].order.after(move) else panic("The move was made for this order.")
@@ -97,21 +172,37 @@ pub fn Search.try_next(edit self) {
 // Tries a move of her own on the order at a step, even a rejected one, so that she can get to a
 // better route by way of worse ones. If it's kept, the search goes on from there.
 pub fn Search.try_own(edit self, step: Size, move: Move) -> Bool {
+  spec start = old @order_at(step)
+  claim result == applies(start, move)
+  claim if not result { identical(self, old self) }
+  claim if result {
+    @trials.size == old @trials.size + 1
+      and @trials.last() is some(trial)
+      and trial.own_from == step
+      and trial.move == move
+      and trial.against == old @version_at(step)
+      and start.after(move) == trial.order
+  }
+
   order = @order_at(step).after(move) else return false
   @record(move, order, against: @version_at(step), own_from: step)
   true
 }
 
 pub fn Search.finish(edit self) {
-  while not @is_finished() { @try_next() }
+  claim @is_finished()
+
+  while not @is_finished() {
+    invariant only_adds(old self, self)
+
+    @try_next()
+  }
 }
 
 fn Search.record(edit self, move: Move, take order: Order, against: Size, own_from: Size?) {
   proved require order.count == @day.restaurants.size
 
-  // She can always step back, since no version is ever lost or altered.
-  claim @versions.size >= old @versions.size
-  claim every number, version in old @versions { identical(@versions[number], version) }
+  claim only_adds(old self, self)
 
   is_growing = order.route.size > @versions[against].order.route.size
   outcome = judge(@day, @versions[against].order.route, order.route)
