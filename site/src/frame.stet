@@ -1,7 +1,7 @@
 // What the page shows at one step of a search.
 import ./order { Order }
 import ./search { Search, Trial }
-import ./timetable { Timetable }
+import ./timetable { Timetable, starts_in_hours }
 
 // `version` is the accepted version at this step. A failed trial shows its own `order`, but leaves
 // the version as it was. `before` is the route that the trial had to beat.
@@ -15,6 +15,17 @@ pub data Frame {
 }
 
 pub fn Frame.new(search: Search, step: Size) -> Frame {
+  claim result.step == step and result.version == search.version_at(step)
+  claim result.timetable == Timetable(search.day, result.order.route)
+  claim if 1 <= step <= search.trials.size {
+    result.trial == search.trials[step - 1] and result.order == search.trials[step - 1].order
+  } else {
+    result.trial is none and result.order == search.versions[result.version].order
+  }
+
+  // Her own moves are made on the order that she's looking at.
+  claim result.order == search.order_at(step)
+
   version = search.version_at(step)
   trial = search.trial_at(step) else return Frame { ..of_version(search, version), step }
   Frame {
@@ -28,6 +39,16 @@ pub fn Frame.new(search: Search, step: Size) -> Frame {
 }
 
 pub fn of_version(search: Search, version: Size) -> Frame {
+  claim result.order == search.versions[version].order
+  claim result.timetable == Timetable(search.day, result.order.route)
+
+  // This is what gets printed, so it must never send her to a kitchen that can't receive her.
+  claim every visit in result.timetable.visits {
+    starts_in_hours(search.day, visit) and not visit.is_late
+  }
+
+  claim result.timetable.back_at <= search.day.back_by
+
   (order, step) = (search.versions[version].order, search.versions[version].step)
   timetable = Timetable(search.day, order.route)
   Frame { step, version, trial: none, order, timetable, before: order.route }

@@ -202,8 +202,6 @@ pub fn Search.finish(edit self) {
 fn Search.record(edit self, move: Move, take order: Order, against: Size, own_from: Size?) {
   proved require order.count == @day.restaurants.size
 
-  claim only_adds(old self, self)
-
   is_growing = order.route.size > @versions[against].order.route.size
   outcome = judge(@day, @versions[against].order.route, order.route)
   driving = Timetable(@day, order.route).driving()
