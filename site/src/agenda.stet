@@ -1,11 +1,23 @@
 // Lists the moves that the search will try on a route. It looks only at driving, and puts the
 // shortest first, so each trial that fails is one that she'd have liked better but for the hours.
-import ./day { Day }
-import ./order { Move, Order }
+import ./day { Day, Spot }
+import ./order { Move, Order, applies, moved }
+import ./timetable { driving_along, first_drives, spot_of }
+import ./verdict { improves }
 
 // While the route is growing, insertions come first. After that they come last, since a shorter
 // route may have made room for a restaurant that didn't fit before.
 pub fn moves_to_try(day: Day, order: Order, is_growing: Bool) -> List<Move> {
+  proved require order.count == day.restaurants.size
+  claim every move: Move { result.has(move) == is_worth_trying(day, order, move) }
+  claim every later in 0..result.size {
+    every earlier in 0..later {
+      (a, b) = (result[earlier], result[later])
+      (turn(a, is_growing), driving_after(day, order, a))
+        <= (turn(b, is_growing), driving_after(day, order, b))
+    }
+  }
+
   drives = Drives(day)
   driving = drives.along(order.route)
   adding = drives.shortest_first(order, insertions(order), under: Int.max_value())
@@ -14,19 +26,78 @@ pub fn moves_to_try(day: Day, order: Order, is_growing: Bool) -> List<Move> {
   if is_growing { adding + shortening } else { shortening + adding }
 }
 
+// The move would improve the order, if the hours allowed it.
+pub spec fn is_worth_trying(day: Day, order: Order, move: Move) -> Bool {
+  applies(order, move) and not is_swap(move) and improves(day, order.route, moved(order, move))
+}
+
+// Each kind of move has its turn.
+pub spec fn turn(move: Move, is_growing: Bool) -> Int {
+  match move {
+    :insert(_, _) => if is_growing { 0 } else { 3 }
+    :reverse(_, _) => 1
+    :relocate(_, _) => 2
+    :leave_out(_) => 4
+  }
+}
+
+pub spec fn driving_after(day: Day, order: Order, move: Move) -> Int {
+  driving_along(day, moved(order, move))
+}
+
+// It moves a visit by one place, as reversing a stretch of two does.
+pub spec fn is_swap(move: Move) -> Bool {
+  move is :relocate(from, to) and (to == from + 1 or from == to + 1)
+}
+
 fn insertions(order: Order) -> List<Move> {
+  claim every move: Move {
+    result.has(move) == (move is :insert(_, _) and applies(order, move))
+  }
+
   var moves = List<Move>()
-  for restaurant in order.unplaced {
-    for at in 0..=order.route.size { moves.push(:insert(restaurant, at)) }
+  for done, restaurant in order.unplaced {
+    invariant every move: Move {
+      moves.has(move)
+        == (move is :insert(other, place)
+          and place <= order.route.size
+          and order.unplaced[..done].has(other))
+    }
+
+    spec before = moves
+    for at in 0..order.route.size + 1 {
+      invariant every move: Move {
+        moves.has(move)
+          == (before.has(move)
+            or (move is :insert(other, place) and other == restaurant and place < at))
+      }
+
+      moves.push(:insert(restaurant, at))
+    }
   }
 
   moves
 }
 
 fn reversals(stops: Size) -> List<Move> {
+  claim every move: Move {
+    result.has(move) == (move is :reverse(a, b) and a < b < stops)
+  }
+
   var moves = List<Move>()
   for first in 0..stops {
-    for last in first + 1..stops { moves.push(:reverse(first, last)) }
+    invariant every move: Move {
+      moves.has(move) == (move is :reverse(a, b) and a < b < stops and a < first)
+    }
+
+    for last in first + 1..stops {
+      invariant every move: Move {
+        moves.has(move)
+          == (move is :reverse(a, b) and a < b < stops and (a < first or (a == first and b < last)))
+      }
+
+      moves.push(:reverse(first, last))
+    }
   }
 
   moves
@@ -34,9 +105,24 @@ fn reversals(stops: Size) -> List<Move> {
 
 // Moving a visit by one place is left out, since that's the same as reversing a stretch of two.
 fn relocations(stops: Size) -> List<Move> {
+  claim every move: Move {
+    result.has(move) == (move is :relocate(a, b) and are_apart(a, b, stops))
+  }
+
   var moves = List<Move>()
   for from in 0..stops {
+    invariant every move: Move {
+      moves.has(move) == (move is :relocate(a, b) and are_apart(a, b, stops) and a < from)
+    }
+
     for to in 0..stops {
+      invariant every move: Move {
+        moves.has(move)
+          == (move is :relocate(a, b)
+            and are_apart(a, b, stops)
+            and (a < from or (a == from and b < to)))
+      }
+
       if (to - from).abs() > 1 { moves.push(:relocate(from, to)) }
     }
   }
@@ -44,18 +130,41 @@ fn relocations(stops: Size) -> List<Move> {
   moves
 }
 
+spec fn are_apart(a: Size, b: Size, stops: Size) -> Bool {
+  a < stops and b < stops and (a + 1 < b or b + 1 < a)
+}
+
 // The minutes between every two places. The office comes after the restaurants.
-type Drives { minutes: List<List<Int>> }
+type Drives { minutes: List<List<Int>>, day: ProofOnly<Day> }
+  claim @minutes.size == @day.restaurants.size + 1
+  claim every from, row in @minutes {
+    row.size == @minutes.size and every to, minutes in row {
+      minutes == @day.drive_minutes(spot_at(@day, from), spot_at(@day, to))
+    }
+  }
+
+spec fn spot_at(day: Day, place: Int) -> Spot {
+  if 0 <= place < day.restaurants.size { day.restaurants[place].spot } else { day.office }
+}
 
 fn Drives.new(day: Day) -> Drives {
+  claim identical(result.day, day)
+
   spots = day.spots()
-  Drives { minutes: spots.map(from => spots.map(to => day.drive_minutes(from, to))) }
+  minutes = spots.map(from => spots.map(to => day.drive_minutes(from, to)))
+  Drives { minutes, day: proof_only(day) }
 }
 
 fn Drives.along(self, route: [Size]) -> Int {
+  proved require every restaurant in route { restaurant < @day.restaurants.size }
+  claim result == driving_along(@day, route)
+
   office = @minutes.size - 1
   var total = 0, from = office
-  for to in route {
+  for done, to in route {
+    invariant 0 <= from <= office and spot_at(@day, from) == spot_of(@day, route, done - 1)
+    invariant total == first_drives(@day, route, done)
+
     total += @minutes[from][to]
     from = to
   }
@@ -65,10 +174,31 @@ fn Drives.along(self, route: [Size]) -> Int {
 
 // The moves that leave fewer than `under` minutes of driving. Those that tie stay in order.
 fn Drives.shortest_first(self, order: Order, moves: [Move], under: Int) -> List<Move> {
+  proved require order.count == @day.restaurants.size
+  claim every move: Move {
+    result.has(move) == (moves.has(move) and driving_after(@day, order, move) < under)
+  }
+
+  claim every later in 0..result.size {
+    every earlier in 0..later {
+      driving_after(@day, order, result[earlier]) <= driving_after(@day, order, result[later])
+    }
+  }
+
   var found = List<(Int, Move)>()
-  for move in moves {
-    moved = order.after(move) else panic("The move was made for this order.")
-    driving = @along(moved.route)
+  for done, move in moves {
+    invariant every entry in found {
+      moves.has(entry.1) and entry.0 == driving_after(@day, order, entry.1) and entry.0 < under
+    }
+
+    invariant every tried in moves[..done] {
+      if driving_after(@day, order, tried) < under {
+        any entry in found { entry.1 == tried }
+      }
+    }
+
+    next = order.after(move) else panic("The move was made for this order.")
+    driving = @along(next.route)
     if driving < under { found.push((driving, move)) }
   }
 

@@ -9,6 +9,9 @@ pub const grid_height = 18
 // The search tries more orders with every restaurant, and this many still finish in a moment.
 pub const max_restaurants = 30
 
+// The minutes from one corner of the grid to the opposite one, at the slowest pace.
+pub const longest_drive = 900
+
 pub type East = Int where 0 <= it <= grid_width, "Enter a number from 0 to 24."
 pub type North = Int where 0 <= it <= grid_height, "Enter a number from 0 to 18."
 pub type VisitLength = Int where 1 <= it <= 1440, "Enter from 1 to 1440 minutes."
@@ -82,6 +85,7 @@ pub fn Day.drive_minutes(self, from: Spot, to: Spot) -> Int {
   spec exact_squared = blocks_squared * square(@minutes_per_block)
   claim result >= 0 and square(result) >= exact_squared
   claim result == 0 or square(result - 1) < exact_squared
+  claim result <= longest_drive
   claim never panics
 
   across = (to.east - from.east) * @minutes_per_block

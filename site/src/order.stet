@@ -23,6 +23,7 @@ pub type Order {
       == if restaurant < @count { 1 } else { 0 }
   }
   claim @route.size + @unplaced.size == @count
+  claim every restaurant in @route { restaurant < @count }
 
 pub fn Order.all_unplaced(count: Size) -> Order {
   claim result.count == count and result.route.is_empty()

@@ -1,5 +1,5 @@
 // Works out when she arrives everywhere on a route, and whether that keeps everyone's hours.
-import ./day { Day, Spot }
+import ./day { Day, Spot, longest_drive }
 
 // `restaurant` is a position in the day's list, and `drive` is the minutes that it took to get
 // there. A late visit is timed as if it started on arrival, so that the rest can still be drawn.
@@ -78,6 +78,8 @@ pub spec fn driving_along(day: Day, route: [Size]) -> Int {
 
 // The minutes that a route's first `count` drives take.
 pub spec fn first_drives(day: Day, route: [Size], count: Int) -> Int {
+  claim 0 <= result <= max(count, 0) * longest_drive
+
   if count <= 0 { return 0 }
   first_drives(day, route, count - 1)
     + day.drive_minutes(spot_of(day, route, count - 2), spot_of(day, route, count - 1))
