@@ -1,6 +1,6 @@
 // Lists the moves that the search will try on a route. It looks only at driving, and puts the
 // shortest first, so each trial that fails is one that she'd have liked better but for the hours.
-import ./day { Day, Spot }
+import ./day { Day, DriveLength, Spot }
 import ./order { Move, Order, applies, moved }
 import ./timetable { driving_along, first_drives, spot_of }
 import ./verdict { improves }
@@ -9,6 +9,7 @@ import ./verdict { improves }
 // route may have made room for a restaurant that didn't fit before.
 pub fn moves_to_try(day: Day, order: Order, is_growing: Bool) -> List<Move> {
   proved require order.count == day.restaurants.size
+  claim never panics
   claim every move: Move { result.has(move) == is_worth_trying(day, order, move) }
   claim every later in 0..result.size {
     every earlier in 0..later {
@@ -135,7 +136,7 @@ spec fn are_apart(a: Size, b: Size, stops: Size) -> Bool {
 }
 
 // The minutes between every two places. The office comes after the restaurants.
-type Drives { minutes: List<List<Int>>, day: ProofOnly<Day> }
+type Drives { minutes: List<List<DriveLength>>, day: ProofOnly<Day> }
   claim @minutes.size == @day.restaurants.size + 1
   claim every from, row in @minutes {
     row.size == @minutes.size and every to, minutes in row {

@@ -16,6 +16,7 @@ pub type East = Int where 0 <= it <= grid_width, "Enter a number from 0 to 24."
 pub type North = Int where 0 <= it <= grid_height, "Enter a number from 0 to 18."
 pub type VisitLength = Int where 1 <= it <= 1440, "Enter from 1 to 1440 minutes."
 pub type Pace = Int where 1 <= it <= 30, "Enter from 1 to 30 minutes."
+pub type DriveLength = Int where 0 <= it <= longest_drive
 
 // A corner of the grid.
 pub data Spot is Json { east: East, north: North }
@@ -79,13 +80,12 @@ pub fn Restaurant.hours_text(self) -> Text {
 }
 
 // Each drive is a straight line, and its time is rounded up to a whole minute.
-pub fn Day.drive_minutes(self, from: Spot, to: Spot) -> Int {
+pub fn Day.drive_minutes(self, from: Spot, to: Spot) -> DriveLength {
   // The exact time is a square root, so these compare squares.
   spec blocks_squared = square(to.east - from.east) + square(to.north - from.north)
   spec exact_squared = blocks_squared * square(@minutes_per_block)
-  claim result >= 0 and square(result) >= exact_squared
+  claim square(result) >= exact_squared
   claim result == 0 or square(result - 1) < exact_squared
-  claim result <= longest_drive
   claim never panics
 
   across = (to.east - from.east) * @minutes_per_block

@@ -15,6 +15,7 @@ pub data Frame {
 }
 
 pub fn Frame.new(search: Search, step: Size) -> Frame {
+  claim never panics
   claim result.step == step and result.version == search.version_at(step)
   claim result.timetable == Timetable(search.day, result.order.route)
   claim if 1 <= step <= search.trials.size {

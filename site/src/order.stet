@@ -35,6 +35,7 @@ pub fn Order.all_unplaced(count: Size) -> Order {
 
 // The order after a move, or none if the move doesn't apply to this order or would change nothing.
 pub fn Order.after(self, move: Move) -> Order? {
+  claim never panics
   claim (result is not none) == applies(self, move)
   claim if result is some(order) { order.count == @count and order.route == moved(self, move) }
 

@@ -58,6 +58,8 @@ pub type Search {
 
 spec fn is_recorded_truly(day: Day, versions: [Version], trial: Trial) -> Bool {
   trial.against < versions.size
+    and versions[trial.against].order.count == day.restaurants.size
+    and trial.order.count == day.restaurants.size
     and trial.verdict == judge(day, versions[trial.against].order.route, trial.order.route)
     and trial.driving == driving_along(day, trial.order.route)
 }
@@ -77,6 +79,7 @@ spec fn only_adds(before: Search, after: Search) -> Bool {
 }
 
 pub fn Search.new(take day: Day) -> Search {
+  claim never panics
   claim identical(result.day, day) and result.trials.is_empty()
 
   order = Order.all_unplaced(day.restaurants.size)
@@ -172,6 +175,7 @@ pub fn Search.try_next(edit self) {
 // Tries a move of her own on the order at a step, even a rejected one, so that she can get to a
 // better route by way of worse ones. If it's kept, the search goes on from there.
 pub fn Search.try_own(edit self, step: Size, move: Move) -> Bool {
+  claim never panics
   spec start = old @order_at(step)
   claim result == applies(start, move)
   claim if not result { identical(self, old self) }

@@ -1,20 +1,23 @@
 // Works out when she arrives everywhere on a route, and whether that keeps everyone's hours.
-import ./day { Day, Spot, longest_drive }
+import ./day { Day, DriveLength, Spot, longest_drive, max_restaurants }
 
 // `restaurant` is a position in the day's list, and `drive` is the minutes that it took to get
 // there. A late visit is timed as if it started on arrival, so that the rest can still be drawn.
 pub data Visit {
   restaurant: Size,
-  drive: Int,
+  drive: DriveLength,
   arrives: Int,
   starts: Int,
   leaves: Int,
   is_late: Bool,
 }
 
-pub data Timetable { visits: List<Visit>, drive_back: Int, back_at: Int }
+pub data Timetable { visits: List<Visit>, drive_back: DriveLength, back_at: Int }
+  where visits.size <= max_restaurants
 
 pub fn Timetable.new(day: Day, route: [Size]) -> Timetable {
+  proved require is_route_of(day, route)
+  claim never panics
   claim result.visits.size == route.size
   claim every i, visit in result.visits { visit.restaurant == route[i] }
 
@@ -41,6 +44,7 @@ pub fn Timetable.new(day: Day, route: [Size]) -> Timetable {
   for done, restaurant in route {
     invariant spot == spot_after(day, visits, done) and now == time_after(day, visits, done)
     invariant every i in 0..done { follows_on(day, visits, i) }
+    invariant 0 <= now <= day.leaves_at + done * (longest_drive + 2 * 24 * 60)
     invariant spot == spot_of(day, route, done - 1)
     invariant visits.sum(visit => visit.drive) == first_drives(day, route, done)
 
@@ -70,6 +74,12 @@ fn next_visit(day: Day, from: Spot, now: Int, restaurant: Size) -> Visit {
 pub fn Timetable.driving(self) -> Int { @visits.sum(visit => visit.drive) + @drive_back }
 
 pub fn Timetable.waiting(self) -> Int { @visits.sum(visit => visit.starts - visit.arrives) }
+
+// Its stops are this day's restaurants, and there are no more of them than the day has.
+pub spec fn is_route_of(day: Day, route: [Size]) -> Bool {
+  route.size <= day.restaurants.size
+    and every restaurant in route { restaurant < day.restaurants.size }
+}
 
 // What a route's driving means: the drive to each stop and the drive back, whatever the hours.
 pub spec fn driving_along(day: Day, route: [Size]) -> Int {

@@ -10,6 +10,8 @@ pub table Reason | text: Str {
 }
 
 pub fn reason(day: Day, order: Order, restaurant: Size) -> Reason {
+  require order.count == day.restaurants.size and order.unplaced.has(restaurant)
+  claim never panics
   spec has_room = any at in 0..=order.route.size { fits_at(day, order, restaurant, at) }
   claim (result == :impossible) == not is_workable(day, [restaurant])
   claim if result == :would_fit { has_room }

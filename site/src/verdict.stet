@@ -1,10 +1,12 @@
 // Decides whether a trial is kept. The search's trials and the inspector's own both come here.
 import ./day { Day }
-import ./timetable { Timetable, driving_along, keeps_all_hours, starts_in_hours }
+import ./timetable { Timetable, driving_along, is_route_of, keeps_all_hours, starts_in_hours }
 
 pub type Verdict = kept | misses_hours | back_late | fewer_stops | no_shorter
 
 pub fn judge(day: Day, current: [Size], proposed: [Size]) -> Verdict {
+  proved require is_route_of(day, current) and is_route_of(day, proposed)
+  claim never panics
   claim (result == :kept) == (is_workable(day, proposed) and improves(day, current, proposed))
 
   // An improvement is never turned down if there's any way for her to keep the hours on it.
@@ -31,6 +33,7 @@ pub fn judge(day: Day, current: [Size], proposed: [Size]) -> Verdict {
 
 // Every visit starts in its kitchen's hours, and she's back at the office in time.
 pub spec fn is_workable(day: Day, route: [Size]) -> Bool {
+  if not is_route_of(day, route) { return false }
   timetable = Timetable(day, route)
   timetable.back_at <= day.back_by
     and every visit in timetable.visits { starts_in_hours(day, visit) }
