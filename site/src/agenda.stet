@@ -11,11 +11,15 @@ pub fn moves_to_try(day: Day, order: Order, is_growing: Bool) -> List<Move> {
   proved require order.count == day.restaurants.size
   claim never panics
   claim every move: Move { result.has(move) == is_worth_trying(day, order, move) }
+  claim every move: Move {
+    if improves(day, order.route, moved(order, move)) { result.has(as_listed(move)) }
+  } by {
+    listed_move_is_the_same(order, move)
+  }
+
   claim every later in 0..result.size {
     every earlier in 0..later {
-      (a, b) = (result[earlier], result[later])
-      (turn(a, is_growing), driving_after(day, order, a))
-        <= (turn(b, is_growing), driving_after(day, order, b))
+      may_precede(day, order, is_growing, result[earlier], result[later])
     }
   }
 
@@ -29,11 +33,18 @@ pub fn moves_to_try(day: Day, order: Order, is_growing: Bool) -> List<Move> {
 
 // The move would improve the order, if the hours allowed it.
 pub spec fn is_worth_trying(day: Day, order: Order, move: Move) -> Bool {
-  applies(order, move) and not is_swap(move) and improves(day, order.route, moved(order, move))
+  applies(order, move)
+    and move == as_listed(move)
+    and improves(day, order.route, moved(order, move))
 }
 
-// Each kind of move has its turn.
-pub spec fn turn(move: Move, is_growing: Bool) -> Int {
+// Each kind of move has its turn, and within a kind the least driving comes first.
+pub spec fn may_precede(day: Day, order: Order, is_growing: Bool, a: Move, b: Move) -> Bool {
+  (turn(a, is_growing), driving_after(day, order, a))
+    <= (turn(b, is_growing), driving_after(day, order, b))
+}
+
+spec fn turn(move: Move, is_growing: Bool) -> Int {
   match move {
     :insert(_, _) => if is_growing { 0 } else { 3 }
     :reverse(_, _) => 1
@@ -42,13 +53,21 @@ pub spec fn turn(move: Move, is_growing: Bool) -> Int {
   }
 }
 
-pub spec fn driving_after(day: Day, order: Order, move: Move) -> Int {
+spec fn driving_after(day: Day, order: Order, move: Move) -> Int {
   driving_along(day, moved(order, move))
 }
 
-// It moves a visit by one place, as reversing a stretch of two does.
-pub spec fn is_swap(move: Move) -> Bool {
-  move is :relocate(from, to) and (to == from + 1 or from == to + 1)
+// Moving a visit by one place is listed as reversing a stretch of two.
+pub spec fn as_listed(move: Move) -> Move {
+  match move {
+    :relocate(from, to) if to == from + 1 => :reverse(from, to)
+    :relocate(from, to) if from == to + 1 => :reverse(to, from)
+    else => move
+  }
+}
+
+pub proof fn listed_move_is_the_same(order: Order, move: Move) {
+  claim moved(order, as_listed(move)) == moved(order, move)
 }
 
 fn insertions(order: Order) -> List<Move> {

@@ -21,6 +21,10 @@ pub fn Saved.new(search: Search, step: Size) -> Saved {
 
 // It stops early if what was saved doesn't make sense, as when someone has edited it.
 pub fn Saved.replay(self) -> Search {
+  claim identical(result.day, @day)
+  claim never panics
+  claim terminates
+
   own = Map.of(@own, trial => (trial.earlier, trial))
   var search = Search(@day)
   while search.trials.size < @trials {

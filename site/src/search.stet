@@ -1,5 +1,5 @@
 // The record of a search: every trial that has been made, and every version that has been accepted.
-import ./agenda
+import ./agenda { as_listed, is_worth_trying, may_precede }
 import ./day { Day }
 import ./order { Move, Order, applies }
 import ./timetable { Timetable, driving_along }
@@ -53,6 +53,7 @@ pub type Search {
   claim every later in 0..@versions.size {
     every earlier in 0..later { @versions[earlier].step < @versions[later].step }
   }
+  claim is_agenda_for(@day, @versions[@versions.size - 1].order, has_grown(@versions), @waiting)
   // She can always step back, since nothing loses or alters a version or a trial.
   claim every method { only_adds(old self, self) }
 
@@ -68,6 +69,32 @@ spec fn was_kept(trials: [Trial], version: Version) -> Bool {
   if not (1 <= version.step <= trials.size) { return false }
   trial = trials[version.step - 1]
   trial.verdict == :kept and trial.order == version.order and trial.against == version.parent
+}
+
+spec fn would_keep(day: Day, order: Order, move: Move) -> Bool {
+  order.count == day.restaurants.size
+    and order.after(move) is some(next)
+    and judge(day, order.route, next.route) == :kept
+}
+
+// Every move that would be kept is still waiting to be tried, and each comes in its turn.
+spec fn is_agenda_for(day: Day, order: Order, is_growing: Bool, waiting: [Move]) -> Bool {
+  (every move in waiting { is_worth_trying(day, order, move) })
+    and (every move: Move {
+      if would_keep(day, order, move) { waiting.has(as_listed(move)) }
+    })
+    and every sooner in 0..waiting.size {
+      every later in 0..sooner {
+        may_precede(day, order, is_growing, waiting[sooner], waiting[later])
+      }
+    }
+}
+
+// The newest version is the empty route, or it added a stop.
+spec fn has_grown(versions: [Version]) -> Bool {
+  newest = versions.last() else return true
+  parent = versions.get(newest.parent) else return true
+  versions.size == 1 or newest.order.route.size > parent.order.route.size
 }
 
 spec fn only_adds(before: Search, after: Search) -> Bool {
@@ -88,7 +115,14 @@ pub fn Search.new(take day: Day) -> Search {
   Search { day, versions: [Version { order, driving, parent: 0, step: 0 }], trials: [], waiting }
 }
 
-pub fn Search.is_finished(self) -> Bool { @waiting.is_empty() }
+pub fn Search.is_finished(self) -> Bool {
+  // It never stops while a single move would improve its newest version.
+  claim if result {
+    every move: Move { not would_keep(@day, @versions[@newest()].order, move) }
+  }
+
+  @waiting.is_empty()
+}
 
 pub fn Search.newest(self) -> Size { @versions.size - 1 }
 
@@ -154,9 +188,14 @@ pub fn Search.order_at(self, step: Size) -> Order {
 
 // Makes one more trial, unless the search has finished.
 pub fn Search.try_next(edit self) {
+  claim never panics
+
   // Letting the search go on never leaves her with a worse route than she had.
   claim @versions.size == old @versions.size
     or improves(@day, old @versions[@newest()].order.route, @versions[@newest()].order.route)
+  claim old @is_finished()
+    or @versions.size > old @versions.size
+    or @waiting.size < old @waiting.size
   claim if old @is_finished() {
     identical(self, old self)
   } else {
@@ -167,9 +206,27 @@ pub fn Search.try_next(edit self) {
       and @versions[trial.against].order.after(trial.move) == trial.order
   }
 
-  move = @waiting.pop() else return
+  // It passes over no move that would be kept, so a stop goes in where it adds least driving.
+  spec before = old @versions[@newest()].order
+  claim if not old @is_finished() and @trials.last() is some(trial) {
+    every other: Move {
+      if would_keep(@day, before, other) {
+        may_precede(@day, before, has_grown(old @versions), trial.move, as_listed(other))
+      }
+    }
+  }
+
+  move = @waiting.last() else return
   order = @versions[@newest()].order.after(move) else panic("The move was made for this order.")
-  @record(move, order, against: @newest(), own_from: none)
+  if @record(move, order, against: @newest(), own_from: none) == :kept { return }
+
+  prove every other: Move {
+    if as_listed(other) == move { not would_keep(@day, before, other) }
+  } by {
+    agenda.listed_move_is_the_same(before, other)
+  }
+
+  _ = @waiting.pop()
 }
 
 // Tries a move of her own on the order at a step, even a rejected one, so that she can get to a
@@ -189,21 +246,37 @@ pub fn Search.try_own(edit self, step: Size, move: Move) -> Bool {
   }
 
   order = @order_at(step).after(move) else return false
-  @record(move, order, against: @version_at(step), own_from: step)
+  _ = @record(move, order, against: @version_at(step), own_from: step)
   true
 }
 
 pub fn Search.finish(edit self) {
+  spec before = old @versions[@newest()].order.route
   claim @is_finished()
+  claim not improves(@day, @versions[@newest()].order.route, before)
+  claim never panics
+  claim terminates
 
   while not @is_finished() {
     invariant only_adds(old self, self)
+    invariant not improves(@day, @versions[@newest()].order.route, before)
+    decreases (
+      @versions[@newest()].order.unplaced.size,
+      @versions[@newest()].driving,
+      @waiting.size,
+    )
 
     @try_next()
   }
 }
 
-fn Search.record(edit self, move: Move, take order: Order, against: Size, own_from: Size?) {
+fn Search.record(
+  edit self,
+  move: Move,
+  take order: Order,
+  against: Size,
+  own_from: Size?,
+) -> Verdict {
   proved require order.count == @day.restaurants.size
 
   is_growing = order.route.size > @versions[against].order.route.size
@@ -215,4 +288,5 @@ fn Search.record(edit self, move: Move, take order: Order, against: Size, own_fr
   }
 
   @trials.push(Trial { move, order, driving, against, verdict: outcome, own_from })
+  outcome
 }
