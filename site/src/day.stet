@@ -100,6 +100,14 @@ spec fn square(number: Int) -> Int { number * number }
 // Something that stands on the grid. A restaurant is known by its position in the day's list.
 pub type Place = office | restaurant(Size)
 
+// No restaurant shares a corner with another, or with the office.
+pub fn Day.has_separate_corners(self) -> Bool {
+  every later, restaurant in @restaurants {
+    restaurant.spot != @office
+      and every earlier in 0..later { @restaurants[earlier].spot != restaurant.spot }
+  }
+}
+
 pub fn Day.place_at(self, spot: Spot) -> Place? {
   if spot == @office { return :office }
   :restaurant(try @restaurants.find_where(restaurant => restaurant.spot == spot))
@@ -107,6 +115,23 @@ pub fn Day.place_at(self, spot: Spot) -> Place? {
 
 // The day with a place moved to another corner, or none if something else is there.
 pub fn Day.moving(self, place: Place, to: Spot) -> Day? {
+  claim if @has_separate_corners() and result is some(after) { after.has_separate_corners() }
+  claim if to != @office and @restaurants.all(other => other.spot != to) { result is not none }
+
+  // That place is on the new corner, and nothing else has changed.
+  claim if result is some(after) {
+    after == Day {
+      ..self,
+      office: if place == :office { to } else { @office },
+      restaurants: after.restaurants,
+    }
+      and after.restaurants.size == @restaurants.size
+      and every i, was in @restaurants {
+        after.restaurants[i]
+          == if place == :restaurant(i) { Restaurant { ..was, spot: to } } else { was }
+      }
+  }
+
   if @place_at(to) is some(occupant) and occupant != place { return none }
   var moved = self
   match place {

@@ -29,3 +29,27 @@ test "a day that's too short for any visit leaves everything unplaced" {
   tab.click("Skip to result")
   expect unplaced(tab).size == 12 and headline(tab) == "Result No visit fits in your day"
 }
+
+test "a blank field, or an office on a restaurant's corner, is explained and changes nothing" {
+  tab = open_tab("/")
+  tab.click("Your day")
+  tab.type("Office, blocks north", "3")
+  for (field, text, message) in [
+    ("Leave the office at", "", "Say when you leave."),
+    ("Be back by", "", "Say when you have to be back."),
+    ("Be back by", "08:00", "Your day has to end after it starts."),
+    ("Minutes to drive a block", "", "Say how long it takes to drive a block."),
+    ("Office, blocks east", "", "Say where the office is."),
+    ("Office, blocks north", "", "Say where the office is."),
+    ("Office, blocks east", "7", "A restaurant is on that corner. Use the next one."),
+  ] {
+    was = tab.value(field)
+    tab.type(field, text)
+    tab.click("Save")
+    expect problem(tab) == message
+    tab.type(field, was)
+  }
+
+  tab.click("Cancel")
+  expect tab.is_disabled("Undo")
+}

@@ -34,6 +34,17 @@ pub fn Draft.from_restaurant(restaurant: Restaurant) -> Draft {
 
 // The day with this restaurant added to it, or changed in it.
 pub fn Draft.applied_to(self, take day: Day) -> Day {
+  spec before = old day
+  claim if succeeds and can_be_told_apart(before) { can_be_told_apart(result) }
+
+  // Saving one restaurant never loses or alters another, or changes her own hours.
+  claim if succeeds {
+    result == Day { ..before, restaurants: result.restaurants }
+      and every position, other in before.restaurants {
+        other.name == @replaces or result.restaurants.get(position) == other
+      }
+  }
+
   others = day.restaurants.filter(other => other.name != @replaces)
   if others.size >= max_restaurants {
     refuse("A round can have {max_restaurants} restaurants at most.")
@@ -54,10 +65,26 @@ pub fn Draft.applied_to(self, take day: Day) -> Day {
   day
 }
 
+// Each restaurant has its own name and its own corner. The page edits and removes them by name.
+pub fn can_be_told_apart(day: Day) -> Bool {
+  day.has_separate_corners() and every later, restaurant in day.restaurants {
+    every earlier in 0..later { day.restaurants[earlier].name != restaurant.name }
+  }
+}
+
 // Fails unless each of a day's restaurants would get through the form.
 pub fn check_restaurants(day: Day) {
+  claim if succeeds { can_be_told_apart(day) }
+
   var checked = Day { ..day, restaurants: [] }
-  for restaurant in day.restaurants {
+  for done, restaurant in day.restaurants {
+    invariant can_be_told_apart(checked) and checked.office == day.office
+    invariant checked.restaurants.size == done
+    invariant every i, entered in checked.restaurants {
+      entered.spot == day.restaurants[i].spot
+        and entered.name == unicode.trim(day.restaurants[i].name)
+    }
+
     checked = Draft { ..Draft.from_restaurant(restaurant), replaces: none }.applied_to(checked)
   }
 }

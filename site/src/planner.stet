@@ -3,6 +3,7 @@ import storage
 import extra/undo
 import widgets/toasts
 import ./day { Day }
+import ./draft { can_be_told_apart }
 import ./frame { Frame }
 import ./order { Move }
 import ./sample { sample_day }
@@ -20,6 +21,10 @@ pub live today = @log.day
 pub live shown = Frame(@log, @step)
 pub live last_step = @log.last_step()
 pub live is_at_end = @log.is_finished() and @step == @last_step
+
+// The page tests check these after every event.
+tested claim @step <= @last_step
+tested claim can_be_told_apart(@today)
 
 // The old versions may not keep the new day's hours, so the search starts again. If she was looking
 // at the result, she gets the new one at once.

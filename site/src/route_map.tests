@@ -1,5 +1,6 @@
 import test_tabs { BrowserTab, css, open_tab, role }
-import ./page_helpers { entry, headline, step }
+import ./helpers { rectangle }
+import ./page_helpers { entry, figures, headline, open_day, step }
 
 with test_tabs
 
@@ -74,6 +75,16 @@ test "a finger and the arrow keys both move a restaurant" {
   tab.press("down")
   tab.press("up")
   expect entry(tab, "Noodle Bar").ends_with("30 6 1")
+}
+
+test "the office moves too, but not onto a restaurant, nor a restaurant onto it" {
+  tab = open_day(rectangle())
+  tab.press_in("Office, 2 east and 2 north", "right")
+  for _ in 0..2 { tab.press("right") }
+  tab.press_in("Bakery, 5 east and 2 north", "left")
+  step(tab, 1)
+  expect tab.attribute(css(".map .office"), "transform") == "translate(128 416)"
+  expect figures(tab) == ["4 min", "0 min", "1 of 3", "08:14"]
 }
 
 test "a drop doesn't write over a change that was made during the drag" {
