@@ -1,0 +1,57 @@
+// A plain model to compare the search and the page with, and days to try them on.
+import random
+import ./day { Day, Period, Restaurant, Spot }
+
+// A slow and plain account of a route, which shares no code with the page's. It gives the minutes
+// of driving, or none if the route breaks anyone's hours.
+pub fn model_driving(day: Day, route: [Size]) -> Int? {
+  var now: Int = day.leaves_at, driving = 0, spot = day.office
+  for stop in route {
+    kitchen = day.restaurants[stop]
+    now += model_drive(day, spot, kitchen.spot)
+    driving += model_drive(day, spot, kitchen.spot)
+    while not kitchen.hours.any(period => period.from <= now and now <= period.until) {
+      now += 1
+      if now > day.back_by { return none }
+    }
+
+    now += kitchen.visit_minutes
+    spot = kitchen.spot
+  }
+
+  home = model_drive(day, spot, day.office)
+  if now + home > day.back_by { none } else { driving + home }
+}
+
+pub fn model_drive(day: Day, a: Spot, b: Spot) -> Int {
+  blocks = F64((a.east - b.east).pow(2) + (a.north - b.north).pow(2)).sqrt()
+  (blocks * F64(day.minutes_per_block)).ceil().to_int() else panic("It's a small number.")
+}
+
+// Generated Days rarely have a workable route, so this makes ones that are more like real days.
+pub fn likely_day(seed: u32, count: Size) -> Day {
+  var dice = random.new(seed), restaurants = List<Restaurant>()
+  for number in 0..count {
+    var hours = List<Period>()
+    for _ in 0..=dice.below(2) {
+      from = 7 * 60 + dice.below(7 * 60)
+      hours.push(Period { from, until: from + dice.below(5 * 60) })
+    }
+
+    spot = Spot { east: dice.below(25), north: dice.below(19) }
+    restaurants.push(Restaurant {
+      name: "{number}",
+      spot,
+      visit_minutes: 1 + dice.below(30),
+      hours,
+    })
+  }
+
+  Day {
+    office: Spot { east: dice.below(25), north: dice.below(19) },
+    leaves_at: 7 * 60 + dice.below(2 * 60),
+    back_by: 12 * 60 + dice.below(7 * 60),
+    minutes_per_block: 1 + dice.below(4),
+    restaurants,
+  }
+}

@@ -1,0 +1,92 @@
+// Reads a whole search back from the screen, and works each step out again from the names shown.
+import test_tabs { BrowserTab, css }
+import ./app
+import ./clock
+import ./day { Day }
+import ./model { likely_day, model_drive, model_driving }
+import ./page_helpers { detail, figures, headline, open_day, route, step, unplaced }
+
+with test_tabs
+
+// What should be on the screen for a route, even one that's late. `late` has the stops' numbers.
+data Expected { lanes: List<Text>, late: List<Text>, driving: Int, waiting: Int, back_at: Int }
+
+fn work_out(day: Day, names: [Text]) -> Expected {
+  var lanes = List<Text>(), late = List<Text>()
+  var now: Int = day.leaves_at, driving = 0, waiting = 0, spot = day.office
+  for i, name in names {
+    kitchen = day.restaurants.first_where(other => other.name == name) else panic("It's unknown.")
+    driving += model_drive(day, spot, kitchen.spot)
+    now += model_drive(day, spot, kitchen.spot)
+    var lane = "{i + 1} {name} {clock.time(now)}"
+    permitted = List
+      .filled_by(24 * 60, minute => minute)
+      .filter(minute => kitchen.hours.any(period => period.from <= minute <= period.until))
+    start = permitted.first_where(minute => minute >= now) else now
+    if not permitted.has(start) {
+      lane.add(" {now - (permitted.last() else 0)} min late")
+      late.push("{i + 1}")
+    }
+
+    if start > now { lane.add(" waits {start - now} min") }
+    lanes.push(lane)
+    waiting += start - now
+    now = start + kitchen.visit_minutes
+    spot = kitchen.spot
+  }
+
+  home = model_drive(day, spot, day.office)
+  Expected { lanes, late, driving: driving + home, waiting, back_at: now + home }
+}
+
+// The page lets no two places share a corner.
+fn enterable(day: Day) -> Day {
+  var kept = Day { ..day, restaurants: [] }
+  for restaurant in day.restaurants {
+    if kept.place_at(restaurant.spot) is none { kept.restaurants.push(restaurant) }
+  }
+
+  kept
+}
+
+// On each of these days a reversal and a moved visit are kept, and some trial gets her back late.
+test "every trial on the screen has the right times, figures and verdict" {
+  set_time_limit(120s)
+  day = enterable(likely_day(each(13, 25), 7))
+  tab = open_day(day)
+  everyone = day.restaurants.map(restaurant => restaurant.name).sorted()
+  var version = 0, standing = (0, 0)
+  step(tab, 1)
+  while not headline(tab).starts_with("Result") {
+    names = route(tab)
+    expect (names + unplaced(tab)).sorted() == everyone
+    expected = work_out(day, names)
+    expect tab.texts(css(".on-route .lane")) == expected.lanes
+    expect tab.texts(css(".on-route .late .stop")) == expected.late
+    expect tab.texts(css(".map .marker.late")).sorted() == expected.late
+    expect tab.is_visible(css(".return.late")) == (expected.back_at > day.back_by)
+    expect tab.is_visible("Unplaced ({everyone.size - names.size})")
+    expect figures(tab) == [
+      "{expected.driving} min",
+      "{expected.waiting} min",
+      "{names.size} of {everyone.size}",
+      clock.time(expected.back_at),
+    ]
+
+    is_kept = expected.late.is_empty()
+      and expected.back_at <= day.back_by
+      and (names.size, -expected.driving) > standing
+    if is_kept {
+      version += 1
+      standing = (names.size, -expected.driving)
+    }
+
+    expect headline(tab).starts_with(if is_kept { "Kept" } else { "Rejected" })
+    expect tab.count(css(".map .leg.rejected")) == if is_kept { 0 } else { names.size + 1 }
+    expect tab.texts(css(".versions [aria-pressed=true] b")) == ["{-standing.1} min"]
+    expect tab.is_visible("Print version {version}")
+    step(tab, 1)
+  }
+
+  expect version > 0 and figures(tab)[0] == "{-standing.1} min"
+}
