@@ -13,6 +13,10 @@ test "the keys step through the search, and undo a change" {
   expect unplaced(tab).is_empty()
   tab.press("ctrl+z")
   expect unplaced(tab) == ["Early Bird Bakery"]
+  tab.press("ctrl+shift+z")
+  expect unplaced(tab).is_empty()
+  tab.press("p")
+  expect tab.is_visible("Pause")
   tab.press("?")
   expect tab.is_visible("Play or pause")
 }

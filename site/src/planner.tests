@@ -57,3 +57,11 @@ test "the page works with storage that's damaged and full" {
   tab.click("Next trial")
   expect route(tab).size == 1 and unplaced(tab).size == 10
 }
+
+test "what she has undone stays undone after a reload" {
+  tab = open_tab("/")
+  tab.click("Remove Golden Wok")
+  tab.click("Undo")
+  tab.reload()
+  expect unplaced(tab).has("Golden Wok")
+}

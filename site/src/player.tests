@@ -1,5 +1,5 @@
 import test_tabs { css, open_tab, wait }
-import ./page_helpers { figures, headline, route, step }
+import ./page_helpers { detail, figures, headline, route, step }
 
 with test_tabs
 
@@ -57,4 +57,21 @@ test "the next kept move passes over trials that fail" {
   tab = open_tab("/")
   for _ in 0..4 { tab.click("Next kept move") }
   expect tab.texts(css(".tally > *")) == ["Trial 5", "4 kept", "1 rejected"]
+}
+
+test "a version keeps its own number, and after the last one comes the result" {
+  tab = open_tab("/")
+  tab.click("Skip to result")
+  tab.click("Version 13: 11 stops, 144 min of driving")
+  expect detail(tab).ends_with("It's version 13.")
+  for _ in 0..2 { tab.click("Next kept move") }
+  expect headline(tab).starts_with("Result")
+}
+
+test "printing stops the search on the version that's printed" {
+  tab = open_tab("/")
+  tab.click("Play")
+  tab.click("Print version 1")
+  wait(10s)
+  expect tab.texts(css(".tally b")) == ["Trial 1"]
 }

@@ -3,16 +3,24 @@ import test_tabs { BrowserTab, css }
 import ./app
 import ./clock
 import ./day { Day }
-import ./model { likely_day, model_drive, model_driving }
+import ./model { likely_day, model_drive }
 import ./page_helpers { detail, figures, headline, open_day, route, step, unplaced }
 
 with test_tabs
 
-// What should be on the screen for a route, even one that's late. `late` has the stops' numbers.
-data Expected { lanes: List<Text>, late: List<Text>, driving: Int, waiting: Int, back_at: Int }
+// What should be on the screen for a route, even one that's late. `late` has the stops' numbers,
+// and `excuse` says why the first of them can't be made.
+data Expected {
+  lanes: List<Text>,
+  late: List<Text>,
+  excuse: Text,
+  driving: Int,
+  waiting: Int,
+  back_at: Int,
+}
 
 fn work_out(day: Day, names: [Text]) -> Expected {
-  var lanes = List<Text>(), late = List<Text>()
+  var lanes = List<Text>(), late = List<Text>(), excuse = ""
   var now: Int = day.leaves_at, driving = 0, waiting = 0, spot = day.office
   for i, name in names {
     kitchen = day.restaurants.first_where(other => other.name == name) else panic("It's unknown.")
@@ -24,7 +32,12 @@ fn work_out(day: Day, names: [Text]) -> Expected {
       .filter(minute => kitchen.hours.any(period => period.from <= minute <= period.until))
     start = permitted.first_where(minute => minute >= now) else now
     if not permitted.has(start) {
-      lane.add(" {now - (permitted.last() else 0)} min late")
+      over = now - (permitted.last() else panic("It has some hours."))
+      lane.add(" {over} min late")
+      if late.is_empty() {
+        excuse = "you'd reach {name} at {clock.time(now)}, {over} min after"
+      }
+
       late.push("{i + 1}")
     }
 
@@ -36,7 +49,7 @@ fn work_out(day: Day, names: [Text]) -> Expected {
   }
 
   home = model_drive(day, spot, day.office)
-  Expected { lanes, late, driving: driving + home, waiting, back_at: now + home }
+  Expected { lanes, late, excuse, driving: driving + home, waiting, back_at: now + home }
 }
 
 // The page lets no two places share a corner.
@@ -55,7 +68,7 @@ test "every trial on the screen has the right times, figures and verdict" {
   day = enterable(likely_day(each(13, 25), 7))
   tab = open_day(day)
   everyone = day.restaurants.map(restaurant => restaurant.name).sorted()
-  var version = 0, standing = (0, 0)
+  var version = 0, stops = 0, to_beat = 0
   step(tab, 1)
   while not headline(tab).starts_with("Result") {
     names = route(tab)
@@ -73,20 +86,31 @@ test "every trial on the screen has the right times, figures and verdict" {
       clock.time(expected.back_at),
     ]
 
+    change = expected.driving - to_beat
+    if change > 0 {
+      expect detail(tab).contains("add {change} min") or detail(tab).contains("adds {change} min")
+    }
+
+    if change < 0 {
+      expect detail(tab).contains("save {-change} min")
+        or detail(tab).contains("saves {-change} min")
+    }
+
+    expect detail(tab).contains(expected.excuse)
+
     is_kept = expected.late.is_empty()
       and expected.back_at <= day.back_by
-      and (names.size, -expected.driving) > standing
+      and (names.size > stops or (names.size == stops and change < 0))
     if is_kept {
-      version += 1
-      standing = (names.size, -expected.driving)
+      (version, stops, to_beat) = (version + 1, names.size, expected.driving)
     }
 
     expect headline(tab).starts_with(if is_kept { "Kept" } else { "Rejected" })
     expect tab.count(css(".map .leg.rejected")) == if is_kept { 0 } else { names.size + 1 }
-    expect tab.texts(css(".versions [aria-pressed=true] b")) == ["{-standing.1} min"]
+    expect tab.texts(css(".versions [aria-pressed=true] b")) == ["{to_beat} min"]
     expect tab.is_visible("Print version {version}")
     step(tab, 1)
   }
 
-  expect version > 0 and figures(tab)[0] == "{-standing.1} min"
+  expect version > 0 and figures(tab)[0] == "{to_beat} min"
 }

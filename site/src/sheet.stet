@@ -25,6 +25,8 @@ pub view PrintButton() {
 }
 
 fn print() {
+  claim Window.print.calls.size == 1  // No test can see the browser's dialog.
+
   planner.pause()
   Window.print()
 }

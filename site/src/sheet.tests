@@ -72,6 +72,13 @@ test "an earlier version is printed with its own reason for each unplaced stop" 
   ]
 }
 
+test "the printed map has the route alone, without what its trial added or dropped" {
+  tab = open_day(rectangle())
+  step(tab, 3)
+  tab.set_printing(true)
+  expect tab.count(css(".day-sheet .leg")) == 4 and tab.count(css(".day-sheet .leg.added")) == 0
+}
+
 test "the printout says when nothing is left out, and when there are no stops" {
   tab = open_day(rectangle())
   tab.set_printing(true)

@@ -1,7 +1,7 @@
 import test_tabs { BrowserTab, css, open_tab }
 import ./day { Day }
 import ./helpers { at, rectangle }
-import ./page_helpers { detail, headline, open_day, route, step, unplaced }
+import ./page_helpers { detail, figures, headline, open_day, route, step, unplaced }
 import ./sample { sample_day }
 
 with test_tabs
@@ -50,6 +50,23 @@ test "a visit or a return that's one minute over is drawn as late" {
   // The axis runs from 08:00 to 09:00.
   expect style_of(tab, ".on-route .overdue") == "left: 8.33%; right: 90%;"
   expect style_of(tab, ".return .overdue") == "left: 35%; right: 63.33%;"
+}
+
+test "the axis stretches to a late return, and hours that overhang it are cut at its edge" {
+  tab = open_day(Day {
+    ..rectangle(bakery: "05:00-06:00 07:00-08:03 12:00-14:00"),
+    back_by: at("09:00"),
+  })
+
+  step(tab, 1)
+
+  // She's back at 12:16, so the axis runs from 08:00 to 13:00, and three minutes are 1%.
+  expect tab.texts(css(".ticks .track span")) == ["08:00", "09:00", "10:00", "11:00", "12:00"]
+  expect style_of(tab, ".ticks .track span:last-child") == "left: 80%;"
+  expect style_of(tab, ".return .arrival") == "left: 85.33%;"
+  expect tab.count(css(".on-route .permitted")) == 2
+  expect style_of(tab, ".on-route .permitted:first-child") == "left: 0%; right: 99%;"
+  expect style_of(tab, ".on-route .permitted:nth-child(2)") == "left: 80%; right: 0%;"
 }
 
 test "every step lists every restaurant once" {
@@ -101,6 +118,36 @@ test "a restaurant goes in where she drops it, and she's told if that ends up wo
   expect route(tab) == ["Noodle Bar", "Early Bird Bakery"]
   tab.click("Skip to result")
   expect detail(tab).ends_with("Version 14 is better.")
+
+  // The result is told of the version that's showing, and not of the better one.
+  expect headline(tab) == "Result Version 25 makes 11 stops in 202 min of driving"
+  expect unplaced(tab) == ["Curry Leaf"] and detail(tab).contains("Curry Leaf doesn't fit")
+}
+
+test "she builds on a rejected trial, and has to beat the version that she began from" {
+  tab = open_day(rectangle())
+  tab.click("Skip to result")
+  tab.click("Version 2: 2 stops, 24 min of driving")
+  move_row(tab, "Bakery", ["right"])
+  expect route(tab) == ["Grill"]
+  expect detail(tab) == "This would save 4 min of driving, but it makes fewer stops than version 2."
+  move_row(tab, "Cafe", ["left"])
+  expect unplaced(tab) == ["Bakery"] and tab.is_visible("Print version 2")
+  expect detail(tab)
+    == "This would take just as much driving. It keeps the hours, but only a strictly shorter order replaces version 2."
+  move_row(tab, "Bakery", ["left"])
+  expect route(tab) == ["Bakery", "Grill", "Cafe"]
+  expect tab.attribute("Version 4: 3 stops, 28 min of driving", "data-tip")
+    == "From version 2: Insert Bakery between the office and Grill"
+}
+
+test "a visit that she moves by several places lands where she drops it" {
+  tab = open_day(rectangle())
+  tab.click("Skip to result")
+  move_row(tab, "Cafe", ["down", "down"])
+  expect route(tab) == ["Grill", "Bakery", "Cafe"] and figures(tab)[0] == "36 min"
+  move_row(tab, "Cafe", ["up", "up"])
+  expect route(tab) == ["Cafe", "Grill", "Bakery"] and headline(tab).starts_with("Rejected")
 }
 
 test "every row's bars line up with the hours above them" {
