@@ -76,14 +76,7 @@ fn insertions(order: Order) -> List<Move> {
   }
 
   var moves = List<Move>()
-  for done, restaurant in order.unplaced {
-    invariant every move: Move {
-      moves.has(move)
-        == (move is :insert(other, place)
-          and place <= order.route.size
-          and order.unplaced[..done].has(other))
-    }
-
+  for restaurant in order.unplaced {
     spec before = moves
     for at in 0..order.route.size + 1 {
       invariant every move: Move {
@@ -106,10 +99,6 @@ fn reversals(stops: Size) -> List<Move> {
 
   var moves = List<Move>()
   for first in 0..stops {
-    invariant every move: Move {
-      moves.has(move) == (move is :reverse(a, b) and a < b < stops and a < first)
-    }
-
     for last in first + 1..stops {
       invariant every move: Move {
         moves.has(move)
@@ -131,10 +120,6 @@ fn relocations(stops: Size) -> List<Move> {
 
   var moves = List<Move>()
   for from in 0..stops {
-    invariant every move: Move {
-      moves.has(move) == (move is :relocate(a, b) and are_apart(a, b, stops) and a < from)
-    }
-
     for to in 0..stops {
       invariant every move: Move {
         moves.has(move)

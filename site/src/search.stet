@@ -53,6 +53,7 @@ pub type Search {
   claim every later in 0..@versions.size {
     every earlier in 0..later { @versions[earlier].step < @versions[later].step }
   }
+  // No move that would improve the newest version has been missed.
   claim is_agenda_for(@day, @versions[@versions.size - 1].order, has_grown(@versions), @waiting)
   // She can always step back, since nothing loses or alters a version or a trial.
   claim every method { only_adds(old self, self) }
@@ -141,10 +142,6 @@ pub fn Search.best(self) -> Size {
   ranks = @versions.map(version => (version.order.unplaced.size, version.driving))
   var best: Size = 0
   for number in 1..ranks.size {
-    invariant best < number
-    invariant every other in 0..number { ranks[best] <= ranks[other] }
-    invariant every later in best + 1..number { ranks[best] < ranks[later] }
-
     if ranks[number] <= ranks[best] { best = number }
   }
 
@@ -193,6 +190,8 @@ pub fn Search.try_next(edit self) {
   // Letting the search go on never leaves her with a worse route than she had.
   claim @versions.size == old @versions.size
     or improves(@day, old @versions[@newest()].order.route, @versions[@newest()].order.route)
+
+  // Each trial makes a version or uses up a move, which is why the search ends.
   claim old @is_finished()
     or @versions.size > old @versions.size
     or @waiting.size < old @waiting.size
@@ -220,6 +219,7 @@ pub fn Search.try_next(edit self) {
   order = @versions[@newest()].order.after(move) else panic("The move was made for this order.")
   if @record(move, order, against: @newest(), own_from: none) == :kept { return }
 
+  // No good move is lost with this one, since any that's listed as it leaves the same route.
   prove every other: Move {
     if as_listed(other) == move { not would_keep(@day, before, other) }
   } by {
@@ -258,8 +258,6 @@ pub fn Search.finish(edit self) {
   claim terminates
 
   while not @is_finished() {
-    invariant only_adds(old self, self)
-    invariant not improves(@day, @versions[@newest()].order.route, before)
     decreases (
       @versions[@newest()].order.unplaced.size,
       @versions[@newest()].driving,

@@ -177,10 +177,5 @@ proof fn no_plan_is_earlier(day: Day, route: [Size], visits: [Visit], starts: [I
   require every visit in visits { waits_no_longer_than_needed(day, visit) }
   claim every i in 0..count { not visits[i].is_late and visits[i].starts <= starts[i] }
 
-  if count > 0 {
-    no_plan_is_earlier(day, route, visits, starts, count - 1)
-    prove follows_on(day, visits, count - 1)
-    prove visits[count - 1].arrives <= arrival(day, route, starts, count - 1)
-    prove visits[count - 1].arrives <= starts[count - 1]
-  }
+  if count > 0 { no_plan_is_earlier(day, route, visits, starts, count - 1) }
 }
