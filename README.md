@@ -37,21 +37,34 @@ Where SPEC.md is silent, the page decides as follows.
 
 ## What's proved
 
-These hold for any day and any series of moves, hers included. The proofs are about calls that return. They don't show that the search ends, or that nothing panics.
+These hold for any day and any series of moves, hers included. They're about the values that the views are given, and say nothing of what's drawn from them.
 
-- **Rule 1,** for every version and every trial (`order.stet`, `search.stet`).
-- **Rule 2,** for every version, and that she's back in time (`search.stet`). The times behind that allow every drive and every visit its full length, and a visit is only called late if all of its kitchen's periods have ended (`timetable.stet`).
-- **Rule 3.** Each version has more stops than the one that it's recorded as coming from, or as many and strictly less driving. Each version that the search makes improves in that way on the one just before it (`search.stet`).
-- A trial is judged fit to keep exactly when it keeps the hours and is such an improvement, so no good one is turned down (`verdict.stet`).
-- Recording a trial never loses or alters an earlier version (`search.stet`).
+- **Rule 1,** for every version and every trial. Each move changes the route just as its name says (`order.stet`, `search.stet`).
+- **Rule 2,** for every version, and that she's back in time (`search.stet`, `frame.stet`). The times behind that allow every drive and every visit its full length. A visit starts at the first permitted minute once she has arrived, and is only called late if there's none (`timetable.stet`).
+- **Rule 3.** Each version has more stops than the one that it's recorded as coming from, or as many and strictly less driving. Each version that the search makes improves in that way on the one just before it (`search.stet`). A route's driving is the sum of its drives, from the office and back (`timetable.stet`), and each is the straight line's time, rounded up (`day.stet`).
+- **No good trial is turned down.** An improvement is kept if any choice of start times would keep all the hours on it, and a rejected trial's verdict is true of it (`verdict.stet`).
+- **The record is true.** A trial's order is what its move made, and its driving and verdict are that order's. After the empty route, the versions are just the trials that were kept. No step of the search and no move of hers loses or alters a version or a trial (`search.stet`).
+- **The search misses nothing.** It tries moves in the order given above, and passes over none that would be kept, so each stop that it inserts adds the least driving of any that fits. It always ends, and only when no single move improves its newest version (`agenda.stet`, `search.stet`).
+- **Which version stands** at each step, and so which one her own trial has to beat. No version beats the one that's picked as best (`search.stet`).
+- **The reason picked for an unplaced stop** is true: it has a place on the route, or it has none, or it fails even as the only stop (`unplaced.stet`).
+- **Names and corners stay apart** when a restaurant is saved or a place is moved, and no other restaurant changes. The check on a file passes none in which two restaurants share a name or a corner (`draft.stet`, `day.stet`).
+- **The search never panics,** nor do her own moves. Replaying a saved round ends without a panic, whatever trials it lists (`search.stet`, `saved.stet`).
+
+One claim is about the page itself, and rests on Stet's experimental model of pages: `print` in `sheet.stet` calls for the browser's print dialog once.
 
 ## What's only tested
 
-- The length of a drive and the sum of a route's drives, which the claims share with the code.
-- That each insertion is the cheapest that fits, and that no single move improves the result. These and the driving are compared with a separate, plain model on generated days.
-- Which version her own trial has to beat, which one is starred as best, and which one is printed.
-- All that's drawn, said or printed, including the reason given for each unplaced stop.
-- The forms, dragging, the keys, saving, files, undo and the use of two tabs.
+- All that's drawn, said or printed, and that the views and buttons pass the rules the right version, step or move. `screen.tests` works out every trial of two days again with a plain model, and compares the screen with that. The printout is read back with print styles, and hasn't been seen on paper.
+- The total of her waiting, and which of two equally short moves is tried first.
+- That a saved round comes back as it was, and undo, files and the use of two tabs. Changing the day replaces the whole search, so no proof covers getting the old versions back.
+- Dragging, the keys, and that the forms accept what's valid and save what was typed. So is refusing a name that differs from another only in case.
+- That the page as a whole keeps names and corners apart, *Your day* included, and never shows a step past the last. Those are two `tested claim`s in `planner.stet`, which the page tests check after every event.
+
+The search is also compared with the plain model on generated days, in case a claim shares a mistake with the code.
+
+## What's checked as it runs
+
+The range of each number, that no period or day ends before it starts, and the limit of 30 restaurants are checked whenever a round is read from a file or from the browser's storage. Names and corners are checked in a file, but not in storage, which only the page writes.
 
 ## The code
 
