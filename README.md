@@ -37,7 +37,7 @@ Where SPEC.md is silent, the page decides as follows.
 
 ## What's proved
 
-These hold for any day and any series of moves, hers included. They're about the values that the views are given, and say nothing of what's drawn from them.
+These hold for any day and any series of moves, hers included. They're about the values that the views are given, and say nothing of what's drawn from them. Except where a line says that something ends or never panics, they're about calls that return.
 
 - **Rule 1,** for every version and every trial. Each move changes the route just as its name says (`order.stet`, `search.stet`).
 - **Rule 2,** for every version, and that she's back in time (`search.stet`, `frame.stet`). The times behind that allow every drive and every visit its full length. A visit starts at the first permitted minute once she has arrived, and is only called late if there's none (`timetable.stet`).
