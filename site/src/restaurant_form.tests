@@ -1,5 +1,5 @@
 import test_tabs { css, open_tab }
-import ./page_helpers { entry, figures, headline, problem, route, step, unplaced }
+import ./page_helpers { entry, figures, headline, problem, reverse_stretch, route, step, unplaced }
 
 with test_tabs
 
@@ -62,6 +62,20 @@ test "saving a restaurant as it was keeps the versions" {
   tab.click("Edit Noodle Bar")
   tab.click("Save")
   expect tab.count(css(".versions li")) == 4
+}
+
+test "correcting a name keeps the versions, her own included" {
+  tab = open_tab("/")
+  tab.click("Skip to result")
+  tab.click("Version 11: 11 stops, 167 min of driving")
+  reverse_stretch(tab, "10. Golden Wok", "11. Noodle Bar")
+  tab.click("Edit Luigi's")
+  tab.type("Name", "Luigi's Pizza")
+  tab.click("Save")
+  expect tab.count(css(".versions li")) == 16 and tab.is_visible("Print version 15")
+  expect route(tab).has("Luigi's Pizza")
+  tab.click("Undo")
+  expect route(tab).has("Luigi's") and tab.is_visible("Print version 15")
 }
 
 test "she removes a period, and then restaurants" {
