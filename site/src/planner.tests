@@ -1,5 +1,8 @@
-import test_tabs { css, open_blank_tab, open_tab, wait }
+import json
+import test_tabs { BrowserTab, css, open_blank_tab, open_tab, wait }
+import ./helpers { rectangle }
 import ./page_helpers { headline, reverse_stretch, route, unplaced }
+import ./search { Search }
 
 with test_tabs
 
@@ -64,4 +67,51 @@ test "what she has undone stays undone after a reload" {
   tab.click("Undo")
   tab.reload()
   expect unplaced(tab).has("Golden Wok")
+}
+
+// The rectangle's search, after which she has gone back and made a version of her own.
+fn with_her_own_version() -> Saved {
+  var search = Search(rectangle())
+  search.finish()
+  _ = search.try_own(1, :insert(2, 1))
+  Saved(search, search.trials.size)
+}
+
+// Every field of the two forms: the button that opens it, its label, and a new value for it.
+const edits: List<(Text, Text, Text)> = [
+  ("Edit Grill", "Name", "Steak House"),
+  ("Edit Grill", "Visit (minutes)", "11"),
+  ("Edit Grill", "Blocks east", "6"),
+  ("Edit Grill", "Blocks north", "7"),
+  ("Edit Grill", "Period 1 from", "00:01"),
+  ("Edit Grill", "Period 1 until", "23:58"),
+  ("Your day", "Leave the office at", "08:01"),
+  ("Your day", "Be back by", "16:59"),
+  ("Your day", "Office, blocks east", "1"),
+  ("Your day", "Office, blocks north", "1"),
+  ("Your day", "Minutes to drive a block", "3"),
+]
+
+fn open_round(round: Saved) -> BrowserTab {
+  tab = open_blank_tab()
+  tab.store(:local, "round", json.encode(round))
+  tab.visit("/")
+  tab
+}
+
+test "an edit keeps her versions unless times depend on it, and then Undo has them" {
+  (form, field, text) = edits[each(0..edits.size)]
+  tab = open_round(with_her_own_version())
+  versions = tab.texts(css(".versions li"))
+  tab.click(form)
+  expect tab.count(css("dialog input")) == edits.count(other => other.0 == form)
+  tab.type(field, text)
+  tab.click("Save")
+  if field != "Name" {
+    expect tab.count(css(".versions li")) == 1
+    tab.click("Undo")
+  }
+
+  tab.reload()
+  expect tab.texts(css(".versions li")) == versions and tab.is_visible("Print version 4")
 }
