@@ -142,6 +142,11 @@ pub fn Day.moving(self, place: Place, to: Spot) -> Day? {
   moved
 }
 
+// All that a search depends on.
+pub fn Day.without_names(self) -> Day {
+  Day { ..self, restaurants: @restaurants.map(restaurant => Restaurant { ..restaurant, name: "" }) }
+}
+
 // Where each restaurant is, and then the office.
 pub fn Day.spots(self) -> List<Spot> { @restaurants.map(restaurant => restaurant.spot) + [@office] }
 

@@ -26,10 +26,14 @@ pub live is_at_end = @log.is_finished() and @step == @last_step
 tested claim @step <= @last_step
 tested claim can_be_told_apart(@today)
 
-// The old versions may not keep the new day's hours, so the search starts again. If she was looking
-// at the result, she gets the new one at once.
+// Unless only names have changed, the old versions may not keep the new day's hours, so the search
+// starts again. If she was looking at the result, she gets the new one at once.
 pub fn change_day(day: Day) {
   if day == @today { return }
+  if day.without_names() == @today.without_names() {
+    return replace_round(Saved { ..Saved(@log, @step), day })
+  }
+
   wants_result = @is_at_end and @step > 0
   replace_round(Saved { day })
   if wants_result { skip_to_result() }
