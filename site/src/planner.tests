@@ -1,7 +1,7 @@
 import json
 import test_tabs { BrowserTab, css, open_blank_tab, open_tab, wait }
 import ./helpers { rectangle }
-import ./page_helpers { headline, reverse_stretch, route, unplaced }
+import ./page_helpers { entry, headline, reverse_stretch, route, unplaced }
 import ./search { Search }
 
 with test_tabs
@@ -41,6 +41,17 @@ test "an open form still changes the right restaurant after another tab removes 
   second.click("Remove Early Bird Bakery")
   first.click("Save")
   expect unplaced(second)[..2] == ["Ramen Bar", "Rosa's Tacos"]
+}
+
+test "a form that was left open doesn't put back hours that another tab has changed" {
+  (first, second) = (open_tab("/"), open_tab("/"))
+  first.click("Edit Luigi's")
+  second.click("Edit Luigi's")
+  second.type("Period 1 until", "13:00")
+  second.click("Save")
+  first.type("Visit (minutes)", "20")
+  first.click("Save")
+  expect entry(second, "Luigi's").contains("12:00–13:00")
 }
 
 test "a tab that slept through a change catches up when it's shown" {
