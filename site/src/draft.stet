@@ -7,10 +7,10 @@ pub data Problem { message: Text }
 
 pub data PeriodDraft { from: Text = "", until: Text = "" }
 
-// `replaces` names the restaurant that's being changed. A position wouldn't do, since another tab
-// can change the list while the form is open.
+// `replaces` is the restaurant that's being changed, as she saw it. A position or a name wouldn't
+// do, since another tab can change the day while the form is open.
 pub data Draft {
-  replaces: Text? = none,
+  replaces: Restaurant? = none,
   name: Text = "",
   east: East? = none,
   north: North? = none,
@@ -20,7 +20,7 @@ pub data Draft {
 
 pub fn Draft.from_restaurant(restaurant: Restaurant) -> Draft {
   Draft {
-    replaces: restaurant.name,
+    replaces: restaurant,
     name: restaurant.name,
     east: restaurant.spot.east,
     north: restaurant.spot.north,
@@ -37,15 +37,15 @@ pub fn Draft.applied_to(self, take day: Day) -> Day {
   spec before = old day
   claim if succeeds and can_be_told_apart(before) { can_be_told_apart(result) }
 
-  // Saving one restaurant never loses or alters another, or changes her own hours.
+  // Saving loses or alters nothing but the restaurant that the form showed her.
   claim if succeeds {
     result == Day { ..before, restaurants: result.restaurants }
       and every position, other in before.restaurants {
-        other.name == @replaces or result.restaurants.get(position) == other
+        other == @replaces or result.restaurants.get(position) == other
       }
   }
 
-  others = day.restaurants.filter(other => other.name != @replaces)
+  others = day.restaurants.filter(other => other.name != @replaces?.name)
   if others.size >= max_restaurants {
     refuse("A round can have {max_restaurants} restaurants at most.")
   }
@@ -57,7 +57,7 @@ pub fn Draft.applied_to(self, take day: Day) -> Day {
     hours: @checked_hours(),
   }
 
-  match day.restaurants.find_where(other => other.name == @replaces) {
+  match day.restaurants.find_where(other => other.name == @replaces?.name) {
     some(position) => day.restaurants[position] = restaurant
     none => day.restaurants.push(restaurant)
   }

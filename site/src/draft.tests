@@ -28,7 +28,7 @@ test "a period is saved as it was typed, even one of a single minute" {
 test "the thirtieth restaurant goes in, and can still be changed" {
   others = List.filled_by(29, i => kitchen("Kitchen {i}", i % 20, i / 20))
   full = diner().applied_to(Day { restaurants: others })
-  renamed = Draft { ..diner(), replaces: "Diner", name: "Deli" }.applied_to(full)
+  renamed = Draft { ..diner(), replaces: full.restaurants[29], name: "Deli" }.applied_to(full)
   expect renamed.restaurants.size == 30 and renamed.restaurants[29].name == "Deli"
   expect check_restaurants(full) succeeds
 }

@@ -1,7 +1,7 @@
 import json
 import test_tabs { BrowserTab, css, open_blank_tab, open_tab, wait }
 import ./helpers { rectangle }
-import ./page_helpers { entry, headline, reverse_stretch, route, unplaced }
+import ./page_helpers { entry, headline, problem, reverse_stretch, route, unplaced }
 import ./search { Search }
 
 with test_tabs
@@ -125,4 +125,16 @@ test "an edit keeps her versions unless times depend on it, and then Undo has th
 
   tab.reload()
   expect tab.texts(css(".versions li")) == versions and tab.is_visible("Print version 4")
+}
+
+test "a form that was left open writes over no field that another tab has changed" {
+  (form, field, text) = edits[each(0..edits.size)]
+  (first, second) = (open_round(Saved { day: rectangle() }), open_tab("/"))
+  for tab in [first, second] { tab.click(form) }
+  second.type(field, text)
+  second.click("Save")
+  changed = second.stored(:local, "round")
+  first.click("Save")
+  expect first.stored(:local, "round") == changed
+  expect problem(first).ends_with("in another tab. Cancel, and look at it again.")
 }

@@ -59,8 +59,8 @@ view Form(first: Draft) {
     <Hours hours={edit @entry.hours}/>
     if not @problem.is_empty() { <p class="alert danger" role="alert">{@problem}</p> }
     <footer>
-      if first.replaces is some(name) {
-        <button type="button" class="ghost danger apart" on.click={remove(name)}>"Remove"</button>
+      if first.replaces is some(saved) {
+        <button type="button" class="ghost danger apart" on.click={remove(saved.name)}>"Remove"</button>
       }
       <button type="button" on.click={@opened = none}>"Cancel"</button>
       <button class="primary">"Save"</button>
