@@ -2,7 +2,7 @@
 import widgets/dialog
 import ./clock
 import ./day { Day, East, North, Pace, Spot }
-import ./draft { refuse }
+import ./draft { refuse, refuse_stale }
 import ./planner
 
 var is_open = false
@@ -20,7 +20,11 @@ pub view DayDialog() {
   }
 }
 
+// The part of the day that this form shows.
+live settings = Day { ..planner.today, restaurants: [] }
+
 view Form() {
+  var seen = @settings
   var leaves = clock.time(planner.today.leaves_at)
   var back = clock.time(planner.today.back_by)
   var pace: Pace? = planner.today.minutes_per_block
@@ -29,6 +33,7 @@ view Form() {
   var problem = ""
 
   fn save() {
+    if @settings != @seen { refuse_stale("Your day") }
     leaves_at = clock.parse(@leaves) else refuse("Say when you leave.")
     back_by = clock.parse(@back) else refuse("Say when you have to be back.")
     if back_by <= leaves_at { refuse("Your day has to end after it starts.") }

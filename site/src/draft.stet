@@ -45,7 +45,8 @@ pub fn Draft.applied_to(self, take day: Day) -> Day {
       }
   }
 
-  others = day.restaurants.filter(other => other.name != @replaces?.name)
+  if @replaces is some(seen) and not day.restaurants.has(seen) { refuse_stale(seen.name) }
+  others = day.restaurants.filter(other => other != @replaces)
   if others.size >= max_restaurants {
     refuse("A round can have {max_restaurants} restaurants at most.")
   }
@@ -57,7 +58,7 @@ pub fn Draft.applied_to(self, take day: Day) -> Day {
     hours: @checked_hours(),
   }
 
-  match day.restaurants.find_where(other => other.name == @replaces?.name) {
+  match day.restaurants.find_where(other => other == @replaces) {
     some(position) => day.restaurants[position] = restaurant
     none => day.restaurants.push(restaurant)
   }
@@ -128,3 +129,8 @@ fn Draft.checked_hours(self) -> List<Period> {
 }
 
 pub fn refuse(message: Str) -> never { fail Problem { message } }
+
+// Saving a form that's out of date would silently take back the other tab's change.
+pub fn refuse_stale(what: Str) -> never {
+  refuse("{what} has been changed in another tab. Cancel, and look at it again.")
+}

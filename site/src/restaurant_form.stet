@@ -60,7 +60,9 @@ view Form(first: Draft) {
     if not @problem.is_empty() { <p class="alert danger" role="alert">{@problem}</p> }
     <footer>
       if first.replaces is some(saved) {
-        <button type="button" class="ghost danger apart" on.click={remove(saved.name)}>"Remove"</button>
+        <button type="button" class="ghost danger apart" on.click={remove(saved.name)}>
+          "Remove"
+        </button>
       }
       <button type="button" on.click={@opened = none}>"Cancel"</button>
       <button class="primary">"Save"</button>
