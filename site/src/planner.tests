@@ -1,7 +1,7 @@
 import json
 import test_tabs { BrowserTab, css, open_blank_tab, open_tab, wait }
 import ./helpers { rectangle }
-import ./page_helpers { entry, headline, problem, reverse_stretch, route, unplaced }
+import ./page_helpers { entry, headline, open_day, problem, reverse_stretch, route, step, unplaced }
 import ./search { Search }
 
 with test_tabs
@@ -32,6 +32,14 @@ test "a tab that's playing follows another's change, and doesn't write over it" 
   wait(5s)
   for tab in [first, second] { expect route(tab).is_empty() and unplaced(tab).size == 10 }
   expect first.is_disabled("Undo")
+}
+
+test "looking at a trial in another tab doesn't take away Undo" {
+  (first, second) = (open_day(rectangle()), open_tab("/"))
+  first.click("Remove Grill")
+  step(second, 1)
+  first.click("Undo")
+  expect unplaced(second) == ["Bakery", "Grill", "Cafe"]
 }
 
 test "an open form still changes the right restaurant after another tab removes one" {
