@@ -146,3 +146,24 @@ test "a form that was left open writes over no field that another tab has change
   expect first.stored(:local, "round") == changed
   expect problem(first).ends_with("in another tab. Cancel, and look at it again.")
 }
+
+test "Undo outlasts whatever another tab only looks at, but nothing that she makes there" {
+  (first, second) = (open_round(with_her_own_version()), open_tab("/"))
+  first.click("Edit Cafe")
+  first.type("Name", "Diner")
+  first.click("Save")
+  for key in ["left", "right", "shift+right", "r", "p", "p"] {
+    second.press(key)
+    expect headline(first) == headline(second) and first.is_enabled("Undo")
+  }
+
+  second.click("Version 2: 2 stops, 24 min of driving")
+  expect first.is_enabled("Undo")
+  match each("trial", "day", "round") {
+    "trial" => reverse_stretch(second, "1. Grill", "2. Bakery")
+    "day" => second.click("Remove Grill")
+    else => second.click("Load the sample")
+  }
+
+  expect first.is_disabled("Undo")
+}
