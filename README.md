@@ -32,7 +32,7 @@ Where SPEC.md is silent, the page decides as follows.
 - A route with more stops beats one with fewer, whatever their driving.
 - Her own trials are judged as the search's are. She can build on a rejected one, and the outcome still has to beat the version that she began from. If it's kept, the search goes on from there, and the other versions stay.
 - What's printed is always an accepted version. While a rejected trial is showing, it's the version that the trial failed to beat.
-- Changing anything in the day but a name starts the search again. Undo brings back the old day with its versions, until the page is reloaded or used in another tab.
+- Changing anything in the day but a name starts the search again. Undo brings back the old day with its versions, until the page is reloaded, or she changes the day or makes a trial of her own in another tab.
 - Tabs share one round. A form isn't saved if another tab has changed what it shows.
 - A round has up to 30 restaurants, each with its own name and its own corner of a 24 by 18 grid.
 

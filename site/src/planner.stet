@@ -57,10 +57,13 @@ pub fn redo_change() {
   save()
 }
 
-// This doesn't save, or the two tabs would echo each other. Undo would erase the other's work.
+// This doesn't save, or the two tabs would echo each other.
 fn follow_other_tab() {
-  @history.clear()
-  restore(@stored.value)
+  (mine, theirs) = (Saved(@log, @step), @stored.value)
+
+  // Undo would erase what she has made in the other tab.
+  if theirs.day != mine.day or theirs.own != mine.own { @history.clear() }
+  restore(theirs)
 }
 
 // A frozen tab misses what others save, and its next step would then write over that.
