@@ -70,6 +70,16 @@ test "a tab that slept through a change catches up when it's shown" {
   expect headline(tab) == "Start No restaurants yet"
 }
 
+test "a tab that's playing doesn't write over a change that it hasn't heard of" {
+  tab = open_tab("/")
+  tab.click("Play")
+  tab.hide()
+  tab.store(:local, "round", json.encode(Saved { day: rectangle() }), is_heard: false)
+  wait(5s)
+  tab.reload()
+  expect unplaced(tab) == ["Bakery", "Grill", "Cafe"]
+}
+
 test "the page works with storage that's damaged and full" {
   tab = open_blank_tab()
   tab.store(:local, "round", `{"day":{"leaves_at":900,"back_by":10}}`)
