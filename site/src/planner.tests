@@ -177,3 +177,16 @@ test "Undo outlasts whatever another tab only looks at, but nothing that she mak
 
   expect first.is_disabled("Undo")
 }
+
+test "a tab that she has left alone never writes over a round, whatever it was doing" {
+  tab = open_day(rectangle())
+  tab.type("Speed", each("Slow", "Fast"))
+  tab.click(each("Play", "Skip to result", "Remove Grill", "Edit Grill"))
+  tab.hide()
+  newer = json.encode(with_her_own_version())
+  tab.store(:local, "round", newer, is_heard: false)
+  wait(1m)
+  expect tab.stored(:local, "round") == newer
+  tab.show()
+  expect tab.is_visible("Print version 4")
+}
