@@ -121,10 +121,16 @@ pub fn try_own(move: Move) {
 pub fn play_or_pause() {
   if @is_playing { return pause() }
   if @is_at_end { go_to(0) }
-  play_on()
+  play_step()
 }
 
+// Playing saves with nobody there to wake the tab, so it looks for another tab's change first.
 pub fn play_on() {
+  @stored.read_again()
+  if @is_playing { play_step() }
+}
+
+fn play_step() {
   step_forward()
   @is_playing = not @is_at_end
 }
