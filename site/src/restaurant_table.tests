@@ -16,3 +16,20 @@ test "a double click on Remove doesn't remove the next restaurant too" {
   tab.double_click("Remove Bakery")
   expect unplaced(tab) == ["Grill", "Cafe"]
 }
+
+test "two presses on any row's Remove take only that restaurant, and one Undo brings it back" {
+  tab = open_tall()
+  if each(false, true) { tab.click("Restaurant") }  // This sorts the rows by name.
+  everyone = unplaced(tab)
+  name = everyone[each(0..3)]
+  if each(false, true) {
+    tab.double_click("Remove {name}")
+  } else {
+    tab.press_in("Remove {name}", "enter")
+    tab.press("enter")
+  }
+
+  expect unplaced(tab) == everyone.filter(other => other != name)
+  tab.press("ctrl+z")
+  expect unplaced(tab) == everyone
+}
