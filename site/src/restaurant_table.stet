@@ -29,7 +29,7 @@ pub view RestaurantTable() {
     on.query: @query = value,
   )
 
-  <section class="panel restaurants">
+  <section class="panel restaurants" tabindex="-1">
     <header><h2>"Restaurants"</h2><FileButtons/></header>
     <data_table.Table
       table={@table}
@@ -68,7 +68,9 @@ view Actions(entry: Entry) {
     >
       <Icon name={icons.pencil}/>
     </button>
+    // Without the key, the next restaurant would inherit this button, and a second press with it.
     <button
+      key={entry.name}
       class="icon ghost small"
       aria-label="Remove {entry.name}"
       on.click={planner.remove_restaurant(entry.name)}
