@@ -95,3 +95,21 @@ test "a drop doesn't write over a change that was made during the drag" {
   tab.pointer_up()
   expect entry(tab, "Luigi's").ends_with("30 14 2") and entry(tab, "Noodle Bar").ends_with("30 7 3")
 }
+
+test "a click that slips a little at a marker's edge doesn't move the restaurant" {
+  tab = open_tab("/")
+  step(tab, 3)
+  tab.point_at(css(".map"), 216.0, 392.0)
+  tab.pointer_down()
+  tab.point_at(css(".map"), 218.0, 392.0)
+  tab.pointer_up()
+  expect entry(tab, "Noodle Bar").ends_with("30 7 3") and tab.count(css(".versions li")) == 4
+}
+
+test "a finger can move a restaurant by one block" {
+  tab = open_tab("/")
+  tab.finger_down(css(".map"), 200.0, 392.0)
+  tab.finger_move(css(".map"), 200.0, 416.0)
+  tab.finger_up()
+  expect entry(tab, "Noodle Bar").ends_with("30 7 2")
+}
