@@ -113,3 +113,34 @@ test "a finger can move a restaurant by one block" {
   tab.finger_up()
   expect entry(tab, "Noodle Bar").ends_with("30 7 2")
 }
+
+// Presses at one distance from the rectangle's Grill, slides to another and lets go. Both are in
+// the map's units, which are 24 to a block.
+fn slide(tab: BrowserTab, by_finger: Bool, heading: (Int, Int), from: Int, to: Int) {
+  [start, end] = [from, to].map(far => (F64(152 + far * heading.0), F64(320 - far * heading.1)))
+    else panic("There are two.")
+  if by_finger {
+    tab.finger_down(css(".map"), start.0, start.1)
+    tab.finger_move(css(".map"), end.0, end.1)
+    tab.finger_up()
+  } else {
+    tab.point_at(css(".map"), start.0, start.1)
+    tab.pointer_down()
+    tab.point_at(css(".map"), end.0, end.1)
+    tab.pointer_up()
+  }
+}
+
+test "a slip moves nothing wherever she presses, and a drag of one block moves one block" {
+  by_finger = each(false, true)
+  heading = each((1, 0), (0, 1), (-1, -1))
+  tab = open_day(rectangle())
+  for from in [0, 10, 15, 20, 28] {
+    slide(tab, by_finger, heading, from, from + 3)
+    tab.press("escape")
+    expect entry(tab, "Grill").ends_with("10 5 6")
+  }
+
+  slide(tab, by_finger, heading, 0, 24)
+  expect entry(tab, "Grill").ends_with("10 {5 + heading.0} {6 + heading.1}")
+}
