@@ -7,7 +7,7 @@ import ./planner
 import ./restaurant_form
 
 // `day` is the day as it was at the press, and `preview` is what a drop would make of it.
-data Drag { pointer: Int, place: Place, day: Day, preview: Day }
+data Drag { pointer: Int, start: (F64, F64), place: Place, day: Day, preview: Day }
 
 pub view RouteMap() {
   var drag: Drag? = none
@@ -28,7 +28,8 @@ pub view RouteMap() {
     @has_dragged = false
     place = place_under(event) else return
     planner.pause()
-    @drag = Drag { pointer: event.id, place, day: planner.today, preview: planner.today }
+    start = (event.client_x, event.client_y)
+    @drag = Drag { pointer: event.id, start, place, day: planner.today, preview: planner.today }
   }
 
   fn follow(event: PointerEvent) {
@@ -37,7 +38,7 @@ pub view RouteMap() {
     @empty_corner = if is_free { corner } else { none }
     held = @drag else return
     if held.pointer != event.id { return }
-    if place_under(event) != held.place { @has_dragged = true }
+    if is_more_than_a_slip(held.start, event) { @has_dragged = true }
     if @has_dragged {
       @drag = Drag { ..held, preview: held.day.moving(held.place, corner) else return }
     }
@@ -130,6 +131,12 @@ fn open_form(place: Place) {
     :office => day_form.open()
     :restaurant(position) => restaurant_form.open(position)
   }
+}
+
+// A click or a tap seldom ends on the pixel where it began.
+fn is_more_than_a_slip(start: (F64, F64), event: PointerEvent) -> Bool {
+  pixels = (event.client_x - start.0).hypot(event.client_y - start.1)
+  pixels > if event.touch { 10.0 } else { 5.0 }
 }
 
 fn point_of(event: PointerEvent) -> map_layout.Point {

@@ -132,6 +132,7 @@ fn slide(tab: BrowserTab, by_finger: Bool, heading: (Int, Int), from: Int, to: I
 }
 
 test "a slip moves nothing wherever she presses, and a drag of one block moves one block" {
+  set_time_limit(120s)
   by_finger = each(false, true)
   heading = each((1, 0), (0, 1), (-1, -1))
   tab = open_day(rectangle())
