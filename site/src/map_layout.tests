@@ -10,3 +10,8 @@ test "a name moves aside for a neighbor's, and stays on the map" {
   expect first.x == 52
   expect second.text == "A very long name fo…"
 }
+
+test "a long name keeps as many letters in any alphabet" {
+  day = Day { restaurants: [kitchen("Ресторан Золотой Дракон", 5, 5)] }
+  expect labels(day)[0].text == "Ресторан Золотой Др…"
+}

@@ -90,3 +90,12 @@ test "the printout says when nothing is left out, and when there are no stops" {
   expect tab.texts(css(".day-sheet > :is(h2, p)"))[1..]
     == ["Unplaced stops (0)", "Every restaurant is on the route."]
 }
+
+test "a name with no spaces doesn't push the times off the paper" {
+  tab = open_day(Day { restaurants: [kitchen("Cafe".repeat(40), 1, 1)] })
+  tab.click("Skip to result")
+  tab.resize(720, 1000)
+  tab.set_printing(true)
+  times = tab.bounding_box(css(".day-sheet td:last-child"))
+  expect times.x + times.width <= 720.0
+}

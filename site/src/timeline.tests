@@ -1,6 +1,6 @@
 import test_tabs { BrowserTab, css, open_tab }
 import ./day { Day }
-import ./helpers { at, rectangle }
+import ./helpers { at, kitchen, rectangle }
 import ./page_helpers { detail, figures, headline, open_day, route, step, unplaced }
 import ./sample { sample_day }
 
@@ -156,4 +156,15 @@ test "every row's bars line up with the hours above them" {
   tracks = tab.bounding_boxes(css(".track"))
   expect tracks.size == 14 and tracks[0].width > 300.0
   expect tracks.all(track => track.x == tracks[0].x and track.width == tracks[0].width)
+}
+
+test "two branches of one chain can be told apart by their streets" {
+  tab = open_day(Day {
+    restaurants: [
+      kitchen("Golden Dragon, High Street", 1, 1),
+      kitchen("Golden Dragon, Mill Street", 9, 1),
+    ],
+  })
+
+  expect unplaced(tab).size == 2 and not tab.overflows_horizontally(css(".who"))
 }
