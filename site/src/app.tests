@@ -2,7 +2,7 @@ import json
 import test_tabs { css, open_tab }
 import ./day { Day }
 import ./helpers { at, kitchen }
-import ./page_helpers { headline }
+import ./page_helpers { headline, open_day }
 import ./saved { Saved }
 
 with test_tabs
@@ -31,6 +31,25 @@ test "it fits a phone" {
     and not tab.overflows_horizontally(css(".player"))
   tab.click("Edit Noodle Bar")
   expect not tab.overflows_horizontally(css("dialog"))
+}
+
+test "no name is cut off or pushes anything out of sight, on the screen or on paper" {
+  name = each("The Golden Dragon, on the corner of High Street", "Cafe".repeat(40))
+  tab = open_day(Day {
+    restaurants: [kitchen("{name} 1", 1, 1), kitchen("{name} 2", 9, 1, hours: "05:00-06:00")],
+  })
+
+  tab.click("Skip to result")
+  for width in [1280, 360] {
+    tab.resize(width, 1000)
+    for part in ["html", ".story", ".who", ".restaurants div"] {
+      expect not tab.overflows_horizontally(css(part))
+    }
+  }
+
+  tab.resize(720, 1000)
+  tab.set_printing(true)
+  expect not tab.overflows_horizontally(css("html, .day-sheet div, .day-sheet li"))
 }
 
 // Thirty restaurants whose hours have nothing to do with where they are. More of them fit than a
