@@ -54,6 +54,7 @@
 .fields { display: grid; grid-auto-columns: minmax(0, 1fr); grid-auto-flow: column; align-items: end; gap: 0.75rem; }
 .period { display: flex; align-items: center; gap: 0.5rem; }
 .fields input, .period input { width: 100%; min-width: 0; }
+td.wrap, .day-sheet li { overflow-wrap: anywhere; }
 .row-actions { display: inline-flex; }
 .row-actions button { margin: 0; }
 footer .apart { margin-right: auto; }

@@ -1,4 +1,5 @@
 // Where things go on the map, in the units of its SVG.
+import unicode
 import ./day { Day, Place, Spot, grid_height, grid_width }
 
 pub const block = 24
@@ -57,7 +58,7 @@ pub fn labels(day: Day) -> List<Label> {
   taken.push(sides("Office", day.office)[0])
   first_name = taken.size
   for restaurant in day.restaurants {
-    choices = sides(shortened(restaurant.name), restaurant.spot)
+    choices = sides(unicode.truncate(restaurant.name, longest_label), restaurant.spot)
     best = choices.min_by(choice => taken.count(other => choice.overlaps(other)))
     taken.push(best else panic("A marker has four sides."))
   }
@@ -67,7 +68,7 @@ pub fn labels(day: Day) -> List<Label> {
 
 // Below, above, right and left, each moved in from the map's edge if it would be cut off there.
 fn sides(text: Str, spot: Spot) -> List<Label> {
-  half = text.char_count() * letter_width / 2
+  half = half_width(text)
   [(0, 23), (0, -23), (half + 17, 0), (-half - 17, 0)].map(((right, down)) => Label {
     text,
     x: (x_of(spot.east) + right).clamp(half, width - half),
@@ -76,10 +77,8 @@ fn sides(text: Str, spot: Spot) -> List<Label> {
 }
 
 fn Label.overlaps(self, other: Label) -> Bool {
-  reach = (@text.char_count() + other.text.char_count()) * letter_width / 2
+  reach = half_width(@text) + half_width(other.text)
   (@x - other.x).abs() < reach and (@y - other.y).abs() < label_height
 }
 
-fn shortened(name: Str) -> Text {
-  if name.char_count() <= longest_label { name } else { "{name.first_bytes(longest_label - 1)}…" }
-}
+fn half_width(text: Str) -> Int { unicode.display_width(text) * letter_width / 2 }
