@@ -1,6 +1,6 @@
 import json
-import test_tabs { BrowserTab, css, open_blank_tab, open_tab, wait }
-import ./helpers { rectangle }
+import test_tabs { BrowserTab, css, open_blank_tab, open_tab, role, wait }
+import ./helpers { kitchen, rectangle }
 import ./page_helpers { entry, headline, open_day, problem, reverse_stretch, route, step, unplaced }
 import ./search { Search }
 
@@ -88,6 +88,20 @@ test "the page works with storage that's damaged and full" {
   tab.click("Remove Golden Wok")
   tab.click("Next trial")
   expect route(tab).size == 1 and unplaced(tab).size == 10
+}
+
+const unreadable = "The round that this browser had kept couldn't be read, so this is the sample."
+
+test "she's told when the round that was kept can't be read" {
+  tab = open_blank_tab()
+  tab.store(:local, "round", `{"day":{"leaves_at":900,"back_by":10}}`)
+  tab.visit("/")
+  expect tab.texts(role(:alert)) == [unreadable]
+}
+
+test "a kept round in which two restaurants share a name isn't used" {
+  tab = open_day(Day { restaurants: [kitchen("Cafe", 1, 1), kitchen("Cafe", 2, 2)] })
+  expect not unplaced(tab).has("Cafe")
 }
 
 test "what she has undone stays undone after a reload" {
