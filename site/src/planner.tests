@@ -104,6 +104,25 @@ test "a kept round in which two restaurants share a name isn't used" {
   expect not unplaced(tab).has("Cafe")
 }
 
+test "a kept round is either used as it is, or set aside whole with a notice" {
+  whole = json.encode(Saved { day: rectangle() })
+  text = each(
+    whole,
+    whole[..100],
+    whole.replace("Grill", "Cafe"),
+    whole.replace(`"east":5,"north":6`, `"east":5,"north":2`),
+    whole.replace(`"east":5,"north":6`, `"east":2,"north":2`),
+    whole.replace("1439", "1440"),
+  )
+  tab = open_tab("/")
+  tab.store(:local, "round", text)
+  if each(false, true) { tab.reload() }
+  expect tab.is_visible(unreadable) == (text != whole)
+  expect unplaced(tab).size == if text == whole { 3 } else { 12 }
+  step(tab, 1)
+  expect text == whole or tab.stored(:local, "round.unread") == text
+}
+
 test "what she has undone stays undone after a reload" {
   tab = open_tab("/")
   tab.click("Remove Golden Wok")
