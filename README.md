@@ -65,7 +65,7 @@ The search is also compared with the plain model on generated days, in case a cl
 
 ## What's checked as it runs
 
-The range of each number, that no period or day ends before it starts, and the limit of 30 restaurants are checked whenever a round is read from a file or from the browser's storage. Names and corners are checked in a file, but not in storage, which only the page writes.
+The range of each number, that no period or day ends before it starts, the limit of 30 restaurants, and that names and corners are apart are checked whenever a round is read from a file or from the browser's storage. A file that fails is refused. If the stored round fails, she's told and gets the sample, and its text is set aside under the key `round.unread`.
 
 ## The code
 

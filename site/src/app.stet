@@ -27,6 +27,11 @@ view Screen() {
       <Toolbar/>
     </header>
     <main>
+      if planner.is_unreadable {
+        <p class="alert danger" role="alert">
+          "The round that this browser had kept couldn't be read, so this is the sample."
+        </p>
+      }
       <Player/>
       <Banner/>
       <Boards/>

@@ -9,14 +9,19 @@ import ./order { Move }
 import ./sample { sample_day }
 import ./saved { Saved }
 
-live stored =
-  storage.slot("round", Saved { day: sample_day }, on.outside_change: follow_other_tab())
+live stored = storage.slot(
+  "round",
+  Saved { day: sample_day },
+  from_text: saved.from_storage,
+  on.outside_change: follow_other_tab(),
+)
 
 pub var log = @stored.value.replay()
 var step: Size = min(@stored.value.step, @log.last_step())
 pub var history = undo.History<Saved>.new()
 pub var is_playing = false
 
+pub live is_unreadable = @stored.is_unreadable
 pub live today = @log.day
 pub live shown = Frame(@log, @step)
 pub live last_step = @log.last_step()

@@ -2,6 +2,7 @@
 // so it's run again, and each version has to pass the same checks as it did the first time.
 import json { Json }
 import ./day { Day }
+import ./draft { can_be_told_apart }
 import ./order { Move }
 import ./search { Search }
 
@@ -17,6 +18,14 @@ pub fn Saved.new(search: Search, step: Size) -> Saved {
   }
 
   Saved { day: search.day, trials: search.trials.size, own, step }
+}
+
+// The round in the browser's storage, or none if it's damaged.
+pub fn from_storage(text: Str) -> Saved? {
+  claim if result is some(round) { can_be_told_apart(round.day) }
+
+  round = try json.try_decode<Saved>(text)
+  if can_be_told_apart(round.day) { round } else { none }
 }
 
 // It stops early if what was saved doesn't make sense, as when someone has edited it.
