@@ -123,6 +123,14 @@ test "a kept round is either used as it is, or set aside whole with a notice" {
   expect text == whole or tab.stored(:local, "round.unread") == text
 }
 
+// No test can kill the browser, so this looks in the one area that's sure to outlast that.
+test "the round is kept where a crash can't take it" {
+  tab = open_tab("/")
+  tab.click("New round")
+  kept = json.decode<Saved>(tab.stored(:unsent, "round") else "nothing")
+  expect kept.day.restaurants.is_empty()
+}
+
 test "what she has undone stays undone after a reload" {
   tab = open_tab("/")
   tab.click("Remove Golden Wok")
