@@ -71,7 +71,7 @@ fn crowded_day() -> Day {
 test "the largest round is planned and printed in full, and takes no more" {
   set_time_limit(120s)
   tab = open_tab("/")
-  tab.store(:local, "round", json.encode(Saved { day: crowded_day() }))
+  tab.store(:unsent, "round", json.encode(Saved { day: crowded_day() }))
   tab.click("Skip to result")
   expect headline(tab) == "Result Version 35 makes 29 stops in 457 min of driving"
   expect tab.count(css(".timeline li")) == 30 and tab.count(css(".restaurants tbody tr")) == 30

@@ -1,16 +1,19 @@
 // Steps and questions that several of the page's tests share.
 import json
-import test_tabs { BrowserTab, css, open_blank_tab }
+import test_tabs { BrowserTab, css, open_tab }
 import ./day { Day }
 import ./saved { Saved }
 
-// Opens the page on this day, before its first trial.
-pub fn open_day(day: Day) -> BrowserTab {
-  tab = open_blank_tab()
-  tab.store(:local, "round", json.encode(Saved { day }))
-  tab.visit("/")
+// Opens the page in a browser that has kept this text as its round.
+pub fn open_kept(text: Str) -> BrowserTab {
+  tab = open_tab("/")
+  tab.store(:unsent, "round", text, is_heard: false)
+  tab.reload()
   tab
 }
+
+// Opens the page on this day, before its first trial.
+pub fn open_day(day: Day) -> BrowserTab { open_kept(json.encode(Saved { day })) }
 
 pub fn step(tab: BrowserTab, times: Int) {
   for _ in 0..times { tab.click("Next trial") }

@@ -9,9 +9,14 @@ import ./order { Move }
 import ./sample { sample_day }
 import ./saved { Saved }
 
+// Earlier releases kept the round here. It stands in until the first save.
+live earlier = storage.slot("round", Saved { day: sample_day }, from_text: saved.from_storage)
+
+// A browser that's killed can lose a minute of saves from any other area.
 live stored = storage.slot(
   "round",
-  Saved { day: sample_day },
+  @earlier.value,
+  area: :unsent,
   from_text: saved.from_storage,
   on.outside_change: follow_other_tab(),
 )
@@ -21,7 +26,7 @@ var step: Size = min(@stored.value.step, @log.last_step())
 pub var history = undo.History<Saved>.new()
 pub var is_playing = false
 
-pub live is_unreadable = @stored.is_unreadable
+pub live is_unreadable = @stored.is_unreadable or (@stored.found is none and @earlier.is_unreadable)
 pub live today = @log.day
 pub live shown = Frame(@log, @step)
 pub live last_step = @log.last_step()

@@ -1,7 +1,9 @@
 import json
-import test_tabs { BrowserTab, css, open_blank_tab, open_tab, role, wait }
+import test_tabs { css, open_blank_tab, open_tab, role, wait }
 import ./helpers { kitchen, rectangle }
-import ./page_helpers { entry, headline, open_day, problem, reverse_stretch, route, step, unplaced }
+import ./page_helpers {
+  entry, headline, open_day, open_kept, problem, reverse_stretch, route, step, unplaced,
+}
 import ./search { Search }
 
 with test_tabs
@@ -65,7 +67,7 @@ test "a form that was left open doesn't put back hours that another tab has chan
 test "a tab that slept through a change catches up when it's shown" {
   tab = open_tab("/")
   tab.hide()
-  tab.store(:local, "round", `{"day":{}}`, is_heard: false)
+  tab.store(:unsent, "round", `{"day":{}}`, is_heard: false)
   tab.show()
   expect headline(tab) == "Start No restaurants yet"
 }
@@ -74,16 +76,14 @@ test "a tab that's playing doesn't write over a change that it hasn't heard of" 
   tab = open_tab("/")
   tab.click("Play")
   tab.hide()
-  tab.store(:local, "round", json.encode(Saved { day: rectangle() }), is_heard: false)
+  tab.store(:unsent, "round", json.encode(Saved { day: rectangle() }), is_heard: false)
   wait(5s)
   tab.reload()
   expect unplaced(tab) == ["Bakery", "Grill", "Cafe"]
 }
 
 test "the page works with storage that's damaged and full" {
-  tab = open_blank_tab()
-  tab.store(:local, "round", `{"day":{"leaves_at":900,"back_by":10}}`)
-  tab.visit("/")
+  tab = open_kept(`{"day":{"leaves_at":900,"back_by":10}}`)
   tab.set_storage_full(true)
   tab.click("Remove Golden Wok")
   tab.click("Next trial")
@@ -93,9 +93,7 @@ test "the page works with storage that's damaged and full" {
 const unreadable = "The round that this browser had kept couldn't be read, so this is the sample."
 
 test "she's told when the round that was kept can't be read" {
-  tab = open_blank_tab()
-  tab.store(:local, "round", `{"day":{"leaves_at":900,"back_by":10}}`)
-  tab.visit("/")
+  tab = open_kept(`{"day":{"leaves_at":900,"back_by":10}}`)
   expect tab.texts(role(:alert)) == [unreadable]
 }
 
@@ -115,12 +113,12 @@ test "a kept round is either used as it is, or set aside whole with a notice" {
     whole.replace("1439", "1440"),
   )
   tab = open_tab("/")
-  tab.store(:local, "round", text)
+  tab.store(:unsent, "round", text)
   if each(false, true) { tab.reload() }
   expect tab.is_visible(unreadable) == (text != whole)
   expect unplaced(tab).size == if text == whole { 3 } else { 12 }
   step(tab, 1)
-  expect text == whole or tab.stored(:local, "round.unread") == text
+  expect text == whole or tab.stored(:unsent, "round.unread") == text
 }
 
 // No test can kill the browser, so this looks in the one area that's sure to outlast that.
@@ -129,6 +127,25 @@ test "the round is kept where a crash can't take it" {
   tab.click("New round")
   kept = json.decode<Saved>(tab.stored(:unsent, "round") else "nothing")
   expect kept.day.restaurants.is_empty()
+}
+
+test "a round that an earlier release kept is taken over, and doesn't come back once changed" {
+  tab = open_blank_tab()
+  tab.store(:local, "round", json.encode(with_her_own_version()))
+  tab.visit("/")
+  expect tab.is_visible("Print version 4")
+  tab.click("Remove Grill")
+  tab.reload()
+  expect unplaced(tab) == ["Bakery", "Cafe"]
+}
+
+test "she's told when an earlier release's round can't be read, until she has saved another" {
+  tab = open_blank_tab()
+  tab.store(:local, "round", "[]")
+  tab.visit("/")
+  expect tab.is_visible(unreadable)
+  step(tab, 1)
+  expect not tab.is_visible(unreadable) and tab.stored(:local, "round") == "[]"
 }
 
 test "what she has undone stays undone after a reload" {
@@ -162,16 +179,9 @@ const edits: List<(Text, Text, Text)> = [
   ("Your day", "Minutes to drive a block", "3"),
 ]
 
-fn open_round(round: Saved) -> BrowserTab {
-  tab = open_blank_tab()
-  tab.store(:local, "round", json.encode(round))
-  tab.visit("/")
-  tab
-}
-
 test "an edit keeps her versions unless times depend on it, and then Undo has them" {
   (form, field, text) = edits[each(0..edits.size)]
-  tab = open_round(with_her_own_version())
+  tab = open_kept(json.encode(with_her_own_version()))
   versions = tab.texts(css(".versions li"))
   tab.click(form)
   expect tab.count(css("dialog input")) == edits.count(other => other.0 == form)
@@ -188,18 +198,18 @@ test "an edit keeps her versions unless times depend on it, and then Undo has th
 
 test "a form that was left open writes over no field that another tab has changed" {
   (form, field, text) = edits[each(0..edits.size)]
-  (first, second) = (open_round(Saved { day: rectangle() }), open_tab("/"))
+  (first, second) = (open_day(rectangle()), open_tab("/"))
   for tab in [first, second] { tab.click(form) }
   second.type(field, text)
   second.click("Save")
-  changed = second.stored(:local, "round")
+  changed = second.stored(:unsent, "round")
   first.click("Save")
-  expect first.stored(:local, "round") == changed
+  expect first.stored(:unsent, "round") == changed
   expect problem(first).ends_with("in another tab. Cancel, and look at it again.")
 }
 
 test "Undo outlasts whatever another tab only looks at, but nothing that she makes there" {
-  (first, second) = (open_round(with_her_own_version()), open_tab("/"))
+  (first, second) = (open_kept(json.encode(with_her_own_version())), open_tab("/"))
   first.click("Edit Cafe")
   first.type("Name", "Diner")
   first.click("Save")
@@ -225,9 +235,9 @@ test "a tab that she has left alone never writes over a round, whatever it was d
   tab.click(each("Play", "Skip to result", "Remove Grill", "Edit Grill"))
   tab.hide()
   newer = json.encode(with_her_own_version())
-  tab.store(:local, "round", newer, is_heard: false)
+  tab.store(:unsent, "round", newer, is_heard: false)
   wait(1m)
-  expect tab.stored(:local, "round") == newer
+  expect tab.stored(:unsent, "round") == newer
   tab.show()
   expect tab.is_visible("Print version 4")
 }
