@@ -19,6 +19,11 @@ test "a restaurant needs a corner that isn't the office's, and some hours" {
   expect refusal(with_hours("", "10:00")) == "Fill in both ends of each period."
 }
 
+test "the advice on hours that cross midnight keeps their morning" {
+  advice = refusal(with_hours("22:00", "10:00")) else ""
+  expect advice.ends_with("end it at 23:59, and add another from 00:00.")
+}
+
 test "a period is saved as it was typed, even one of a single minute" {
   (from, until) = each(("00:00", "23:59"), ("09:07", "09:07"))
   expect with_hours(from, until).applied_to(rectangle()).restaurants[3]
