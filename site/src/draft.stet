@@ -119,7 +119,10 @@ fn Draft.checked_hours(self) -> List<Period> {
     from = clock.parse(period.from) else refuse("Fill in both ends of each period.")
     until = clock.parse(period.until) else refuse("Fill in both ends of each period.")
     if until < from {
-      refuse("A period can't end before it starts. If it runs past midnight, end it at 23:59.")
+      refuse(
+        "A period can't end before it starts. "
+          + "If it runs past midnight, end it at 23:59, and add another from 00:00."
+      )
     }
 
     hours.push(Period { from, until })
