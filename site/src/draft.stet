@@ -45,6 +45,12 @@ pub fn Draft.applied_to(self, take day: Day) -> Day {
       }
   }
 
+  // Rule 2 is about the hours that are saved, so those have to be the ones that she typed.
+  claim if succeeds {
+    result.restaurants.size == before.restaurants.size + if @replaces is none { 1 } else { 0 }
+      and any saved in result.restaurants { is_as_typed(self, saved) }
+  }
+
   if @replaces is some(seen) and not day.restaurants.has(seen) { refuse_stale(seen.name) }
   others = day.restaurants.filter(other => other != @replaces)
   if others.size >= max_restaurants {
@@ -64,6 +70,27 @@ pub fn Draft.applied_to(self, take day: Day) -> Day {
   }
 
   day
+}
+
+spec fn is_as_typed(draft: Draft, restaurant: Restaurant) -> Bool {
+  restaurant.name == unicode.trim(draft.name)
+    and draft.east == restaurant.spot.east
+    and draft.north == restaurant.spot.north
+    and draft.visit_minutes == restaurant.visit_minutes
+    and are_same_hours(draft.hours, restaurant.hours)
+}
+
+spec fn are_same_hours(typed: [PeriodDraft], hours: [Period]) -> Bool {
+  (every entry in typed {
+    any period in hours { reads_as(entry, period) }
+  })
+    and every period in hours {
+      any entry in typed { reads_as(entry, period) }
+    }
+}
+
+spec fn reads_as(entry: PeriodDraft, period: Period) -> Bool {
+  clock.parse(entry.from) == period.from and clock.parse(entry.until) == period.until
 }
 
 // Each restaurant has its own name and its own corner. The page edits and removes them by name.
@@ -113,6 +140,8 @@ fn Draft.checked_spot(self, office: Spot, others: [Restaurant]) -> Spot {
 }
 
 fn Draft.checked_hours(self) -> List<Period> {
+  claim if succeeds { are_same_hours(@hours, result) }
+
   if @hours.is_empty() { refuse("Say when the kitchen can receive you.") }
   var hours = List<Period>()
   for period in @hours {
