@@ -22,3 +22,27 @@ test "any search comes back as it was" (actions: List<(Action, Few)>) {
 test "nonsense in what was saved doesn't stop the page" (trials: Size, own: List<OwnTrial>) {
   expect Saved { day: rectangle(), trials, own }.replay().trials.size <= trials
 }
+
+// Her moves are saved as positions in the search's routes. If the search ever broke a tie another
+// way, a round that she had already saved would come back with other routes.
+test "a round that the first release saved has the routes that it had then" {
+  text = concat([
+    `{"day":{"office":{"east":2,"north":2},"leaves_at":480,"back_by":1020,"minutes_per_block":2,`,
+    `"restaurants":[{"name":"Bakery","spot":{"east":5,"north":2},"visit_minutes":10,`,
+    `"hours":[{"from":0,"until":1439}]},{"name":"Grill","spot":{"east":5,"north":6},`,
+    `"visit_minutes":10,"hours":[{"from":0,"until":1439}]},{"name":"Cafe",`,
+    `"spot":{"east":2,"north":6},"visit_minutes":10,`,
+    `"hours":[{"from":480,"until":519},{"from":600,"until":660}]}]},"trials":8,"own":[`,
+    `{"earlier":3,"from":1,"move":{"insert":[2,1]}},`,
+    `{"earlier":4,"from":3,"move":{"reverse":[0,1]}},`,
+    `{"earlier":5,"from":5,"move":{"relocate":[0,2]}},`,
+    `{"earlier":6,"from":6,"move":{"leave_out":0}}],"step":4}`,
+  ]).utf8_lossy()
+  expect routes_tried(text)
+    == [[0], [1, 0], [2, 1, 0], [0, 2], [1, 2, 0], [2, 0, 1], [0, 1], [0, 1, 2]]
+}
+
+fn routes_tried(text: Str) -> List<List<Size>> {
+  round = from_storage(text) else return []
+  round.replay().trials.map(trial => trial.order.route)
+}
