@@ -7,6 +7,14 @@ A page that plans a grease trap inspector's day one move at a time, and shows wh
     stet prove          # proves the claims
     stet release        # writes the site to site/dist
 
+## Open questions for the owner
+
+1. **Should Undo outlast a reload?** It doesn't, and *New round*, *Load the sample* and *Open a file* don't ask first. So one of those, and then a reload, loses a round that she hasn't downloaded. The page could ask, or keep the last round.
+2. **Should her own versions outlast a change to the day?** Any change but a name starts the search again without a warning, even one that they'd still fit. The page could try her route again on the new day.
+3. **Should the search give up a stop to make room for more?** It inserts by least driving, as SPEC.md says, and never takes a stop out. So one nearby visit of 520 minutes leaves ten short ones unplaced, though all ten would fit without it.
+4. **Is swapping one restaurant for another an improvement?** If she leaves one out and inserts a nearer one, that's as many stops in less driving, so it's kept. The page could insist that a shorter route visits the same restaurants.
+5. **Should a file be refused if some of its trials can't be made again?** That takes editing it by hand. It opens with the trials up to that point, and doesn't say so.
+
 ## Using it
 
 - **Enter a day.** The page opens on a sample, which *New round* clears. Click the grid to place a restaurant, drag one to move it, and click one to change its visit length and hours. *Your day* has your own hours, your speed and your office.
@@ -48,24 +56,25 @@ These hold for any day and any series of moves, hers included. They're about the
 - **The search misses nothing.** It tries moves in the order given above, and passes over none that would be kept, so each stop that it inserts adds the least driving of any that fits. It always ends, and only when no single move improves its newest version (`agenda.stet`, `search.stet`).
 - **Which version stands** at each step, and so which one her own trial has to beat. No version beats the one that's picked as best (`search.stet`).
 - **The reason picked for an unplaced stop** is true: it has a place on the route, or it has none, or it fails even as the only stop (`unplaced.stet`).
-- **Names and corners stay apart** when a restaurant is saved or a place is moved, and no other restaurant changes. The check on a file passes none in which two restaurants share a name or a corner (`draft.stet`, `day.stet`).
+- **Names and corners stay apart** when a restaurant is saved or a place is moved, and no other restaurant changes. The checks on a file and on the stored round pass none in which two restaurants share a name or a corner (`draft.stet`, `day.stet`, `saved.stet`).
+- **A restaurant is saved as it was typed,** if the form accepts it, and replaces none but the one that the form showed her. Reading a time such as 09:30 is only tested (`draft.stet`).
 - **The search never panics,** nor do her own moves. Replaying a saved round ends without a panic, whatever trials it lists (`search.stet`, `saved.stet`).
 
 One claim is about the page itself, and rests on Stet's experimental model of pages: `print` in `sheet.stet` calls for the browser's print dialog once.
 
 ## What's only tested
 
-- All that's drawn, said or printed, and that the views and buttons pass the rules the right version, step or move. `screen.tests` works out every trial of two days again with a plain model, and compares the screen with that. The printout is read back with print styles, and hasn't been seen on paper.
-- The total of her waiting, and which of two equally short moves is tried first.
-- That a saved round comes back as it was, and undo, files and the use of two tabs. Changing the day replaces the whole search, so no proof covers getting the old versions back.
-- Dragging, the keys, and that the forms accept what's valid and save what was typed. So is refusing a name that differs from another only in case.
+- All that's drawn, said or printed, and that the views and buttons pass the rules the right version, step or move. `screen.tests` works out every trial of two days again with a plain model, and compares the screen with that. The printout is read back with print styles. It has been looked at as a PDF on A4, but not on paper.
+- The total of her waiting, and which of two equally short moves is tried first. Saved rounds depend on that order, so `saved.tests` pins one.
+- That a saved round comes back as it was, and undo, files and the use of two tabs. Changing the day replaces the whole search, so no proof covers getting the old versions back, or keeping them when a name changes. That the round outlasts a crash has only been tried by hand.
+- Dragging, the keys, that the forms accept what's valid, and that *Your day* saves what was typed. So is refusing a name that differs from another only in case.
 - That the page as a whole keeps names and corners apart, *Your day* included, and never shows a step past the last. Those are two `tested claim`s in `planner.stet`, which the page tests check after every event.
 
 The search is also compared with the plain model on generated days, in case a claim shares a mistake with the code.
 
 ## What's checked as it runs
 
-The range of each number, that no period or day ends before it starts, the limit of 30 restaurants, and that names and corners are apart are checked whenever a round is read from a file or from the browser's storage. A file that fails is refused. If the stored round fails, she's told and gets the sample, and its text is set aside under the key `round.unread`.
+The range of each number, that no period or day ends before it starts, the limit of 30 restaurants, and that names and corners are apart are checked whenever a round is read from a file or from the browser's storage. A file that fails is refused. If the stored round fails, she's told and gets the sample, and the next save sets its text aside under the key `round.unread`.
 
 ## The code
 
