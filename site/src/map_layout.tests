@@ -15,3 +15,8 @@ test "a long name keeps as many letters in any alphabet" {
   day = Day { restaurants: [kitchen("Ресторан Золотой Дракон", 5, 5)] }
   expect labels(day)[0].text == "Ресторан Золотой Др…"
 }
+
+test "any name that a file could hold gets a label on the map" (name: Text, spot: Spot) {
+  label = labels(Day { restaurants: [kitchen(name.repeat(9), spot.east, spot.north)] })[0]
+  expect 0 <= label.x <= width and half_width(label.text) <= longest_label * letter_width / 2
+}

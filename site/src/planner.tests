@@ -90,6 +90,18 @@ test "the page works with storage that's damaged and full" {
   expect route(tab).size == 1 and unplaced(tab).size == 10
 }
 
+test "a change that couldn't be saved isn't taken back by playing or by leaving the tab" {
+  tab = open_day(rectangle())
+  tab.set_storage_full(true)
+  tab.click("Remove Grill")
+  tab.click("Play")
+  wait(5s)
+  tab.hide()
+  tab.show()
+  expect route(tab) == ["Cafe", "Bakery"] and unplaced(tab).is_empty()
+  expect tab.has_text(role(:alert), "couldn't be saved") and tab.is_enabled("Undo")
+}
+
 const unreadable = "The round that this browser had kept couldn't be read, so this is the sample."
 
 test "she's told when the round that was kept can't be read" {
