@@ -32,3 +32,8 @@ pub fn rectangle(
     ],
   }
 }
+
+// The search makes three trials on it, and keeps them all.
+pub fn small_day() -> Day {
+  rectangle(bakery: "08:00-16:00", grill: "08:00-16:00", cafe: "08:00-16:00")
+}

@@ -43,3 +43,34 @@ pub fn reverse_stretch(tab: BrowserTab, from: Str, to: Str) {
   tab.type("To", to)
   tab.click("Try it")
 }
+
+// Lifts a row by its handle, moves it with these keys, and drops it.
+pub fn move_row(tab: BrowserTab, name: Str, keys: [Str]) {
+  tab.press_in(css(".timeline li button[aria-label*=\"{name}\"]"), "space")
+  for key in keys { tab.press(key) }
+  tab.press("space")
+}
+
+pub fn choose_file(tab: BrowserTab, name: Str, contents: [u8]) {
+  tab.add_file(name, "application/json", contents)
+  tab.type(css("input[type=file]"), name)
+}
+
+// The toasts, without their buttons.
+pub fn notices(tab: BrowserTab) -> List<Text> {
+  tab.texts(css(".toast")).map(text => text.replace(" ×", ""))
+}
+
+// On the small day, this makes version 4, which visits the Bakery and then the Cafe.
+pub fn make_her_version(tab: BrowserTab) {
+  tab.click("Skip to result")
+  tab.click("Version 1: 1 stop, 12 min of driving")
+  move_row(tab, "Cafe", ["left"])
+}
+
+pub fn shows_her_version(tab: BrowserTab) -> Bool {
+  headline(tab) == "Kept Your trial: Insert Cafe between Bakery and the office"
+    and route(tab) == ["Bakery", "Cafe"]
+    and tab.texts(css(".versions b")) == ["0 min", "12 min", "24 min", "28 min", "24 min"]
+    and tab.is_visible("Print version 4")
+}

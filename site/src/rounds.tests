@@ -1,13 +1,10 @@
-import test_tabs { BrowserTab, css, open_tab }
-import ./helpers { kitchen }
-import ./page_helpers { figures, headline, unplaced }
+import test_tabs { css, open_tab }
+import ./helpers { kitchen, small_day }
+import ./page_helpers {
+  choose_file, figures, headline, make_her_version, notices, open_day, shows_her_version, unplaced,
+}
 
 with test_tabs
-
-fn choose_file(tab: BrowserTab, name: Str, contents: [u8]) {
-  tab.add_file(name, "application/json", contents)
-  tab.type(css("input[type=file]"), name)
-}
 
 test "she starts from an empty grid, and goes back to the sample" {
   tab = open_tab("/")
@@ -23,6 +20,21 @@ test "she starts from an empty grid, and goes back to the sample" {
   expect unplaced(tab).size == 12
 }
 
+test "a new round keeps her hours, her speed and her office" {
+  tab = open_tab("/")
+  tab.click("Your day")
+  tab.type("Leave the office at", "07:15")
+  tab.type("Be back by", "15:45")
+  tab.type("Minutes to drive a block", "3")
+  tab.click("Save")
+  tab.click("New round")
+  expect headline(tab) == "Start No restaurants yet"
+  tab.click("Your day")
+  expect tab.value("Leave the office at") == "07:15" and tab.value("Be back by") == "15:45"
+  expect tab.value("Minutes to drive a block") == "3"
+  expect tab.value("Office, blocks east") == "9" and tab.value("Office, blocks north") == "7"
+}
+
 test "a downloaded round opens in another browser, at the same version" {
   tab = open_tab("/")
   tab.click("Skip to result")
@@ -32,6 +44,17 @@ test "a downloaded round opens in another browser, at the same version" {
   other.click("New round")
   choose_file(other, "monday.json", tab.downloads()[0].body)
   expect other.texts(css("main")) == tab.texts(css("main"))
+}
+
+test "a file keeps her own trials" {
+  set_time_limit(120s)
+  tab = open_day(small_day())
+  make_her_version(tab)
+  tab.click("Download")
+  other = open_tab("/", browser: "phone")
+  choose_file(other, "monday.json", tab.downloads()[0].body)
+  expect shows_her_version(other)
+  expect notices(other) == ["The file is open. Undo brings back the round that you had."]
 }
 
 test "a file that isn't a proper round is turned down" {

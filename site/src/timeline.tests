@@ -1,7 +1,7 @@
 import test_tabs { BrowserTab, css, open_tab }
 import ./day { Day }
 import ./helpers { at, kitchen, rectangle }
-import ./page_helpers { detail, figures, headline, open_day, route, step, unplaced }
+import ./page_helpers { detail, figures, headline, move_row, open_day, route, step, unplaced }
 import ./sample { sample_day }
 
 with test_tabs
@@ -79,13 +79,6 @@ test "every step lists every restaurant once" {
   }
 
   expect unplaced(tab) == ["Early Bird Bakery"] and tab.count(css(".lane.late")) == 0
-}
-
-// Lifts a row by its handle, moves it with these keys, and drops it.
-fn move_row(tab: BrowserTab, name: Str, keys: [Str]) {
-  tab.press_in(css(".timeline li button[aria-label*=\"{name}\"]"), "space")
-  for key in keys { tab.press(key) }
-  tab.press("space")
 }
 
 test "she moves a visit herself, and it's judged like any other trial" {
