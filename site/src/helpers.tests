@@ -1,6 +1,8 @@
 // Short ways for tests to describe a day.
 import ./clock { Minute }
 import ./day { Day, East, North, Period, Restaurant, Spot, VisitLength }
+import ./saved { Saved }
+import ./search { Search }
 
 pub fn at(time: Str) -> Minute { clock.parse(time) else panic("That isn't a time.") }
 
@@ -36,4 +38,12 @@ pub fn rectangle(
 // The search makes three trials on it, and keeps them all.
 pub fn small_day() -> Day {
   rectangle(bakery: "08:00-16:00", grill: "08:00-16:00", cafe: "08:00-16:00")
+}
+
+// The rectangle's search, after which she has gone back and made a version of her own.
+pub fn with_her_own_version() -> Saved {
+  var search = Search(rectangle())
+  search.finish()
+  _ = search.try_own(1, :insert(2, 1))
+  Saved(search, search.trials.size)
 }

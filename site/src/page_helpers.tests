@@ -74,3 +74,10 @@ pub fn shows_her_version(tab: BrowserTab) -> Bool {
     and tab.texts(css(".versions b")) == ["0 min", "12 min", "24 min", "28 min", "24 min"]
     and tab.is_visible("Print version 4")
 }
+
+// Opens a form by its button, types in one field, and saves.
+pub fn fill_in(tab: BrowserTab, form: Str, field: Str, text: Str) {
+  tab.click(form)
+  tab.type(field, text)
+  tab.click("Save")
+}

@@ -1,10 +1,9 @@
 import json
 import test_tabs { css, open_blank_tab, open_tab, role, wait }
-import ./helpers { kitchen, rectangle }
+import ./helpers { kitchen, rectangle, with_her_own_version }
 import ./page_helpers {
   entry, headline, open_day, open_kept, problem, reverse_stretch, route, step, unplaced,
 }
-import ./search { Search }
 
 with test_tabs
 
@@ -166,14 +165,6 @@ test "what she has undone stays undone after a reload" {
   tab.click("Undo")
   tab.reload()
   expect unplaced(tab).has("Golden Wok")
-}
-
-// The rectangle's search, after which she has gone back and made a version of her own.
-fn with_her_own_version() -> Saved {
-  var search = Search(rectangle())
-  search.finish()
-  _ = search.try_own(1, :insert(2, 1))
-  Saved(search, search.trials.size)
 }
 
 // Every field of the two forms: the button that opens it, its label, and a new value for it.

@@ -1,8 +1,13 @@
 // Undo and Redo as she meets them: across reloads, and in several tabs.
-import test_tabs { open_tab }
+import json
+import random
+import test_tabs { BrowserTab, css, open_tab }
 import ./app
-import ./helpers { small_day }
-import ./page_helpers { headline, make_her_version, open_day, shows_her_version, unplaced }
+import ./helpers { small_day, with_her_own_version }
+import ./page_helpers {
+  choose_file, fill_in, headline, make_her_version, open_day, open_kept, reverse_stretch, route,
+  shows_her_version, unplaced,
+}
 
 with test_tabs
 
@@ -33,4 +38,70 @@ test "tabs share one Undo, which outlasts closing them" {
   third = open_tab("/")
   third.click("Redo")
   expect unplaced(third) == ["Bakery", "Cafe"]
+}
+
+// The day, the versions, the trials and the step that she's looking at.
+fn all_shown(tab: BrowserTab) -> List<Text> { tab.texts(css("main")) }
+
+type Change = rename | lengthen | remove | leave_earlier | new_round | sample | file
+
+// Returns false if the page doesn't offer this change now. `number` is new each time.
+fn make(tab: BrowserTab, change: Change, number: Int) -> Bool {
+  name = (route(tab) + unplaced(tab)).first()
+  match change {
+    :rename => fill_in(tab, "Edit {name else return false}", "Name", "Kitchen {number}")
+    :lengthen => fill_in(tab, "Edit {name else return false}", "Visit (minutes)", "{41 + number}")
+    :remove => tab.click("Remove {name else return false}")
+    :leave_earlier => fill_in(tab, "Your day", "Leave the office at", "07:{number.zero_pad(2)}")
+    :new_round if name is not none => tab.click("New round")
+    :sample if tab.is_enabled("Load the sample") => tab.click("Load the sample")
+    :file => choose_file(tab, "{number}.json", json.encode(with_her_own_version()))
+    else => return false
+  }
+
+  true
+}
+
+// Moves through the search or makes a trial of her own, neither of which is a change.
+fn explore(tab: BrowserTab, key: Str) {
+  tab.press(key)
+  if key != "left" and route(tab)[..] is [one, other, ..] {
+    reverse_stretch(tab, "1. {one}", "2. {other}")
+  }
+}
+
+// The model is two piles of what she saw.
+test "Undo and Redo bring back just what she had, whatever she does in two tabs" {
+  set_time_limit(120s)
+  var dice = random.new(u32(each(0..6)))
+  tabs = [open_kept(json.encode(with_her_own_version())), open_tab("/")]
+  var past = List<List<Text>>(), future = List<List<Text>>()
+  for number in 0..40 {
+    tab = tabs[dice.below(2)]
+    before = all_shown(tab)
+    match dice.below(8) {
+      0 | 1 => if make(tab, Change.all[dice.below(Change.all.size)], number) {
+        past.push(before)
+        future.clear()
+      }
+      2 => explore(tab, ["left", "right", "r"][dice.below(3)])
+      3 => tab.reload()
+      4 | 5 => if past.pop() is some(earlier) {
+        tab.click("Undo")
+        expect all_shown(tab) == earlier
+        future.push(before)
+      }
+      else => if future.pop() is some(later) {
+        tab.click("Redo")
+        expect all_shown(tab) == later
+        past.push(before)
+      }
+    }
+
+    expect all_shown(tabs[0]) == all_shown(tabs[1])
+    for open in tabs {
+      expect open.is_disabled("Undo") == past.is_empty()
+      expect open.is_disabled("Redo") == future.is_empty()
+    }
+  }
 }
