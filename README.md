@@ -9,11 +9,8 @@ A page that plans a grease trap inspector's day one move at a time, and shows wh
 
 ## Open questions for the owner
 
-1. **Should Undo outlast a reload?** It doesn't, and *New round*, *Load the sample* and *Open a file* don't ask first. So one of those, and then a reload, loses a round that she hasn't downloaded. The page could ask, or keep the last round.
-2. **Should her own versions outlast a change to the day?** Any change but a name starts the search again without a warning, even one that they'd still fit. The page could try her route again on the new day.
-3. **Should the search give up a stop to make room for more?** It inserts by least driving, as SPEC.md says, and never takes a stop out. So one nearby visit of 520 minutes leaves ten short ones unplaced, though all ten would fit without it.
-4. **Is swapping one restaurant for another an improvement?** If she leaves one out and inserts a nearer one, that's as many stops in less driving, so it's kept. The page could insist that a shorter route visits the same restaurants.
-5. **Should a file be refused if some of its trials can't be made again?** That takes editing it by hand. It opens with the trials up to that point, and doesn't say so.
+1. **Should her own versions outlast a change to the day?** Any change but a name starts the search again without a warning, even one that they'd still fit. The page could try her route again on the new day.
+2. **Should a file be refused if some of its trials can't be made again?** That takes editing it by hand. It opens with the trials up to that point, and doesn't say so.
 
 ## Using it
 
@@ -36,12 +33,14 @@ Where SPEC.md is silent, the page decides as follows.
 - A round starts and ends at her office. She leaves at a fixed time, and a route that gets her back late is rejected too.
 - Each drive is a straight line, rounded up to a whole minute.
 - The search inserts stops until no more fit, and then tries reversals, and then moves of one visit. Within each kind it goes from the least driving up, and keeps the first that works. It makes no trial of a reordering that isn't shorter. When nothing more can be saved, it tries the unplaced restaurants again.
-- The result is a route that no single move improves. A better one may exist, even one with more stops.
-- A route with more stops beats one with fewer, whatever their driving.
+- The result is a route that no single move improves. A better one may exist, even one with more stops, since the search never gives up a stop to make room for others.
+- A route with more stops beats one with fewer, whatever their driving. With as many stops, less driving wins, even if she has swapped one restaurant for a nearer one.
 - Her own trials are judged as the search's are. She can build on a rejected one, and the outcome still has to beat the version that she began from. If it's kept, the search goes on from there, and the other versions stay.
 - What's printed is always an accepted version. While a rejected trial is showing, it's the version that the trial failed to beat.
-- Changing anything in the day but a name starts the search again. Undo brings back the old day with its versions, until the page is reloaded, or she changes the day or makes a trial of her own in another tab.
-- Tabs share one round. A form isn't saved if another tab has changed what it shows.
+- Changing anything in the day but a name starts the search again.
+- Undo takes back an edit, *New round*, *Load the sample* or *Open a file*. It brings back the day, its versions, her own trials and the step that she was looking at. Redo gives back all that Undo took, trials made since included, until she makes a new change. A trial isn't a change.
+- Undo and Redo each reach 40 changes after a reload or closing the browser, and up to 1,000 in the tab that made them. If what's kept for them is damaged, they start empty, and the round opens as usual. A downloaded file holds only the current round.
+- Tabs share one round and one Undo, which takes back the latest change, whichever tab made it. A form isn't saved if another tab has changed what it shows.
 - A round has up to 30 restaurants, each with its own name and its own corner of a 24 by 18 grid.
 
 ## What's proved
@@ -84,4 +83,5 @@ The page uses Stet's look, data tables, sortable lists, dialogs, popover, toasts
 
 - extra/zoomable, since the whole grid fits on the screen, and a drag there moves a restaurant.
 - extra/sortable/dragging on the map, where a press takes the nearest marker. The markers are too small on a phone to be pressed as elements of their own.
+- extra/undo, whose history can't be stored, and so can't outlast a reload or be shared by tabs.
 - extra/panes, since the map's shape is fixed, and the two panels have to stack on a phone.

@@ -5,8 +5,8 @@ import ./day { Day }
 import ./saved { Saved }
 
 // Opens the page in a browser that has kept this text as its round.
-pub fn open_kept(text: Str) -> BrowserTab {
-  tab = open_tab("/")
+pub fn open_kept(text: Str, browser: Str = "tab") -> BrowserTab {
+  tab = open_tab("/", browser)
   tab.store(:unsent, "round", text, is_heard: false)
   tab.reload()
   tab

@@ -1,6 +1,5 @@
 // The page's state: the search so far, and the step of it that she's looking at.
 import storage
-import extra/undo
 import widgets/toasts
 import ./day { Day }
 import ./draft { can_be_told_apart }
@@ -8,6 +7,7 @@ import ./frame { Frame }
 import ./order { Move }
 import ./sample { sample_day }
 import ./saved { Saved }
+import ./shared_undo
 
 // Earlier releases kept the round here. It stands in until the first save.
 live earlier = storage.slot("round", Saved { day: sample_day }, from_text: saved.from_storage)
@@ -23,7 +23,6 @@ live stored = storage.slot(
 
 pub var log = @stored.value.replay()
 var step: Size = min(@stored.value.step, @log.last_step())
-pub var history = undo.History<Saved>.new()
 pub var is_playing = false
 
 pub live is_unreadable = @stored.is_unreadable or (@stored.found is none and @earlier.is_unreadable)
@@ -40,6 +39,7 @@ tested claim can_be_told_apart(@today)
 // starts again. If she was looking at the result, she gets the new one at once.
 pub fn change_day(day: Day) {
   if day == @today { return }
+  catch_up()
   if day.without_names() == @today.without_names() {
     return replace_round(Saved { ..Saved(@log, @step), day })
   }
@@ -50,37 +50,37 @@ pub fn change_day(day: Day) {
 }
 
 pub fn replace_round(round: Saved) {
-  @history.record(Saved(@log, @step))
+  catch_up()
+  shared_undo.record(Saved(@log, @step))
   restore(round)
   save()
 }
 
 pub fn undo_change() {
-  var round = Saved(@log, @step)
-  if @history.undo(edit round) { restore(round) }
+  catch_up()
+  restore(shared_undo.undo(Saved(@log, @step)) else return)
   save()
 }
 
 pub fn redo_change() {
-  var round = Saved(@log, @step)
-  if @history.redo(edit round) { restore(round) }
+  catch_up()
+  restore(shared_undo.redo(Saved(@log, @step)) else return)
   save()
 }
 
 // This doesn't save, or the two tabs would echo each other.
-fn follow_other_tab() {
-  (mine, theirs) = (Saved(@log, @step), @stored.value)
-
-  // Undo would erase what she has made in the other tab.
-  if theirs.day != mine.day or theirs.own != mine.own { @history.clear() }
-  restore(theirs)
-}
+fn follow_other_tab() { restore(@stored.value) }
 
 // A frozen tab misses what others save, and its next step would then write over that.
+fn catch_up() {
+  @stored.read_again()
+  shared_undo.catch_up()
+}
+
 task catch_up_on_waking {
   loop {
     await Window.wait_for(["visibilitychange", "pageshow", "focus"])
-    @stored.read_again()
+    catch_up()
   }
 }
 
@@ -90,7 +90,10 @@ fn restore(round: Saved) {
   @step = min(round.step, @last_step)
 }
 
-fn save() { @stored.set(Saved(@log, @step)) }
+fn save() {
+  @stored.set(Saved(@log, @step))
+  if not @stored.has_failed { shared_undo.save() }
+}
 
 pub fn remove_restaurant(name: Str) {
   change_day(Day { ..@today, restaurants: @today.restaurants.filter(other => other.name != name) })
@@ -136,7 +139,7 @@ pub fn play_or_pause() {
 
 // Playing saves with nobody there to wake the tab, so it looks for another tab's change first.
 pub fn play_on() {
-  @stored.read_again()
+  catch_up()
   if @is_playing { play_step() }
 }
 

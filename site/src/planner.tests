@@ -32,7 +32,8 @@ test "a tab that's playing follows another's change, and doesn't write over it" 
   second.click("Remove Golden Wok")
   wait(5s)
   for tab in [first, second] { expect route(tab).is_empty() and unplaced(tab).size == 10 }
-  expect first.is_disabled("Undo")
+  first.click("Undo")
+  for tab in [first, second] { expect route(tab).size == 1 and unplaced(tab).size == 10 }
 }
 
 test "looking at a trial in another tab doesn't take away Undo" {
@@ -211,7 +212,7 @@ test "a form that was left open writes over no field that another tab has change
   expect problem(first).ends_with("in another tab. Cancel, and look at it again.")
 }
 
-test "Undo outlasts whatever another tab only looks at, but nothing that she makes there" {
+test "Undo outlasts whatever she does in another tab, and Redo gives that back" {
   (first, second) = (open_kept(json.encode(with_her_own_version())), open_tab("/"))
   first.click("Edit Cafe")
   first.type("Name", "Diner")
@@ -229,7 +230,11 @@ test "Undo outlasts whatever another tab only looks at, but nothing that she mak
     else => second.click("Load the sample")
   }
 
-  expect first.is_disabled("Undo")
+  made = second.texts(css("main"))
+  first.click("Undo")
+  expect second.texts(css("main")) != made
+  first.click("Redo")
+  for tab in [first, second] { expect tab.texts(css("main")) == made }
 }
 
 test "a tab that she has left alone never writes over a round, whatever it was doing" {

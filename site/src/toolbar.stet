@@ -4,6 +4,7 @@ import ./day_form
 import ./planner
 import ./restaurant_form
 import ./rounds { NewRoundButton }
+import ./shared_undo
 import ./sheet { PrintButton }
 
 pub view Toolbar() {
@@ -17,7 +18,7 @@ pub view Toolbar() {
       class="icon ghost"
       aria-label="Undo"
       data-tip="Undo a change to the day"
-      disabled={not planner.history.can_undo()}
+      disabled={not shared_undo.can_undo}
       on.click={planner.undo_change()}
     >
       <Icon name={icons.undo_2}/>
@@ -26,7 +27,7 @@ pub view Toolbar() {
       class="icon ghost"
       aria-label="Redo"
       data-tip="Redo"
-      disabled={not planner.history.can_redo()}
+      disabled={not shared_undo.can_redo}
       on.click={planner.redo_change()}
     >
       <Icon name={icons.redo_2}/>

@@ -3,11 +3,13 @@ import json
 import random
 import test_tabs { BrowserTab, css, open_tab }
 import ./app
+import ./day { Day }
 import ./helpers { small_day, with_her_own_version }
 import ./page_helpers {
-  choose_file, fill_in, headline, make_her_version, open_day, open_kept, reverse_stretch, route,
-  shows_her_version, unplaced,
+  choose_file, entry, fill_in, headline, make_her_version, open_day, open_kept, reverse_stretch,
+  route, shows_her_version, unplaced,
 }
+import ./saved { Saved }
 
 with test_tabs
 
@@ -104,4 +106,59 @@ test "Undo and Redo bring back just what she had, whatever she does in two tabs"
       expect open.is_disabled("Redo") == future.is_empty()
     }
   }
+}
+
+test "her last twenty changes outlast a reload, and a page that stays open has more" {
+  set_time_limit(120s)
+  tab = open_day(small_day())
+  for minutes in 11..=55 { fill_in(tab, "Edit Grill", "Visit (minutes)", "{minutes}") }
+  reloads = each(false, true)
+  presses = if reloads { 20 } else { 45 }
+  for button in ["Undo", "Redo"] {
+    if reloads { tab.reload() }
+    for _ in 0..presses { tab.click(button) }
+    minutes = if button == "Undo" { 55 - presses } else { 55 }
+    expect entry(tab, "Grill") == "Grill 08:00–16:00 {minutes} 5 6"
+  }
+}
+
+test "Undo in a tab that has missed a change takes back that change" {
+  tab = open_day(small_day())
+  tab.click("Remove Grill")
+  other = open_kept(json.encode(Saved { day: small_day() }), browser: "other")
+  for name in ["Grill", "Cafe"] { other.click("Remove {name}") }
+  for key in ["round", "undo"] {
+    tab.store(:unsent, key, other.stored(:unsent, key), is_heard: false)
+  }
+
+  tab.click("Undo")
+  expect unplaced(tab) == ["Bakery", "Cafe"]
+  tab.click("Redo")
+  expect unplaced(tab) == ["Bakery"]
+}
+
+test "if what's kept for Undo is damaged, the round is still opened and saved" {
+  tab = open_day(small_day())
+  tab.click("Remove Grill")
+  whole = tab.stored(:unsent, "undo") else panic("It has just been saved.")
+  damaged = each(whole[..100], "[]", whole.replace("Grill", "Cafe"), whole.replace("960", "1440"))
+  tab.store(:unsent, "undo", damaged)
+  if each(false, true) { tab.reload() }
+  expect unplaced(tab) == ["Bakery", "Cafe"] and tab.is_disabled("Undo")
+  tab.click("Remove Cafe")
+  tab.reload()
+  expect unplaced(tab) == ["Bakery"]
+  tab.click("Undo")
+  expect unplaced(tab) == ["Bakery", "Cafe"]
+}
+
+test "a downloaded file holds only the current round" {
+  tab = open_day(small_day())
+  for button in ["Remove Grill", "Remove Cafe", "Undo", "Download"] { tab.click(button) }
+  day = Day {
+    ..small_day(),
+    restaurants: small_day().restaurants.filter(other => other.name != "Grill"),
+  }
+
+  expect tab.downloads()[0].text() == json.encode(Saved { day })
 }
