@@ -39,7 +39,8 @@ Where SPEC.md is silent, the page decides as follows.
 - What's printed is always an accepted version. While a rejected trial is showing, it's the version that the trial failed to beat.
 - Changing anything in the day but a name starts the search again.
 - Undo takes back an edit, *New round*, *Load the sample* or *Open a file*. It brings back the day, its versions, her own trials and the step that she was looking at. Redo gives back all that Undo took, trials made since included, until she makes a new change. A trial isn't a change.
-- Undo and Redo each reach 40 changes after a reload or closing the browser, and up to 1,000 in the tab that made them. If what's kept for them is damaged, they start empty, and the round opens as usual. A downloaded file holds only the current round.
+- Undo and Redo each reach 40 changes after a reload or closing the browser, and up to 1,000 in the tab that made them. A downloaded file holds only the current round.
+- Keeping the round comes first. If what's kept for Undo is damaged, Undo starts empty, and the round opens as usual. If storage is short, Undo gives up its room, oldest changes first, and she's told that a reload will lose them.
 - Tabs share one round and one Undo, which takes back the latest change, whichever tab made it. A form isn't saved if another tab has changed what it shows.
 - A round has up to 30 restaurants, each with its own name and its own corner of a 24 by 18 grid.
 

@@ -8,6 +8,7 @@ import ./player { Player }
 import ./restaurant_form { RestaurantDialog }
 import ./restaurant_table { RestaurantTable }
 import ./route_map { MapLegend, RouteMap }
+import ./shared_undo
 import ./sheet { Sheet }
 import ./timeline { Legend, Timeline }
 import ./toolbar { Toolbar }
@@ -30,6 +31,11 @@ view Screen() {
       if planner.is_unreadable {
         <p class="alert danger" role="alert">
           "The round that this browser had kept couldn't be read, so this is the sample."
+        </p>
+      }
+      if shared_undo.lacks_room {
+        <p class="alert warning" role="status">
+          "This browser has no room to keep all of Undo, so a reload will lose some of it."
         </p>
       }
       <Player/>

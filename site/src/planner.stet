@@ -69,7 +69,11 @@ pub fn redo_change() {
 }
 
 // This doesn't save, or the two tabs would echo each other.
-fn follow_other_tab() { restore(@stored.value) }
+fn follow_other_tab() {
+  // If that tab had no room to store its Undo, this one's would skip its change.
+  if @stored.value.day != @today { shared_undo.load() }
+  restore(@stored.value)
+}
 
 // A frozen tab misses what others save, and its next step would then write over that.
 fn catch_up() {
@@ -91,8 +95,13 @@ fn restore(round: Saved) {
 }
 
 fn save() {
-  @stored.set(Saved(@log, @step))
+  if not save_round() { shared_undo.make_room_for(() => save_round()) }
   if not @stored.has_failed { shared_undo.save() }
+}
+
+fn save_round() -> Bool {
+  @stored.set(Saved(@log, @step))
+  not @stored.has_failed
 }
 
 pub fn remove_restaurant(name: Str) {

@@ -15,6 +15,9 @@ var text = Storage.get(:unsent, key)
 var rounds = history.from_storage(@text else "")
 var is_saved = true
 
+// Whether a reload would lose rounds that there was no room to store.
+pub var lacks_room = false
+
 live other_tabs = storage.watch(key, on.outside_change: catch_up())
 
 pub live can_undo = not @rounds.past.is_empty()
@@ -42,16 +45,31 @@ pub fn catch_up() {
   if Storage.get(:unsent, key) != @text { load() }
 }
 
-fn load() {
+pub fn load() {
   @text = Storage.get(:unsent, key)
   @rounds = history.from_storage(@text else "")
   @is_saved = true
+  @lacks_room = false
 }
 
 // Call this once the round has been saved, so that what's stored always leads up to that round.
 pub fn save() {
   if @is_saved { return }
-  @is_saved = write(json.encode(@rounds.within(stored_changes)))
+  var presses: Size = stored_changes
+  while presses > 0 and not write(json.encode(@rounds.within(presses))) { presses /= 2 }
+
+  // What was there before would make Undo skip the latest change.
+  if presses == 0 { _ = write(none) }
+  @is_saved = true
+  @lacks_room = presses < min(max(@rounds.past.size, @rounds.future.size), stored_changes)
+}
+
+// The round comes first, so this gives it Undo's room. If that's no help, the stored round is still
+// the old one, and gets its history back.
+pub fn make_room_for(save_round: fn() -> Bool) {
+  kept = Storage.get(:unsent, key) else return
+  _ = write(none)
+  if save_round() { @is_saved = false } else { _ = write(kept) }
 }
 
 fn write(new_text: Str?) -> Bool {

@@ -1,13 +1,13 @@
 // Undo and Redo as she meets them: across reloads, and in several tabs.
 import json
 import random
-import test_tabs { BrowserTab, css, open_tab }
+import test_tabs { BrowserTab, css, open_tab, role }
 import ./app
 import ./day { Day }
 import ./helpers { small_day, with_her_own_version }
 import ./page_helpers {
   choose_file, entry, fill_in, headline, make_her_version, open_day, open_kept, reverse_stretch,
-  route, shows_her_version, unplaced,
+  route, shows_her_version, step, unplaced,
 }
 import ./saved { Saved }
 
@@ -161,4 +161,81 @@ test "a downloaded file holds only the current round" {
   }
 
   expect tab.downloads()[0].text() == json.encode(Saved { day })
+}
+
+// Fills the browser's storage, but for about this many characters.
+fn leave_room(tab: BrowserTab, room: Int) {
+  var used = "filler".size
+  for key in tab.stored_keys(:unsent) { used += key.size + (tab.stored(:unsent, key) else "").size }
+
+  // Stet adds a prefix to each key, and keeps a note of its own.
+  tab.store(:local, "filler", "x".repeat(5 * 1024 * 1024 - used - room - 250))
+}
+
+const no_room = "This browser has no room to keep all of Undo, so a reload will lose some of it."
+
+test "with little room, the round is saved, and so are the latest changes that fit" {
+  set_time_limit(120s)
+  tab = open_day(small_day())
+  leave_room(tab, 1000)
+  for minutes in 11..=14 {
+    fill_in(tab, "Edit Grill", "Visit (minutes)", "{minutes}")
+    expect tab.is_visible(no_room) == (minutes > 12)
+  }
+
+  tab.reload()
+  for minutes in [14, 13] {
+    expect entry(tab, "Grill") == "Grill 08:00–16:00 {minutes} 5 6"
+    tab.click("Undo")
+  }
+
+  expect entry(tab, "Grill") == "Grill 08:00–16:00 12 5 6" and tab.is_disabled("Undo")
+}
+
+test "a round that needs Undo's room gets it" {
+  set_time_limit(120s)
+  tab = open_day(small_day())
+  for minutes in 11..=13 { fill_in(tab, "Edit Grill", "Visit (minutes)", "{minutes}") }
+  leave_room(tab, 0)
+  tab.click("Load the sample")
+  expect tab.count(role(:alert)) == 0 and tab.is_visible(no_room) and tab.is_enabled("Undo")
+  tab.reload()
+  expect unplaced(tab).size == 12 and tab.is_disabled("Undo")
+}
+
+test "a round that can't be saved at all leaves the stored round its Undo" {
+  set_time_limit(120s)
+  tab = open_day(small_day())
+  tab.click("Remove Grill")
+  leave_room(tab, 0)
+  tab.click("Load the sample")
+  expect tab.has_text(role(:alert), "couldn't be saved")
+  tab.reload()
+  expect unplaced(tab) == ["Bakery", "Cafe"]
+  tab.click("Undo")
+  expect unplaced(tab) == ["Bakery", "Grill", "Cafe"]
+}
+
+test "with no room for Undo, only the tab that made the latest change can take it back" {
+  set_time_limit(120s)
+  (first, second) = (open_day(small_day()), open_tab("/"))
+  leave_room(first, 0)
+  first.click("Remove Grill")
+  second.click("Remove Cafe")
+  step(first, 1)
+  expect first.is_disabled("Undo")
+  second.click("Undo")
+  expect unplaced(first) == ["Bakery", "Cafe"]
+}
+
+test "a change that couldn't be saved at first is saved later with its Undo" {
+  tab = open_day(small_day())
+  tab.click("Remove Grill")
+  tab.set_storage_full(true)
+  tab.click("Remove Cafe")
+  tab.set_storage_full(false)
+  step(tab, 1)
+  tab.reload()
+  tab.click("Undo")
+  expect unplaced(tab) == ["Bakery", "Cafe"]
 }
