@@ -1,8 +1,9 @@
 import json
 import test_tabs { css, open_blank_tab, open_tab, role, wait }
-import ./helpers { kitchen, rectangle, with_her_own_version }
+import ./helpers { kitchen, rectangle, small_day, with_her_own_version }
 import ./page_helpers {
-  entry, headline, open_day, open_kept, problem, reverse_stretch, route, step, unplaced,
+  entry, fill_in, headline, make_her_version, notices, open_day, open_kept, problem,
+  reverse_stretch, route, shows_her_version, step, unplaced,
 }
 
 with test_tabs
@@ -248,4 +249,22 @@ test "a tab that she has left alone never writes over a round, whatever it was d
   expect tab.stored(:unsent, "round") == newer
   tab.show()
   expect tab.is_visible("Print version 4")
+}
+
+const dropped =
+  "Your own version was dropped, since the search has started again. Undo brings it back."
+
+test "she's told when an edit drops a version of her own" {
+  set_time_limit(120s)
+  tab = open_day(small_day())
+  fill_in(tab, "Edit Grill", "Visit (minutes)", "11")
+  tab.click("Undo")
+  make_her_version(tab)
+  fill_in(tab, "Edit Grill", "Name", "Steak House")
+  expect notices(tab).is_empty()
+  fill_in(tab, "Edit Steak House", "Visit (minutes)", "11")
+  expect tab.count(css(".versions li")) == 1
+  expect notices(tab) == [dropped]
+  tab.click("Undo")
+  expect shows_her_version(tab)
 }
