@@ -1,10 +1,11 @@
 import json
-import test_tabs { css, open_blank_tab, open_tab, role, wait }
+import test_tabs { BrowserTab, css, open_blank_tab, open_tab, role, wait }
 import ./helpers { kitchen, rectangle, small_day, with_her_own_version }
 import ./page_helpers {
   entry, fill_in, headline, make_her_version, notices, open_day, open_kept, problem,
   reverse_stretch, route, shows_her_version, step, unplaced,
 }
+import ./search { Search }
 
 with test_tabs
 
@@ -267,4 +268,54 @@ test "she's told when an edit drops a version of her own" {
   expect notices(tab) == [dropped]
   tab.click("Undo")
   expect shows_her_version(tab)
+}
+
+// The rectangle's finished search, with trials of hers that were kept and one that wasn't.
+fn with_own_trials(kept: Int, step: Size) -> Saved {
+  var search = Search(rectangle())
+  search.finish()
+  _ = search.try_own(3, :leave_out(0))
+  for at in 0..kept { _ = search.try_own(1, :insert(2, at)) }
+  search.finish()
+  Saved(search, step)
+}
+
+// Every way to change the day: each field of the forms, the map's keys and drag, and both Removes.
+fn change_by(tab: BrowserTab, way: Int) {
+  if edits.get(way) is some((form, field, text)) { return fill_in(tab, form, field, text) }
+  match way - edits.size {
+    0 => tab.press_in("Grill, 5 east and 6 north", "up")
+    1 => tab.press_in("Office, 2 east and 2 north", "up")
+    2 => tab.drag("Grill, 5 east and 6 north", css(".map"))
+    3 => tab.click("Remove Grill")
+    4 => for button in ["Edit Grill", "Remove"] { tab.click(button) }
+    else => {
+      tab.click("Add restaurant")
+      tab.type("Name", "Pho 88")
+      tab.click("Save")
+    }
+  }
+}
+
+test "a change to the day brings the notice just when a version of her own is gone" {
+  set_time_limit(120s)
+  way = each(0..edits.size + 6)
+  tab = open_tab("/")
+  for kept in 0..=2 {
+    // She's looking at the search's first version, at the result, or at a trial of her own.
+    round = with_own_trials(kept, step: [1, 99, 4][(way + kept) % 3])
+    tab.store(:unsent, "round", json.encode(round))
+    wait(1m)  // The last notice goes meanwhile.
+    change_by(tab, way)
+    after = json.decode<Saved>(tab.stored(:unsent, "round") else "nothing")
+    expect after.day != round.day
+    told = notices(tab).filter(notice => not notice.starts_with("Grill has been removed."))
+    expect told == match (kept, after.own == round.own) {
+      (0, _) | (_, true) => []
+      (1, false) => [dropped]
+      else => [
+        "Your own versions were dropped, since the search has started again. Undo brings them back.",
+      ]
+    }
+  }
 }
