@@ -9,8 +9,7 @@ A page that plans a grease trap inspector's day one move at a time, and shows wh
 
 ## Open questions for the owner
 
-1. **Should her own versions outlast a change to the day?** Any change but a name starts the search again without a warning, even one that they'd still fit. The page could try her route again on the new day.
-2. **Should a file be refused if some of its trials can't be made again?** That takes editing it by hand. It opens with the trials up to that point, and doesn't say so.
+1. **Should a file be refused if some of its trials can't be made again?** That takes editing it by hand. It opens with the trials up to that point, and doesn't say so.
 
 ## Using it
 
@@ -37,7 +36,7 @@ Where SPEC.md is silent, the page decides as follows.
 - A route with more stops beats one with fewer, whatever their driving. With as many stops, less driving wins, even if she has swapped one restaurant for a nearer one.
 - Her own trials are judged as the search's are. She can build on a rejected one, and the outcome still has to beat the version that she began from. If it's kept, the search goes on from there, and the other versions stay.
 - What's printed is always an accepted version. While a rejected trial is showing, it's the version that the trial failed to beat.
-- Changing anything in the day but a name starts the search again.
+- Changing anything in the day but a name starts the search again. If that drops a version that a trial of hers made, she's told so, and that Undo brings it back.
 - Undo takes back an edit, *New round*, *Load the sample* or *Open a file*. It brings back the day, its versions, her own trials and the step that she was looking at. Redo gives back all that Undo took, trials made since included, until she makes a new change. A trial isn't a change.
 - Undo and Redo each reach 40 changes after a reload or closing the browser, and up to 1,000 in the tab that made them. A downloaded file holds only the current round.
 - Keeping the round comes first. If what's kept for Undo is damaged, Undo starts empty, and the round opens as usual. If storage is short, Undo gives up its room, oldest changes first, and she's told that a reload will lose them.

@@ -45,8 +45,20 @@ pub fn change_day(day: Day) {
   }
 
   wants_result = @is_at_end and @step > 0
+  tell_of_dropped(@log.own_versions())
   replace_round(Saved { day })
   if wants_result { skip_to_result() }
+}
+
+// It's a warning so that later notices don't push it out.
+fn tell_of_dropped(versions: Int) {
+  if versions == 0 { return }
+  (were, them) = if versions == 1 { ("version was", "it") } else { ("versions were", "them") }
+  toasts.show(
+    "Your own {were} dropped, since the search has started again. Undo brings {them} back.",
+    kind: :warning,
+    duration: 10s,
+  )
 }
 
 pub fn replace_round(round: Saved) {

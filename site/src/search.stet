@@ -148,6 +148,15 @@ pub fn Search.best(self) -> Size {
   best
 }
 
+// How many versions were made by trials of hers.
+pub fn Search.own_versions(self) -> Int {
+  claim (result > 0) == any version in @versions {
+    @trial_at(version.step) is some(trial) and trial.own_from is not none
+  }
+
+  @trials.count(trial => trial.verdict == :kept and trial.own_from is not none)
+}
+
 // Step 0 is the empty route, each trial is a step, and a finished search has one more for its
 // result.
 pub fn Search.last_step(self) -> Size {
