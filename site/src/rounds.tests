@@ -1,7 +1,8 @@
 import test_tabs { css, open_tab }
 import ./helpers { kitchen, small_day }
 import ./page_helpers {
-  choose_file, figures, headline, make_her_version, notices, open_day, shows_her_version, unplaced,
+  choose_file, figures, headline, make_her_version, notices, open_day, open_kept, shows_her_version,
+  unplaced,
 }
 
 with test_tabs
@@ -65,4 +66,29 @@ test "a file that isn't a proper round is turned down" {
   choose_file(tab, "twins.json", json.encode(twins))
   expect tab.has_text(css(".toast"), "Cafe is already on this round.")
   expect unplaced(tab).size == 12
+}
+
+// The small day's three trials, one of hers that's impossible, and one more.
+fn cut_short() -> Text {
+  json.fill(
+    `{"day":?,"trials":5,"own":[{"earlier":3,"from":3,"move":{"reverse":[0,7]}}],"step":5}`,
+    small_day(),
+  )
+}
+
+fn shortfall(lost: Int, listed: Int) -> Text {
+  "The round was opened as far as it goes: {lost} of its {listed} trials couldn't be made again."
+}
+
+test "she's told how many of a file's trials couldn't be made again" {
+  tab = open_tab("/")
+  choose_file(tab, "edited.json", cut_short())
+  expect tab.texts(css(".versions b")) == ["0 min", "12 min", "24 min", "28 min"]
+  expect notices(tab).has(shortfall(2, 5))
+}
+
+test "she's told the same of the round that the browser kept" {
+  tab = open_kept(cut_short())
+  expect tab.texts(css(".versions b")) == ["0 min", "12 min", "24 min", "28 min"]
+  expect notices(tab) == [shortfall(2, 5)]
 }
