@@ -1,9 +1,11 @@
-import test_tabs { css, open_tab }
+import test_tabs { BrowserTab, css, open_blank_tab, open_tab, wait }
 import ./helpers { kitchen, small_day }
+import ./history { History }
 import ./page_helpers {
   choose_file, figures, headline, make_her_version, notices, open_day, open_kept, shows_her_version,
   unplaced,
 }
+import ./saved { OwnTrial }
 
 with test_tabs
 
@@ -91,4 +93,45 @@ test "she's told the same of the round that the browser kept" {
   tab = open_kept(cut_short())
   expect tab.texts(css(".versions b")) == ["0 min", "12 min", "24 min", "28 min"]
   expect notices(tab) == [shortfall(2, 5)]
+}
+
+type Door = file | kept | earlier_release | other_tab | undo
+
+fn open_by(door: Door, round: Saved) -> BrowserTab {
+  tab = open_blank_tab()
+  text = json.encode(round)
+  if door == :earlier_release { tab.store(:local, "round", text) }
+  tab.visit("/")
+  match door {
+    :file => choose_file(tab, "round.json", text)
+    :kept => {
+      tab.store(:unsent, "round", text, is_heard: false)
+      tab.reload()
+    }
+    :earlier_release => {}
+    :other_tab => tab.store(:unsent, "round", text)
+    :undo => {
+      tab.store(:unsent, "undo", json.encode(History { past: [round] }))
+      tab.click("Undo")
+    }
+  }
+
+  tab
+}
+
+test "however a round comes in, each of its trials is either made or counted in a notice" {
+  good = OwnTrial { earlier: 3, from: 1, move: :insert(2, 1) }
+  bad = OwnTrial { earlier: 0, from: 0, move: :leave_out(0) }
+  cases: List<(Size, List<OwnTrial>, Int)> = [
+    (5, [good], 5),
+    (9, [], 9),  // The search ends before it has made so many.
+    (4, [bad, good], 4),
+    (3, [good], 4),  // Hers comes after the last that's counted.
+    (4, [good, good], 5),
+  ]
+  (trials, own, listed) = cases[each(0..cases.size)]
+  tab = open_by(Door.all[each(0..Door.all.size)], Saved { day: small_day(), trials, own })
+  made = tab.texts(css(".tally b"))[0].cut(' ').0.to_int() else panic("It counts the trials.")
+  wait(1m)  // She may not be looking at the tab when it opens.
+  expect notices(tab) == if made == listed { [] } else { [shortfall(listed - made, listed)] }
 }
