@@ -7,10 +7,6 @@ A page that plans a grease trap inspector's day one move at a time, and shows wh
     stet prove          # proves the claims
     stet release        # writes the site to site/dist
 
-## Open questions for the owner
-
-1. **Should a file be refused if some of its trials can't be made again?** That takes editing it by hand. It opens with the trials up to that point, and doesn't say so.
-
 ## Using it
 
 - **Enter a day.** The page opens on a sample, which *New round* clears. Click the grid to place a restaurant, drag one to move it, and click one to change its visit length and hours. *Your day* has your own hours, your speed and your office.
@@ -41,6 +37,7 @@ Where SPEC.md is silent, the page decides as follows.
 - Undo and Redo each reach 40 changes after a reload or closing the browser, and up to 1,000 in the tab that made them. A downloaded file holds only the current round.
 - Keeping the round comes first. If what's kept for Undo is damaged, Undo starts empty, and the round opens as usual. If storage is short, Undo gives up its room, oldest changes first, and she's told that a reload will lose them.
 - Tabs share one round and one Undo, which takes back the latest change, whichever tab made it. A form isn't saved if another tab has changed what it shows.
+- A file or a kept round whose trials can't all be made again opens as far as it goes, and she's told how many couldn't be.
 - A round has up to 30 restaurants, each with its own name and its own corner of a 24 by 18 grid.
 
 ## What's proved

@@ -104,6 +104,22 @@ fn restore(round: Saved) {
   pause()
   @log = round.replay()
   @step = min(round.step, @last_step)
+  tell_if_cut_short(round)
+}
+
+task check_kept_round { tell_if_cut_short(@stored.value) }
+
+// The notice stays until it's dismissed, since she may not be looking at the tab when it opens.
+fn tell_if_cut_short(round: Saved) {
+  listed = round.listed_trials()
+  lost = listed - @log.trials.size
+  if lost == 0 { return }
+  toasts.show(
+    "The round was opened as far as it goes: {lost} of its {listed.with_noun("trial", "trials")} "
+      + "couldn't be made again.",
+    kind: :warning,
+    duration: 0s,
+  )
 }
 
 fn save() {

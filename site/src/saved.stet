@@ -28,6 +28,12 @@ pub fn from_storage(text: Str) -> Saved? {
   if can_be_told_apart(round.day) { round } else { none }
 }
 
+// A round that was edited by hand may list a trial of hers past its count, or two in one place.
+pub fn Saved.listed_trials(self) -> Int {
+  places = Set.of(@own.map(trial => trial.earlier).filter(earlier => earlier < @trials))
+  @trials + @own.size - places.size
+}
+
 // It stops early if what was saved doesn't make sense, as when someone has edited it.
 pub fn Saved.replay(self) -> Search {
   claim identical(result.day, @day)

@@ -16,11 +16,13 @@ test "any search comes back as it was" (actions: List<(Action, Few)>) {
     }
   }
 
-  expect json.decode<Saved>(json.encode(Saved(search, 0))).replay() == search
+  round = json.decode<Saved>(json.encode(Saved(search, 0)))
+  expect round.replay() == search and round.listed_trials() == search.trials.size
 }
 
 test "nonsense in what was saved doesn't stop the page" (trials: Size, own: List<OwnTrial>) {
-  expect Saved { day: rectangle(), trials, own }.replay().trials.size <= trials
+  round = Saved { day: rectangle(), trials, own }
+  expect round.replay().trials.size <= trials <= round.listed_trials()
 }
 
 // Her moves are saved as positions in the search's routes. If the search ever broke a tie another
