@@ -1,3 +1,4 @@
+import random
 import test_tabs { BrowserTab, css, open_tab, role, wait }
 import ./app
 import ./helpers { kitchen }
@@ -53,4 +54,45 @@ test "pointing at a marker shows its whole name" {
 test "the sample's names are all drawn whole" {
   names = sample_day.restaurants.map(restaurant => restaurant.name) + ["Office"]
   expect open_tab("/").texts(css(".map .name")).sorted() == names.sorted()
+}
+
+// Thirty restaurants crowd round the office, in a corner of the grid or in its middle. Their names
+// are of very wide and very narrow letters, in several alphabets.
+fn crowd(seed: u32) -> Day {
+  words = ["WWWWWWWW", "Mamma Mia", "lil ", "ЖШЮЩ", "寿司屋", "🍕🍔", "﷽", "مطعم ", "Cafe "]
+  (east, north) = [(0, 0), (12, 9), (6, 4)][seed % 3]
+  var dice = random.new(seed), day = Day { office: Spot { east, north } }
+  while day.restaurants.size < 30 {
+    spot = Spot { east: east + dice.below(13), north: north + dice.below(10) }
+    if day.place_at(spot) is not none { continue }
+    name = "{words[dice.below(words.size)].repeat(1 + dice.below(3))}{day.restaurants.size}"
+    day.restaurants.push(kitchen(name, spot.east, spot.north, hours: "08:00-08:30"))
+  }
+
+  day
+}
+
+// Where each name is, from the map's corner.
+fn placement(tab: BrowserTab) -> List<(F64, F64)> {
+  map = tab.bounding_box(css(".map"))
+  tab.bounding_boxes(css(".map .name"))
+    .map(box => ((box.x - map.x).round(), (box.y - map.y).round()))
+}
+
+test "no name covers another or a marker on a crowded day, on a phone or on paper" {
+  set_time_limit(120s)
+  tab = open_day(crowd(u32(each(0..6))))
+  drawn = placement(tab)
+  expect drawn.size >= 5
+
+  // Late stops have the largest markers.
+  while tab.count(css(".map .marker.late")) == 0 { tab.press("right") }
+  expect placement(tab) == drawn
+  for width in [1280, 360] {
+    tab.resize(width, 1000)
+    expect covering(tab, ".map") == []
+  }
+
+  tab.set_printing(true)
+  expect covering(tab, ".day-sheet") == []
 }
