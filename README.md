@@ -38,6 +38,7 @@ Where SPEC.md is silent, the page decides as follows.
 - Keeping the round comes first. If what's kept for Undo is damaged, Undo starts empty, and the round opens as usual. If storage is short, Undo gives up its room, oldest changes first, and she's told that a reload will lose them.
 - Tabs share one round and one Undo, which takes back the latest change, whichever tab made it. A form isn't saved if another tab has changed what it shows.
 - A file or a kept round whose trials can't all be made again opens as far as it goes, and she's told how many couldn't be.
+- No name on the map covers another name or a marker. Where there's no room, it's shortened or left off, and pointing at its marker shows it whole.
 - A round has up to 30 restaurants, each with its own name and its own corner of a 24 by 18 grid.
 
 ## What's proved

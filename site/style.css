@@ -48,13 +48,16 @@
 /* With many restaurants the timeline is the taller, and the map stays in view beside it. */
 .beside { position: sticky; top: 5rem; }
 
+/* A marker's name would otherwise stop her from pointing at the markers under it. */
+.app:has(.map:hover) .floating-panel:has([role="tooltip"]) { pointer-events: none; }
+
 .legend { display: flex; flex-wrap: wrap; gap: 0 0.8rem; color: var(--muted-foreground); font-size: 0.78rem; }
 .legend span { display: flex; align-items: center; gap: 0.3rem; }
 
 .fields { display: grid; grid-auto-columns: minmax(0, 1fr); grid-auto-flow: column; align-items: end; gap: 0.75rem; }
 .period { display: flex; align-items: center; gap: 0.5rem; }
 .fields input, .period input { width: 100%; min-width: 0; }
-td.wrap, .day-sheet li { overflow-wrap: anywhere; }
+td.wrap, .day-sheet li, [role="tooltip"] { overflow-wrap: anywhere; }
 .row-actions { display: inline-flex; }
 .row-actions button { margin: 0; }
 footer .apart { margin-right: auto; }

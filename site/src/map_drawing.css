@@ -22,7 +22,7 @@ text { text-anchor: middle; dominant-baseline: central; }
 }
 
 .office path { fill: var(--office); stroke: var(--paper); stroke-width: 2; }
-.office .name { font-weight: 700; }
+.name.of-office { font-weight: 700; }
 
 .marker circle { fill: var(--route); stroke: var(--paper); stroke-width: 2; }
 .marker text { fill: var(--paper); font-size: 13px; font-weight: 700; }

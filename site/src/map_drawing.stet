@@ -1,7 +1,7 @@
 // The picture on the map, to go inside an <svg>.
 import ./day { Day, Spot, grid_height, grid_width }
 import ./frame { Frame }
-import ./map_layout { Leg, x_of, y_of }
+import ./map_layout { Leg, marker_reach, x_of, y_of }
 
 pub view Drawing(day: Day, frame: Frame) {
   live labels = map_layout.labels(day)
@@ -23,7 +23,16 @@ pub view Drawing(day: Day, frame: Frame) {
     </g>
   }
   for i, label in @labels key i {
-    <text class="name" x={label.x} y={label.y}>{label.text}</text>
+    <text
+      class="name"
+      class.of-office={label.place == :office}
+      x={label.x}
+      y={label.y}
+      textLength={2 * label.half_width}
+      lengthAdjust="spacingAndGlyphs"
+    >
+      {label.text}
+    </text>
   }
   <Office spot={day.office}/>
   for i, restaurant in day.restaurants key i {
@@ -82,7 +91,6 @@ view Arrow(leg: Leg) {
 view Office(spot: Spot) {
   <g class="office" transform="translate({x_of(spot.east)} {y_of(spot.north)})">
     <path d="M-11 11V-3L0 -13L11 -3V11Z"/>
-    <text class="name" y="23">"Office"</text>
   </g>
 }
 
@@ -94,7 +102,7 @@ view Marker(spot: Spot, stop: Size?, is_late: Bool) {
     class.late={is_late}
     transform="translate({x_of(spot.east)} {y_of(spot.north)})"
   >
-    if is_late { <circle class="halo" r="19"/> }
+    if is_late { <circle class="halo" r={marker_reach}/> }
     <circle r={if stop is none { 9 } else { 13 }}/>
     if stop is some(position) { <text>"{position + 1}"</text> }
   </g>

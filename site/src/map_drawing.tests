@@ -51,6 +51,18 @@ test "pointing at a marker shows its whole name" {
   }
 }
 
+test "a name that's showing isn't cut off, and doesn't stand in the way of the marker below" {
+  set_time_limit(120s)
+  long = "Cafe".repeat(40)
+  tab = open_day(Day { restaurants: [kitchen(long, 5, 10), kitchen("Grill", 5, 8)] })
+  tab.hover("{long}, 5 east and 10 north")
+  wait(1s)
+  expect tab.texts(role(:tooltip)) == [long] and not tab.overflows_horizontally(role(:tooltip))
+  tab.point_at(css(".map"), 152.0, 272.0)
+  wait(1s)
+  expect tab.texts(role(:tooltip)) == ["Grill"]
+}
+
 test "the sample's names are all drawn whole" {
   names = sample_day.restaurants.map(restaurant => restaurant.name) + ["Office"]
   expect open_tab("/").texts(css(".map .name")).sorted() == names.sorted()

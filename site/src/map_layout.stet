@@ -7,9 +7,16 @@ pub const margin = 32
 pub const width = grid_width * block + 2 * margin
 pub const height = grid_height * block + 2 * margin
 
+// A marker is at its largest while its stop is late, and has a halo of this radius.
+pub const marker_reach = 19
+
+// These count letters.
 const longest_label = 20
-const letter_width = 7
-const label_height = 16
+const shortest_label = 4
+
+// A label has its outline to either side of its text, and half a line above and below its middle.
+const outline = 3
+const half_line = 10
 
 pub fn x_of(east: Int) -> Int { margin + east * block }
 pub fn y_of(north: Int) -> Int { height - margin - north * block }
@@ -45,40 +52,89 @@ pub fn Leg.is_among(self, others: [Leg]) -> Bool {
   others.has(self) or others.has(Leg { from: @to, to: @from })
 }
 
-// `x` and `y` are the middle of the text.
-pub data Label { text: Text, x: Int, y: Int }
+// `x` and `y` are the middle of the text, which is drawn to just this width in any font.
+pub data Label { place: Place, text: Text, x: Int, y: Int, half_width: Int }
 
-// Puts each restaurant's name on the side of its marker where it covers least. That doesn't depend
-// on the route, so the names stay still while the search plays.
+// Puts each name on a free side of its marker. Those that fit whole go first, and the rest are
+// shortened until they fit, or left off. That doesn't depend on the route, so the names stay still
+// while the search plays.
 pub fn labels(day: Day) -> List<Label> {
-  spots = day.spots()
-
-  // A marker takes about as much room as a label of three letters.
-  var taken = spots.map(spot => Label { text: "(1)", x: x_of(spot.east), y: y_of(spot.north) })
-  taken.push(sides("Office", day.office)[0])
-  first_name = taken.size
-  for restaurant in day.restaurants {
-    choices = sides(unicode.truncate(restaurant.name, longest_label), restaurant.spot)
-    best = choices.min_by(choice => taken.count(other => choice.overlaps(other)))
-    taken.push(best else panic("A marker has four sides."))
+  claim every label in result {
+    every spot in day.spots() { share_no_point(label.area(), marker_area(spot)) }
   }
 
-  taken[first_name..]
+  claim every later, label in result {
+    every earlier in 0..later { share_no_point(label.area(), result[earlier].area()) }
+  }
+
+  var names: List<(Place, Text, Spot)> = [(:office, "Office", day.office)]
+  for i, restaurant in day.restaurants {
+    names.push((:restaurant(i), restaurant.name, restaurant.spot))
+  }
+
+  var placed = List<Label>()
+  for letters in reverse shortest_label..=longest_label {
+    for (place, name, spot) in names {
+      if placed.any(label => label.place == place) { continue }
+      choices = sides(place, unicode.truncate(name, letters), spot)
+      placed.push(choices.first_where(choice => choice.has_room(day, placed)) else continue)
+    }
+  }
+
+  placed
 }
 
-// Below, above, right and left, each moved in from the map's edge if it would be cut off there.
-fn sides(text: Str, spot: Spot) -> List<Label> {
-  half = half_width(text)
-  [(0, 23), (0, -23), (half + 17, 0), (-half - 17, 0)].map(((right, down)) => Label {
+// Below, above, right and left, each moved in from the map's side if it would be cut off there.
+fn sides(place: Place, text: Str, spot: Spot) -> List<Label> {
+  half_width = natural_width(text) / 2
+  (across, down) = (marker_reach + outline + half_width, marker_reach + half_line)
+  [(0, down), (0, -down), (across, 0), (-across, 0)].map(((right, below)) => Label {
+    place,
     text,
-    x: (x_of(spot.east) + right).clamp(half, width - half),
-    y: y_of(spot.north) + down,
+    x: (x_of(spot.east) + right).clamp(half_width, width - half_width),
+    y: y_of(spot.north) + below,
+    half_width,
   })
 }
 
-fn Label.overlaps(self, other: Label) -> Bool {
-  reach = half_width(@text) + half_width(other.text)
-  (@x - other.x).abs() < reach and (@y - other.y).abs() < label_height
+fn Label.has_room(self, day: Day, others: [Label]) -> Bool {
+  half_line <= @y <= height - half_line
+    and not day.spots().any(spot => @area().overlaps(marker_area(spot)))
+    and not others.any(other => @area().overlaps(other.area()))
 }
 
-fn half_width(text: Str) -> Int { unicode.display_width(text) * letter_width / 2 }
+// About how wide a text would be by itself, so that fitting it to its label hardly stretches it.
+fn natural_width(text: Str) -> Int {
+  var total = unicode.display_width(text) * 8
+  for letter in text.chars { total += extra_width(letter) }
+  total
+}
+
+table extra_width(letter: Char) -> Int {
+  ' ' or '\'' or ',' or '-' or '.' or 'I' or 'f' or 'i' or 'j' or 'l' or 'r' or 't' => -4
+  'M' or 'W' or 'm' or 'w' or '…' => 4
+  'A'..='Z'                       => 2
+  else                            => 0
+}
+
+data Area { left: Int, right: Int, top: Int, bottom: Int }
+
+fn Area.around(x: Int, y: Int, across: Int, down: Int) -> Area {
+  Area { left: x - across, right: x + across, top: y - down, bottom: y + down }
+}
+
+fn Label.area(self) -> Area { Area.around(@x, @y, @half_width + outline, half_line) }
+
+fn marker_area(spot: Spot) -> Area {
+  Area.around(x_of(spot.east), y_of(spot.north), marker_reach, marker_reach)
+}
+
+fn Area.overlaps(self, other: Area) -> Bool {
+  @left < other.right and other.left < @right and @top < other.bottom and other.top < @bottom
+}
+
+spec fn share_no_point(a: Area, b: Area) -> Bool {
+  every x in a.left..a.right {
+    every y in a.top..a.bottom { not (b.left <= x < b.right and b.top <= y < b.bottom) }
+  }
+}

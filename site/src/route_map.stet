@@ -96,7 +96,7 @@ pub view MapLegend() {
   </div>
 }
 
-// Lies over a marker, so that the keys can move it or open its form.
+// Lies over a marker, so that the keys can move it or open its form, and pointing shows its name.
 view Handle(name: Str, place: Place, spot: Spot) {
   fn nudge(east: Int, north: Int) {
     corner = Spot.clamped(spot.east + east, spot.north + north)
@@ -111,6 +111,7 @@ view Handle(name: Str, place: Place, spot: Spot) {
     role="button"
     tabindex="0"
     aria-label="{name}, {spot.east} east and {spot.north} north"
+    data-tip={name}
     on.keydown={
       match event.key {
         "ArrowLeft" => nudge(-1, 0)
