@@ -31,6 +31,7 @@ Where SPEC.md is silent, the page decides as follows.
 - The result is a route that no single move improves. A better one may exist, even one with more stops, since the search never gives up a stop to make room for others.
 - A route with more stops beats one with fewer, whatever their driving. With as many stops, less driving wins, even if she has swapped one restaurant for a nearer one.
 - Her own trials are judged as the search's are. She can build on a rejected one, and the outcome still has to beat the version that she began from. If it's kept, the search goes on from there, and the other versions stay.
+- After three rejected insertions of the search's in a row, *Play* goes straight to the next trial that isn't one, or to the result, and says how many it passed over. They're still made, counted and charted, and stepping by hand shows each.
 - What's printed is always an accepted version. While a rejected trial is showing, it's the version that the trial failed to beat.
 - Changing anything in the day but a name starts the search again. If that drops a version that a trial of hers made, she's told so, and that Undo brings it back.
 - Undo takes back an edit, *New round*, *Load the sample* or *Open a file*. It brings back the day, its versions, her own trials and the step that she was looking at. Redo gives back all that Undo took, trials made since included, until she makes a new change. A trial isn't a change.

@@ -12,7 +12,12 @@ pub view Banner() {
       <h2>
         <span class="verdict">{@story.badge}</span>" "<span class="title">{@story.title}</span>
       </h2>
-      <p>{@story.detail}</p>
+      <p>
+        if planner.passed_over > 0 {
+          <b>"Play passed over {planner.passed_over.with_noun("more rejected insertion", "more rejected insertions")}."</b>" "
+        }
+        {@story.detail}
+      </p>
     </div>
     <dl class="figures">
       <div><dt>"Driving"</dt><dd>"{@timetable.driving()} "<small>"min"</small></dd></div>

@@ -5,6 +5,7 @@ import ./day { Day }
 import ./draft { can_be_told_apart }
 import ./frame { Frame }
 import ./order { Move }
+import ./playback
 import ./sample { sample_day }
 import ./saved { Saved }
 import ./shared_undo
@@ -24,6 +25,9 @@ live stored = storage.slot(
 pub var log = @stored.value.replay()
 var step: Size = min(@stored.value.step, @log.last_step())
 pub var is_playing = false
+
+// How many trials Play passed over on its way to this step.
+pub var passed_over = 0
 
 pub live is_unreadable = @stored.is_unreadable or (@stored.found is none and @earlier.is_unreadable)
 pub live today = @log.day
@@ -102,6 +106,7 @@ task catch_up_on_waking {
 
 fn restore(round: Saved) {
   pause()
+  @passed_over = 0
   @log = round.replay()
   @step = min(round.step, @last_step)
   tell_if_cut_short(round)
@@ -142,6 +147,7 @@ pub fn pause() { @is_playing = false }
 // Whenever she moves by hand, playing stops, so that she can look at what she chose.
 pub fn go_to(wanted: Int) {
   pause()
+  @passed_over = 0
   @step = wanted.clamp(0, @last_step)
   save()
 }
@@ -181,6 +187,9 @@ pub fn play_on() {
 }
 
 fn play_step() {
-  step_forward()
+  from = @step
+  next = playback.next_step(edit @log, from)
+  go_to(next)
+  @passed_over = next - from - 1
   @is_playing = not @is_at_end
 }

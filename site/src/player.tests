@@ -28,6 +28,45 @@ test "it stops at the result, and a replay adds no trials" {
   }
 }
 
+test "after three rejected insertions it passes over the rest, and says how many" {
+  set_time_limit(120s)
+  tab = open_tab("/")
+  tab.click("Play")
+  wait(600ms)
+  var shown = List<Text>(), told = List<(Text, Text)>()
+  loop {
+    tally = tab.texts(css(".tally b"))[0]
+    shown.push(tally)
+    for notice in tab.texts(css(".story b")) { told.push((tally, notice)) }
+    if not tab.is_visible("Pause") { break }
+    wait(1200ms)
+  }
+
+  var expected = List<Text>()
+  for (first, last) in [(1, 12), (14, 23), (33, 42)] {
+    for trial in first..=last { expected.push("Trial {trial}") }
+  }
+
+  expected.push("51 trials")
+  expect shown == expected
+  expect told == [
+    ("Trial 14", "Play passed over 1 more rejected insertion."),
+    ("Trial 33", "Play passed over 9 more rejected insertions."),
+    ("51 trials", "Play passed over 9 more rejected insertions."),
+  ]
+  expect headline(tab) == "Result Version 14 makes 11 stops in 140 min of driving"
+  expect tab.attribute(css("path.rejected"), "d")?.split('M').list().size == 1 + 37
+  tab.click(each("Previous trial", "Remove Luigi's"))
+  expect tab.count(css(".story b")) == 0
+}
+
+test "stepping by hand shows each trial that Play would pass over" {
+  tab = open_tab("/")
+  step(tab, 12)
+  tab.click("Next trial")
+  expect tab.texts(css(".tally b")) == ["Trial 13"]
+}
+
 test "the chart has a bar for each trial, and its slider moves among them" {
   tab = open_tab("/")
   step(tab, 4)
