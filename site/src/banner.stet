@@ -14,7 +14,9 @@ pub view Banner() {
       </h2>
       <p>
         if planner.passed_over > 0 {
-          <b>"Play passed over {planner.passed_over.with_noun("more rejected insertion", "more rejected insertions")}."</b>" "
+          <b>
+            "Play passed over {planner.passed_over.with_noun("more rejected insertion", "more rejected insertions")}."
+          </b>" "
         }
         {@story.detail}
       </p>

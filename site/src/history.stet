@@ -62,6 +62,12 @@ pub fn History.within(self, presses: Size) -> History {
 pub fn from_storage(text: Str) -> History {
   claim every round in result.past + result.future { can_be_told_apart(round.day) }
 
+  // Nothing is thrown away but a damaged history.
+  claim if json.try_decode<History>(text) is some(stored) {
+    result == stored
+      or any round in stored.past + stored.future { not can_be_told_apart(round.day) }
+  }
+
   kept = json.try_decode<History>(text) else return History {}
   if (kept.past + kept.future).all(round => can_be_told_apart(round.day)) {
     kept

@@ -1,6 +1,5 @@
 import random
 import test_tabs { BrowserTab, css, open_tab, role, wait }
-import ./app
 import ./helpers { kitchen }
 import ./page_helpers { open_day }
 import ./sample { sample_day }
