@@ -7,14 +7,18 @@ A page that plans a grease trap inspector's day one move at a time, and shows wh
     stet prove          # proves the claims
     stet release        # writes the site to site/dist
 
+## Open question for the owner
+
+**Should she be warned before a change ends a Redo that holds a version of her own?** Say she edits the day, makes a version, presses Undo, and edits again. Her version was waiting in Redo, and is now gone for good. The page says nothing, since a new change ends Redo and Undo couldn't bring it back. Nor do Undo and Redo say when they take her version off the screen, though each brings back what the other took.
+
 ## Using it
 
-- **Enter a day.** The page opens on a sample, which *New round* clears. Click the grid to place a restaurant, drag one to move it, and click one to change its visit length and hours. *Your day* has your own hours, your speed and your office.
+- **Enter a day.** The page opens on a sample, which *New round* clears. Click the grid to place a restaurant, drag one to move it, point at one to see its name, and click one to change its visit length and hours. *Your day* has your own hours, your speed and your office.
 - **Watch the search.** Press *Play*, or step a trial at a time. Each trial is drawn on the map and against the permitted hours, with a sentence on why it was kept or rejected.
 - **Try your own moves.** Drag a row of the timeline, or use *Reverse a stretch*.
 - **Step back and print.** Every accepted route is a version. Choose one, and print it with its unplaced stops.
 
-The round is kept in the browser, and can be downloaded as a file. `?` lists the keyboard shortcuts.
+The round is kept in the browser, with Undo and Redo, and can be downloaded as a file. `?` lists the keyboard shortcuts.
 
 ## The rules
 
@@ -35,7 +39,7 @@ Where SPEC.md is silent, the page decides as follows.
 - What's printed is always an accepted version. While a rejected trial is showing, it's the version that the trial failed to beat.
 - Changing anything in the day but a name starts the search again. If that drops a version that a trial of hers made, she's told so, and that Undo brings it back.
 - Undo takes back an edit, *New round*, *Load the sample* or *Open a file*. It brings back the day, its versions, her own trials and the step that she was looking at. Redo gives back all that Undo took, trials made since included, until she makes a new change. A trial isn't a change.
-- Undo and Redo each reach 40 changes after a reload or closing the browser, and up to 1,000 in the tab that made them. A downloaded file holds only the current round.
+- Undo and Redo each reach 40 changes after a reload or closing the browser. While she stays in one tab, they reach 1,000. A downloaded file holds only the current round.
 - Keeping the round comes first. If what's kept for Undo is damaged, Undo starts empty, and the round opens as usual. If storage is short, Undo gives up its room, oldest changes first, and she's told that a reload will lose them.
 - Tabs share one round and one Undo, which takes back the latest change, whichever tab made it. A form isn't saved if another tab has changed what it shows.
 - A file or a kept round whose trials can't all be made again opens as far as it goes, and she's told how many couldn't be.
@@ -56,6 +60,10 @@ These hold for any day and any series of moves, hers included. They're about the
 - **The reason picked for an unplaced stop** is true: it has a place on the route, or it has none, or it fails even as the only stop (`unplaced.stet`).
 - **Names and corners stay apart** when a restaurant is saved or a place is moved, and no other restaurant changes. The checks on a file and on the stored round pass none in which two restaurants share a name or a corner (`draft.stet`, `day.stet`, `saved.stet`).
 - **A restaurant is saved as it was typed,** if the form accepts it, and replaces none but the one that the form showed her. Reading a time such as 09:30 is only tested (`draft.stet`).
+- **Undo's list loses nothing.** Undo hands back the round that the latest change replaced, and Redo the one that Undo took, with every other round left in its place. A change ends Redo, and forgets only the oldest round once there are 1,000. Storing and sharing that list, and rebuilding a round from it, are only tested (`history.stet`).
+- **Whether she has a version of her own** is worked out truly. Telling her that it was dropped is only tested (`search.stet`).
+- **Play passes over just the fourth and later** of the search's rejected insertions in a row, and so never a version, a reordering or a trial of hers (`playback.stet`).
+- **The room given to a name on the map** overlaps no other name's and no marker's. That the text stays inside that room, and that names are drawn where there's room, are only tested (`map_layout.stet`).
 - **The search never panics,** nor do her own moves. Replaying a saved round ends without a panic, whatever trials it lists (`search.stet`, `saved.stet`).
 
 One claim is about the page itself, and rests on Stet's experimental model of pages: `print` in `sheet.stet` calls for the browser's print dialog once.
@@ -63,8 +71,9 @@ One claim is about the page itself, and rests on Stet's experimental model of pa
 ## What's only tested
 
 - All that's drawn, said or printed, and that the views and buttons pass the rules the right version, step or move. `screen.tests` works out every trial of two days again with a plain model, and compares the screen with that. The printout is read back with print styles. It has been looked at as a PDF on A4, but not on paper.
+- That Play makes the same trials as the search does by itself, on generated days.
 - The total of her waiting, and which of two equally short moves is tried first. Saved rounds depend on that order, so `saved.tests` pins one.
-- That a saved round comes back as it was, and undo, files and the use of two tabs. Changing the day replaces the whole search, so no proof covers getting the old versions back, or keeping them when a name changes. That the round outlasts a crash has only been tried by hand.
+- That a saved round comes back as it was, the count of trials that couldn't be made again, files, short storage and the use of two tabs. `undo.tests` compares Undo and Redo with what was on the screen, in drawn sessions with two tabs and reloads. Changing the day replaces the whole search, so no proof covers getting the old versions back, or keeping them when a name changes. That the round outlasts a crash, and Undo a restart of the browser itself, has only been tried by hand.
 - Dragging, the keys, that the forms accept what's valid, and that *Your day* saves what was typed. So is refusing a name that differs from another only in case.
 - That the page as a whole keeps names and corners apart, *Your day* included, and never shows a step past the last. Those are two `tested claim`s in `planner.stet`, which the page tests check after every event.
 
@@ -72,11 +81,11 @@ The search is also compared with the plain model on generated days, in case a cl
 
 ## What's checked as it runs
 
-The range of each number, that no period or day ends before it starts, the limit of 30 restaurants, and that names and corners are apart are checked whenever a round is read from a file or from the browser's storage. A file that fails is refused. If the stored round fails, she's told and gets the sample, and the next save sets its text aside under the key `round.unread`.
+The range of each number, that no period or day ends before it starts, the limit of 30 restaurants, and that names and corners are apart are checked whenever a round is read from a file or from the browser's storage. A file that fails is refused. If the stored round fails, she's told and gets the sample, and the next save sets its text aside under the key `round.unread`. The rounds kept for Undo, under the key `undo`, get the same checks, and if one fails they're all dropped.
 
 ## The code
 
-It's all in site/src. The rules have no vars or views, and are best read in the order `day`, `timetable`, `order`, `verdict`, `agenda`, `search`. `planner` has the page's state, and `app` lays out the views.
+It's all in site/src. The rules have no vars or views, and are best read in the order `day`, `timetable`, `order`, `verdict`, `agenda`, `search`. `planner` has the page's state, `shared_undo` keeps Undo in the browser, and `app` lays out the views.
 
 The page uses Stet's look, data tables, sortable lists, dialogs, popover, toasts, tooltips, shortcuts, file button and icons. It leaves out these parts:
 
