@@ -1,7 +1,7 @@
 // Undo and Redo as she meets them: across reloads, and in several tabs.
 import json
 import random
-import test_tabs { BrowserTab, css, open_tab, role }
+import test_tabs { BrowserTab, css, open_tab, role, wait }
 import ./app
 import ./day { Day }
 import ./helpers { small_day, with_her_own_version }
@@ -85,6 +85,7 @@ test "Undo and Redo bring back just what she had, whatever she does in two tabs"
       0 | 1 => if make(tab, Change.all[dice.below(Change.all.size)], number) {
         past.push(before)
         future.clear()
+        wait(15s)  // In a real browser, a notice can cover a button until it goes.
       }
       2 => explore(tab, ["left", "right", "r"][dice.below(3)])
       3 => tab.reload()
