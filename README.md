@@ -7,13 +7,9 @@ A page that plans a grease trap inspector's day one move at a time, and shows wh
     stet prove          # proves the claims
     stet release        # writes the site to site/dist
 
-## Open question for the owner
-
-**Should she be warned before a change ends a Redo that holds a version of her own?** Say she edits the day, makes a version, presses Undo, and edits again. Her version was waiting in Redo, and is now gone for good. The page says nothing, since a new change ends Redo and Undo couldn't bring it back. Nor do Undo and Redo say when they take her version off the screen, though each brings back what the other took.
-
 ## Using it
 
-- **Enter a day.** The page opens on a sample, which *New round* clears. Click the grid to place a restaurant, drag one to move it, point at one to see its name, and click one to change its visit length and hours. *Your day* has your own hours, your speed and your office.
+- **Enter a day.** The page opens on a sample, which *New round* clears. Click the grid to place a restaurant, drag one to move it, point at one to see its name, and click one to change its visit length and hours, or to tick *Due today*. *Your day* has your own hours, your speed and your office.
 - **Watch the search.** Press *Play*, or step a trial at a time. Each trial is drawn on the map and against the permitted hours, with a sentence on why it was kept or rejected.
 - **Try your own moves.** Drag a row of the timeline, or use *Reverse a stretch*.
 - **Step back and print.** Every accepted route is a version. Choose one, and print it with its unplaced stops.
@@ -25,23 +21,30 @@ The round is kept in the browser, with Undo and Redo, and can be downloaded as a
 1. Every restaurant appears exactly once, on the route or in the unplaced list.
 2. No accepted route starts a visit outside its permitted hours.
 3. An improving move is kept only if it strictly reduces the whole minutes of driving.
+4. Restaurants that aren't due never cost her a due stop. Left to itself, the search ends with at least as many due stops as it would without them, and no version has fewer than the one that it came from.
+5. The search never ends while a trade would count.
 
-Where SPEC.md is silent, the page decides as follows.
+In more detail, and where SPEC.md is silent:
 
 - The hours limit when a visit *starts*, and include their last minute. A visit may run on past them. If she's early, she waits, and waiting isn't driving. A kitchen can have several periods, none of which crosses midnight.
 - A round starts and ends at her office. She leaves at a fixed time, and a route that gets her back late is rejected too.
 - Each drive is a straight line, rounded up to a whole minute.
 - The search inserts stops until no more fit, and then tries reversals, and then moves of one visit. Within each kind it goes from the least driving up, and keeps the first that works. It makes no trial of a reordering that isn't shorter. When nothing more can be saved, it tries the unplaced restaurants again.
-- The result is a route that no single move improves. A better one may exist, even one with more stops, since the search never gives up a stop to make room for others.
-- A route with more stops beats one with fewer, whatever their driving. With as many stops, less driving wins, even if she has swapped one restaurant for a nearer one.
+- While the route is empty or holds only due restaurants, the search plans the due ones as if the others weren't there, trades included. Only when nothing more helps does it try inserting the others, and it doesn't repeat the reorderings that it has just rejected. On any route, insertions of due restaurants come before the others'.
+- Where the search would end, it looks for a *trade*, which takes one visit off the route and puts one or two restaurants on, anywhere. The visit taken off may be one of the two, and the other stops keep their order. A trade counts if it keeps all the hours, and gains a due stop, or keeps as many and gains a stop. The search makes the one that gives the best route, and on a tie the one whose restaurant was entered earlier where the routes first differ. That's one trial and one version, and the search goes on as after an insertion. Trades that don't count make no trials, and she can't make a trade herself.
+- A visit that a trade leaves out goes to the top of the unplaced list, as one that she leaves out does.
+- The result is a route that no single move improves, and on which no trade counts. A better one may still exist.
+- A route with more due stops beats one with fewer. Next comes more stops, and then less driving, even if she has swapped one restaurant for a nearer one. A trial's sentence speaks of due stops whenever it keeps the hours and has more or fewer of them than the version that it had to beat. Being due never bends anyone's hours.
+- Due restaurants are marked on the map, the timeline, the table and the printout. The result names each one that's left out. The printout lists those first among the unplaced stops, and if any restaurant is due, says at its top how many are left out.
 - Her own trials are judged as the search's are. She can build on a rejected one, and the outcome still has to beat the version that she began from. If it's kept, the search goes on from there, and the other versions stay.
 - After three rejected insertions of the search's in a row, *Play* goes straight to the next trial that isn't one, or to the result, and says how many it passed over. They're still made, counted and charted, and stepping by hand shows each.
 - What's printed is always an accepted version. While a rejected trial is showing, it's the version that the trial failed to beat.
 - Changing anything in the day but a name starts the search again. If that drops a version that a trial of hers made, she's told so, and that Undo brings it back.
-- Undo takes back an edit, *New round*, *Load the sample* or *Open a file*. It brings back the day, its versions, her own trials and the step that she was looking at. Redo gives back all that Undo took, trials made since included, until she makes a new change. A trial isn't a change.
+- Undo takes back an edit, *New round*, *Load the sample* or *Open a file*. It brings back the day, its versions, her own trials and the step that she was looking at. Redo gives back all that Undo took, trials made since included, until she makes a new change. A trial isn't a change. A new change ends Redo without a warning, even if a version of her own was waiting there, since she put that round aside herself.
 - Undo and Redo each reach 40 changes after a reload or closing the browser. While she stays in one tab, they reach 1,000. A downloaded file holds only the current round.
 - Keeping the round comes first. If what's kept for Undo is damaged, Undo starts empty, and the round opens as usual. If storage is short, Undo gives up its room, oldest changes first, and she's told that a reload will lose them.
 - Tabs share one round and one Undo, which takes back the latest change, whichever tab made it. A form isn't saved if another tab has changed what it shows.
+- Rounds, files and Undo from before there were trades open with nothing due, and with the same trials and versions. One that was saved at its result opens on that version, ready to print. If a trade is now possible, the page says so, and she can play on to it.
 - A file or a kept round whose trials can't all be made again opens as far as it goes, and she's told how many couldn't be.
 - No name on the map covers another name or a marker. Where there's no room, it's shortened or left off, and pointing at its marker shows it whole.
 - A round has up to 30 restaurants, each with its own name and its own corner of a 24 by 18 grid.
