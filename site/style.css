@@ -14,6 +14,7 @@
   --office: light-dark(#c07a12, #f0b552);
   --permitted: light-dark(#cde8cf, #2b4d37);
   --kept: light-dark(#1a7a43, #62cf8d);
+  --due: light-dark(#7a2f9e, #d9a8f5);
   --late: light-dark(#c5372c, #ff8a7d);
 }
 

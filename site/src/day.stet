@@ -29,12 +29,16 @@ pub fn Spot.clamped(east: Int, north: Int) -> Spot {
 pub data Period is Json { from: Minute, until: Minute } where from <= until
 
 // The periods in `hours` may be in any order, and may overlap.
-pub data Restaurant is Json {
+pub data Restaurant {
   name: Text,
   spot: Spot,
   visit_minutes: VisitLength,
   hours: List<Period>,
+  is_due: Bool = false,
 }
+
+// A round with nothing due is saved just as it was before anything could be.
+pub Restaurant is Json { omits_defaults = true }
 
 pub data Day is Json {
   office: Spot = Spot { east: 12, north: 9 },
@@ -78,6 +82,8 @@ pub fn Restaurant.last_start(self) -> Int {
 pub fn Restaurant.hours_text(self) -> Text {
   @hours.map(period => "{clock.time(period.from)}–{clock.time(period.until)}").join(", ")
 }
+
+pub fn Day.has_any_due(self) -> Bool { @restaurants.any(restaurant => restaurant.is_due) }
 
 // Each drive is a straight line, and its time is rounded up to a whole minute.
 pub fn Day.drive_minutes(self, from: Spot, to: Spot) -> DriveLength {

@@ -16,6 +16,7 @@ pub data Draft {
   north: North? = none,
   visit_minutes: VisitLength? = 30,
   hours: List<PeriodDraft> = [PeriodDraft { from: "09:00", until: "16:00" }],
+  is_due: Bool = false,
 }
 
 pub fn Draft.from_restaurant(restaurant: Restaurant) -> Draft {
@@ -29,6 +30,7 @@ pub fn Draft.from_restaurant(restaurant: Restaurant) -> Draft {
       from: clock.time(period.from),
       until: clock.time(period.until),
     }),
+    is_due: restaurant.is_due,
   }
 }
 
@@ -62,6 +64,7 @@ pub fn Draft.applied_to(self, take day: Day) -> Day {
     spot: @checked_spot(day.office, others),
     visit_minutes: @visit_minutes else refuse("Say how long the visit takes."),
     hours: @checked_hours(),
+    is_due: @is_due,
   }
 
   match day.restaurants.find_where(other => other == @replaces) {
@@ -78,6 +81,7 @@ spec fn is_as_typed(draft: Draft, restaurant: Restaurant) -> Bool {
     and draft.north == restaurant.spot.north
     and draft.visit_minutes == restaurant.visit_minutes
     and are_same_hours(draft.hours, restaurant.hours)
+    and draft.is_due == restaurant.is_due
 }
 
 spec fn are_same_hours(typed: [PeriodDraft], hours: [Period]) -> Bool {

@@ -47,3 +47,23 @@ pub fn with_her_own_version() -> Saved {
   _ = search.try_own(1, :insert(2, 1))
   Saved(search, search.trials.size)
 }
+
+// The day with the restaurants of these names due.
+pub fn with_due(day: Day, names: [Str]) -> Day {
+  Day {
+    ..day,
+    restaurants: day.restaurants.map(it => Restaurant { ..it, is_due: names.has(it.name) }),
+  }
+}
+
+// Only one of the three can be visited.
+pub fn narrow_day() -> Day {
+  Day {
+    office: Spot { east: 2, north: 2 },
+    restaurants: [
+      kitchen("Bakery", 5, 2, hours: "08:00-08:30", visit_minutes: 60),
+      kitchen("Grill", 5, 6, hours: "08:00-08:30", visit_minutes: 60),
+      kitchen("Cafe", 2, 10, hours: "08:00-08:30", visit_minutes: 60),
+    ],
+  }
+}

@@ -28,6 +28,7 @@ text { text-anchor: middle; dominant-baseline: central; }
 .marker text { fill: var(--paper); font-size: 13px; font-weight: 700; }
 .marker.unplaced circle { fill: var(--paper); stroke: var(--route); }
 .marker.late circle { fill: var(--late); }
+.marker .due { fill: none; stroke: var(--due); stroke-width: 3; }
 .marker .halo { opacity: 0.25; stroke: none; }
 
 @media (prefers-reduced-motion: no-preference) {

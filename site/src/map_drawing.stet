@@ -38,7 +38,7 @@ pub view Drawing(day: Day, frame: Frame) {
   for i, restaurant in day.restaurants key i {
     stop = frame.order.route.find(Size(i))
     is_late = stop is some(at) and frame.timetable.visits[at].is_late
-    <Marker spot={restaurant.spot} stop={stop} is_late={is_late}/>
+    <Marker spot={restaurant.spot} stop={stop} is_late={is_late} is_due={restaurant.is_due}/>
   }
 }
 
@@ -95,7 +95,7 @@ view Office(spot: Spot) {
 }
 
 // `stop` is its position on the route, if it's placed.
-view Marker(spot: Spot, stop: Size?, is_late: Bool) {
+view Marker(spot: Spot, stop: Size?, is_late: Bool, is_due: Bool) {
   <g
     class="marker"
     class.unplaced={stop is none}
@@ -103,6 +103,9 @@ view Marker(spot: Spot, stop: Size?, is_late: Bool) {
     transform="translate({x_of(spot.east)} {y_of(spot.north)})"
   >
     if is_late { <circle class="halo" r={marker_reach}/> }
+    if is_due {
+      <rect class="due" x="-16" y="-16" width="32" height="32" rx="3"/>
+    }
     <circle r={if stop is none { 9 } else { 13 }}/>
     if stop is some(position) { <text>"{position + 1}"</text> }
   </g>

@@ -75,9 +75,17 @@ pub fn shows_her_version(tab: BrowserTab) -> Bool {
     and tab.is_visible("Print version 4")
 }
 
-// Opens a form by its button, types in one field, and saves.
+// The one box takes no text, and is ticked or cleared.
+pub fn change_field(tab: BrowserTab, field: Str, text: Str) {
+  if field == "Due today" { tab.click(field) } else { tab.type(field, text) }
+}
+
+// Opens a form by its button, changes one field, and saves.
 pub fn fill_in(tab: BrowserTab, form: Str, field: Str, text: Str) {
   tab.click(form)
-  tab.type(field, text)
+  change_field(tab, field, text)
   tab.click("Save")
 }
+
+// Ticks or clears a restaurant's box.
+pub fn toggle_due(tab: BrowserTab, name: Str) { fill_in(tab, "Edit {name}", "Due today", "") }

@@ -2,7 +2,7 @@ import json
 import test_tabs { BrowserTab, css, open_blank_tab, open_tab, role, wait }
 import ./helpers { kitchen, rectangle, small_day, with_her_own_version }
 import ./page_helpers {
-  entry, fill_in, headline, make_her_version, notices, open_day, open_kept, problem,
+  change_field, entry, fill_in, headline, make_her_version, notices, open_day, open_kept, problem,
   reverse_stretch, route, shows_her_version, step, unplaced,
 }
 import ./search { Search }
@@ -178,6 +178,7 @@ const edits: List<(Text, Text, Text)> = [
   ("Edit Grill", "Blocks north", "7"),
   ("Edit Grill", "Period 1 from", "00:01"),
   ("Edit Grill", "Period 1 until", "23:58"),
+  ("Edit Grill", "Due today", ""),
   ("Your day", "Leave the office at", "08:01"),
   ("Your day", "Be back by", "16:59"),
   ("Your day", "Office, blocks east", "1"),
@@ -191,7 +192,7 @@ test "an edit keeps her versions unless times depend on it, and then Undo has th
   versions = tab.texts(css(".versions li"))
   tab.click(form)
   expect tab.count(css("dialog input")) == edits.count(other => other.0 == form)
-  tab.type(field, text)
+  change_field(tab, field, text)
   tab.click("Save")
   if field != "Name" {
     expect tab.count(css(".versions li")) == 1
@@ -206,7 +207,7 @@ test "a form that was left open writes over no field that another tab has change
   (form, field, text) = edits[each(0..edits.size)]
   (first, second) = (open_day(rectangle()), open_tab("/"))
   for tab in [first, second] { tab.click(form) }
-  second.type(field, text)
+  change_field(second, field, text)
   second.click("Save")
   changed = second.stored(:unsent, "round")
   first.click("Save")

@@ -57,6 +57,7 @@ view Form(first: Draft) {
       <label>"Blocks north" <input inputmode="numeric" value={edit @entry.north}/></label>
     </div>
     <Hours hours={edit @entry.hours}/>
+    <label><input type="checkbox" checked={edit @entry.is_due}/>"Due today"</label>
     if not @problem.is_empty() { <p class="alert danger" role="alert">{@problem}</p> }
     <footer>
       if first.replaces is some(saved) {

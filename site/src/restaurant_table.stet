@@ -3,11 +3,21 @@ import fields
 import icons { Icon }
 import extra/data_table { Query, column }
 import ./day { max_restaurants }
+import ./due_tag { DueTag }
 import ./planner
 import ./restaurant_form
 import ./rounds { FileButtons }
 
-pub data Entry { position: Size, name: Text, hours: Text, minutes: Int, east: Int, north: Int }
+pub data Entry {
+  position: Size,
+  name: Text,
+  hours: Text,
+  minutes: Int,
+  east: Int,
+  north: Int,
+  is_due: Bool,
+}
+
 pub Entry is fields.Fields
 
 pub view RestaurantTable() {
@@ -41,6 +51,7 @@ pub view RestaurantTable() {
           <Actions entry={entry}/>
         } else {
           "{@table.cell_text(entry, field)}"
+          if field == "name" and entry.is_due { " "<DueTag/> }
         }
       }
     </data_table.Table>
@@ -56,6 +67,7 @@ fn entry_at(position: Size) -> Entry {
     minutes: restaurant.visit_minutes,
     east: restaurant.spot.east,
     north: restaurant.spot.north,
+    is_due: restaurant.is_due,
   }
 }
 

@@ -11,3 +11,4 @@
 .new { border-top: 3px solid var(--kept); }
 .new.failed { border-color: var(--late); }
 .old { border-top: 2px dotted var(--muted-foreground); }
+.legend .due { width: 0.8rem; height: 0.8rem; border: 2px solid var(--due); border-radius: 2px; }

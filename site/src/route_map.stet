@@ -83,7 +83,12 @@ pub view RouteMap() {
     }
     <Handle name="Office" place={:office} spot={drawn.office}/>
     for i, restaurant in drawn.restaurants key i {
-      <Handle name={restaurant.name} place={:restaurant(Size(i))} spot={restaurant.spot}/>
+      <Handle
+        name={restaurant.name}
+        place={:restaurant(Size(i))}
+        spot={restaurant.spot}
+        is_due={restaurant.is_due}
+      />
     }
   </svg>
 }
@@ -93,11 +98,12 @@ pub view MapLegend() {
     <span><i class="same"></i>"Route"</span>
     <span><i class="new" class.failed={planner.shown.is_rejected()}></i>"Added by the trial"</span>
     <span><i class="old"></i>"Dropped by the trial"</span>
+    if planner.today.has_any_due() { <span><i class="due"></i>"Due today"</span> }
   </div>
 }
 
 // Lies over a marker, so that the keys can move it or open its form, and pointing shows its name.
-view Handle(name: Str, place: Place, spot: Spot) {
+view Handle(name: Str, place: Place, spot: Spot, is_due: Bool = false) {
   fn nudge(east: Int, north: Int) {
     corner = Spot.clamped(spot.east + east, spot.north + north)
     planner.change_day(planner.today.moving(place, corner) else return)
@@ -110,7 +116,7 @@ view Handle(name: Str, place: Place, spot: Spot) {
     r="15"
     role="button"
     tabindex="0"
-    aria-label="{name}, {spot.east} east and {spot.north} north"
+    aria-label="{name}, {spot.east} east and {spot.north} north{if is_due { ", due today" } else { "" }}"
     data-tip={name}
     on.keydown={
       match event.key {

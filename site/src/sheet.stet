@@ -5,6 +5,7 @@ import icons { Icon }
 import extra/data_table { Query, column }
 import ./clock
 import ./day { max_restaurants }
+import ./due_tag { DueTag }
 import ./frame
 import ./map_drawing { Drawing }
 import ./map_layout { height, width }
@@ -51,7 +52,16 @@ pub view Sheet() {
   </article>
 }
 
-pub data Stop { stop: Text, drive: Text, arrives: Text, starts: Text, leaves: Text, hours: Text }
+pub data Stop {
+  stop: Text,
+  drive: Text,
+  arrives: Text,
+  starts: Text,
+  leaves: Text,
+  hours: Text,
+  is_due: Bool,
+}
+
 pub Stop is fields.Fields
 
 view Stops() {
@@ -67,7 +77,12 @@ view Stops() {
   live table =
     data_table.table(@stops, row => row.stop, @columns, Query { page_size: max_restaurants })
 
-  <data_table.Table table={@table} label="Stops" empty="This version has no stops." cards={false}/>
+  <data_table.Table table={@table} label="Stops" empty="This version has no stops." cards={false}>
+    view cell(row, field) {
+      "{@table.cell_text(row, field)}"
+      if field == "stop" and row.is_due { " "<DueTag/> }
+    }
+  </data_table.Table>
 }
 
 fn stop_at(position: Size) -> Stop {
@@ -80,6 +95,7 @@ fn stop_at(position: Size) -> Stop {
     starts: clock.time(visit.starts),
     leaves: clock.time(visit.leaves),
     hours: kitchen.hours_text(),
+    is_due: kitchen.is_due,
   }
 }
 
@@ -91,6 +107,7 @@ view Unplaced() {
       kitchen = planner.today.restaurants[restaurant]
       <li>
         <b>{kitchen.name}</b>
+        if kitchen.is_due { " "<DueTag/> }
         " ({kitchen.visit_minutes} min, may start {kitchen.hours_text()}). "
         {unplaced.reason(planner.today, @printed.order, restaurant).text}
       </li>

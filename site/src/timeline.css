@@ -61,6 +61,7 @@ footer {
 .late .stop { background: var(--late); }
 .return .stop { background: none; color: var(--office); font-size: 1rem; }
 
+.named { display: flex; align-items: center; gap: 0.3rem; }
 .who { padding-block: 0.2rem; overflow-wrap: anywhere; line-height: 1.15; }
 .when { color: var(--muted-foreground); font-size: 0.8rem; font-variant-numeric: tabular-nums; }
 .when b { color: var(--foreground); font-weight: 600; }

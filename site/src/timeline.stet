@@ -3,6 +3,7 @@ import icons { Icon }
 import extra/sortable
 import ./clock
 import ./day { Restaurant }
+import ./due_tag { DueTag }
 import ./planner
 import ./reverse_form { ReverseButton }
 import ./time_axis { TimeAxis }
@@ -85,7 +86,10 @@ view RestaurantLane(restaurant: Size) {
     <span class="stop" class.open={stop is none}>
       if stop is some(position) { "{position + 1}" }
     </span>
-    <span class="who">{kitchen.name}</span>
+    <span class="named">
+      <span class="who">{kitchen.name}</span>
+      if kitchen.is_due { <DueTag/> }
+    </span>
     <div
       class="track"
       role="img"

@@ -1,0 +1,49 @@
+// Restaurants that are due today, as she meets them on the page.
+import test_tabs { css, open_tab }
+import ./app
+import ./helpers { narrow_day, small_day, with_due }
+import ./page_helpers {
+  entry, make_her_version, notices, open_day, shows_her_version, step, toggle_due,
+}
+
+with test_tabs
+
+test "the box is unticked at first, and keeps what she chose" {
+  tab = open_tab("/")
+  tab.click("Add restaurant")
+  expect not tab.is_checked("Due today")
+  tab.type("Name", "Pho 88")
+  for target in ["Due today", "Save"] { tab.click(target) }
+  tab.reload()
+  tab.click("Edit Pho 88")
+  expect tab.is_checked("Due today")
+  for target in ["Due today", "Save"] { tab.click(target) }
+  expect tab.count(css(".due-tag")) == 0
+}
+
+test "ticking or clearing the box starts the search again, and Undo takes that back" {
+  tab = open_day(with_due(small_day(), each([], ["Bakery"])))
+  make_her_version(tab)
+  before = entry(tab, "Bakery")
+  toggle_due(tab, "Bakery")
+  expect entry(tab, "Bakery") != before and tab.count(css(".versions li")) == 1
+  expect notices(tab)[0].starts_with("Your own version was dropped")
+  tab.click("Undo")
+  expect entry(tab, "Bakery") == before and shows_her_version(tab)
+}
+
+test "due restaurants are marked by a shape on the map, and by a word in each list" {
+  tab = open_day(with_due(narrow_day(), ["Bakery", "Cafe"]))
+  step(tab, 1)
+  expect tab.count(css(".map .marker rect")) == 2 and tab.is_visible(css(".legend .due"))
+  expect tab.count(css(".map .marker.unplaced rect")) == 1
+  expect tab.is_visible("Cafe, 2 east and 10 north, due today")
+  expect tab.is_visible("Grill, 5 east and 6 north")
+  expect tab.texts(css(".named")) == ["Bakery Due", "Grill", "Cafe Due"]
+  expect tab.texts(css(".restaurants tbody tr > :first-child"))
+    == ["Bakery Due", "Grill", "Cafe Due"]
+  tab.set_printing(true)
+  expect tab.texts(css(".day-sheet tbody tr > :first-child")) == ["1. Bakery Due"]
+  expect tab.texts(css(".day-sheet li:has(.due-tag) b")) == ["Cafe"]
+  expect tab.count(css(".day-sheet .marker rect")) == 2
+}
