@@ -83,6 +83,15 @@ pub fn Restaurant.hours_text(self) -> Text {
   @hours.map(period => "{clock.time(period.from)}–{clock.time(period.until)}").join(", ")
 }
 
+// A restaurant is known by its position in the day's list.
+pub fn Day.is_due(self, restaurant: Size) -> Bool {
+  claim result == (restaurant < @restaurants.size and @restaurants[restaurant].is_due)
+
+  @restaurants.get(restaurant) is some(found) and found.is_due
+}
+
+pub fn Day.count_due(self, among: [Size]) -> Int { among.count(restaurant => @is_due(restaurant)) }
+
 pub fn Day.has_any_due(self) -> Bool { @restaurants.any(restaurant => restaurant.is_due) }
 
 // Each drive is a straight line, and its time is rounded up to a whole minute.

@@ -3,7 +3,8 @@ import test_tabs { css, open_tab }
 import ./app
 import ./helpers { narrow_day, small_day, with_due }
 import ./page_helpers {
-  entry, make_her_version, notices, open_day, shows_her_version, step, toggle_due,
+  detail, entry, headline, make_her_version, move_row, route, notices, open_day, shows_her_version,
+  step, toggle_due,
 }
 
 with test_tabs
@@ -46,4 +47,18 @@ test "due restaurants are marked by a shape on the map, and by a word in each li
   expect tab.texts(css(".day-sheet tbody tr > :first-child")) == ["1. Bakery Due"]
   expect tab.texts(css(".day-sheet li:has(.due-tag) b")) == ["Cafe"]
   expect tab.count(css(".day-sheet .marker rect")) == 2
+}
+
+test "her own trial is kept for a due stop though it adds driving, and is marked as the best" {
+  tab = open_day(with_due(narrow_day(), ["Cafe"]))
+  move_row(tab, "Bakery", ["left"])
+  expect detail(tab)
+    == "This adds 12 min of driving, and every visit starts within its hours. It's version 1."
+  move_row(tab, "Bakery", ["right"])
+  move_row(tab, "Cafe", ["left"])
+  expect headline(tab) == "Kept Your trial: Drive to Cafe and back" and route(tab) == ["Cafe"]
+  expect detail(tab)
+    == "This adds 20 min of driving, and every visit starts within its hours. "
+      + "It makes more due stops than version 1. It's version 2."
+  expect tab.texts(css(".versions button:has(.best) > *")) == ["v2 · 1 stop", "32 min"]
 }

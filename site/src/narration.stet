@@ -84,10 +84,13 @@ fn explain_verdict(search: Search, frame: Frame, trial: Trial) -> Text {
     ("This would take just as much driving", "This adds no driving")
   }
 
+  gains_due = search.day.count_due(trial.order.route) > search.day.count_due(frame.before)
+  why = if gains_due { " It makes more due stops than version {trial.against}." } else { "" }
   match trial.verdict {
-    :kept => "{does}, and every visit starts within its hours. It's version {frame.version}."
+    :kept => "{does}, and every visit starts within its hours.{why} It's version {frame.version}."
     :misses_hours => "{would}, but {lateness(search.day, frame)}"
     :back_late => "{would}, but {overrun(search.day, frame)}"
+    :fewer_due => "{would}, but it makes fewer due stops than version {trial.against}."
     :fewer_stops => "{would}, but it makes fewer stops than version {trial.against}."
     :no_shorter => "{would}. It keeps the hours, but only a strictly shorter order replaces version {trial.against}."
   }

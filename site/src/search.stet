@@ -3,7 +3,7 @@ import ./agenda { as_listed, is_worth_trying, may_precede }
 import ./day { Day }
 import ./order { Move, Order, applies }
 import ./timetable { Timetable, driving_along }
-import ./verdict { Verdict, improves, is_workable, judge }
+import ./verdict { Verdict, due_along, gains, improves, is_workable, judge, tally }
 
 // An accepted route. `parent` is the version that it improved on, and `step` is the number of the
 // trial that made it, counting from 1. Both are 0 for the empty route that a search begins with.
@@ -33,11 +33,18 @@ pub type Search {
   claim every trial in @trials { trial.order.count == @day.restaurants.size }
   // No accepted route starts a visit outside its permitted hours.
   claim every version in @versions { is_workable(@day, version.order.route) }
-  // A version that adds no stop has strictly less driving than the one that it was made from.
+  // A version that gains no stop and no due stop has strictly less driving than the one that it was
+  // made from.
   claim every number, version in @versions {
     number == 0
       or (version.parent < number
         and improves(@day, @versions[version.parent].order.route, version.order.route))
+  }
+  // No version has fewer due stops than the one that it came from.
+  claim every version in @versions {
+    version.parent < @versions.size
+      and due_along(@day, version.order.route)
+        >= due_along(@day, @versions[version.parent].order.route)
   }
   claim every version in @versions { version.driving == driving_along(@day, version.order.route) }
   // What's recorded of a trial is true of its order.
@@ -54,7 +61,12 @@ pub type Search {
     every earlier in 0..later { @versions[earlier].step < @versions[later].step }
   }
   // No move that would improve the newest version has been missed.
-  claim is_agenda_for(@day, @versions[@versions.size - 1].order, has_grown(@versions), @waiting)
+  claim is_agenda_for(
+    @day,
+    @versions[@versions.size - 1].order,
+    has_grown(@day, @versions),
+    @waiting,
+  )
   // She can always step back, since nothing loses or alters a version or a trial.
   claim every method { only_adds(old self, self) }
 
@@ -91,11 +103,11 @@ spec fn is_agenda_for(day: Day, order: Order, is_growing: Bool, waiting: [Move])
     }
 }
 
-// The newest version is the empty route, or it added a stop.
-spec fn has_grown(versions: [Version]) -> Bool {
+// The newest version is the empty route, or it gained a stop or a due stop.
+spec fn has_grown(day: Day, versions: [Version]) -> Bool {
   newest = versions.last() else return true
   parent = versions.get(newest.parent) else return true
-  versions.size == 1 or newest.order.route.size > parent.order.route.size
+  versions.size == 1 or gains(day, parent.order.route, newest.order.route)
 }
 
 spec fn only_adds(before: Search, after: Search) -> Bool {
@@ -127,7 +139,7 @@ pub fn Search.is_finished(self) -> Bool {
 
 pub fn Search.newest(self) -> Size { @versions.size - 1 }
 
-// The version with the most stops, and of those the least driving.
+// The version with the most due stops, then the most stops, and then the least driving.
 pub fn Search.best(self) -> Size {
   claim result < @versions.size
   claim every other in @versions {
@@ -139,10 +151,10 @@ pub fn Search.best(self) -> Size {
     improves(@day, @versions[later].order.route, @versions[result].order.route)
   }
 
-  ranks = @versions.map(version => (version.order.unplaced.size, version.driving))
+  ranks = @versions.map(version => (tally(@day, version.order.route), -version.driving))
   var best: Size = 0
   for number in 1..ranks.size {
-    if ranks[number] <= ranks[best] { best = number }
+    if ranks[number] >= ranks[best] { best = number }
   }
 
   best
@@ -219,7 +231,7 @@ pub fn Search.try_next(edit self) {
   claim if not old @is_finished() and @trials.last() is some(trial) {
     every other: Move {
       if would_keep(@day, before, other) {
-        may_precede(@day, before, has_grown(old @versions), trial.move, as_listed(other))
+        may_precede(@day, before, has_grown(@day, old @versions), trial.move, as_listed(other))
       }
     }
   }
@@ -268,6 +280,7 @@ pub fn Search.finish(edit self) {
 
   while not @is_finished() {
     decreases (
+      @day.restaurants.size - due_along(@day, @versions[@newest()].order.route),
       @versions[@newest()].order.unplaced.size,
       @versions[@newest()].driving,
       @waiting.size,
@@ -286,7 +299,7 @@ fn Search.record(
 ) -> Verdict {
   proved require order.count == @day.restaurants.size
 
-  is_growing = order.route.size > @versions[against].order.route.size
+  is_growing = tally(@day, order.route) > tally(@day, @versions[against].order.route)
   outcome = judge(@day, @versions[against].order.route, order.route)
   driving = Timetable(@day, order.route).driving()
   if outcome == :kept {

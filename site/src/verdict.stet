@@ -2,7 +2,7 @@
 import ./day { Day }
 import ./timetable { Timetable, driving_along, is_route_of, keeps_all_hours, starts_in_hours }
 
-pub type Verdict = kept | misses_hours | back_late | fewer_stops | no_shorter
+pub type Verdict = kept | misses_hours | back_late | fewer_due | fewer_stops | no_shorter
 
 pub fn judge(day: Day, current: [Size], proposed: [Size]) -> Verdict {
   proved require is_route_of(day, current) and is_route_of(day, proposed)
@@ -20,16 +20,27 @@ pub fn judge(day: Day, current: [Size], proposed: [Size]) -> Verdict {
   spec times = Timetable(day, proposed)
   claim (result == :misses_hours) == any visit in times.visits { visit.is_late }
   claim if result == :back_late { times.back_at > day.back_by }
-  claim if result == :fewer_stops { is_workable(day, proposed) and proposed.size < current.size }
-  claim if result == :no_shorter { is_workable(day, proposed) and proposed.size == current.size }
+  spec more_due = due_along(day, proposed) - due_along(day, current)
+  claim (result == :fewer_due) == (is_workable(day, proposed) and more_due < 0)
+  claim if result == :fewer_stops {
+    is_workable(day, proposed) and more_due == 0 and proposed.size < current.size
+  }
+
+  claim if result == :no_shorter {
+    is_workable(day, proposed) and more_due == 0 and proposed.size == current.size
+  }
 
   timetable = Timetable(day, proposed)
   if timetable.visits.any(visit => visit.is_late) { return :misses_hours }
   if timetable.back_at > day.back_by { return :back_late }
-  if proposed.size < current.size { return :fewer_stops }
-  if proposed.size > current.size { return :kept }
+  if day.count_due(proposed) < day.count_due(current) { return :fewer_due }
+  if tally(day, proposed) < tally(day, current) { return :fewer_stops }
+  if tally(day, proposed) > tally(day, current) { return :kept }
   if timetable.driving() < Timetable(day, current).driving() { :kept } else { :no_shorter }
 }
+
+// What a route is judged by before its driving: its due stops, and then all of its stops.
+pub fn tally(day: Day, route: [Size]) -> (Int, Int) { (day.count_due(route), route.size) }
 
 // Every visit starts in its kitchen's hours, and she's back at the office in time.
 pub spec fn is_workable(day: Day, route: [Size]) -> Bool {
@@ -39,8 +50,16 @@ pub spec fn is_workable(day: Day, route: [Size]) -> Bool {
     and every visit in timetable.visits { starts_in_hours(day, visit) }
 }
 
-// Either it makes more stops, or it makes as many in strictly fewer minutes of driving.
+// More due stops win. Next come more stops, and then strictly fewer minutes of driving.
 pub spec fn improves(day: Day, before: [Size], after: [Size]) -> Bool {
-  if after.size != before.size { return after.size > before.size }
-  driving_along(day, after) < driving_along(day, before)
+  if gains(day, before, after) { return true }
+  not gains(day, after, before) and driving_along(day, after) < driving_along(day, before)
 }
+
+// It gains a due stop, or keeps as many due stops and gains a stop.
+pub spec fn gains(day: Day, before: [Size], after: [Size]) -> Bool {
+  due_along(day, after) > due_along(day, before)
+    or (due_along(day, after) == due_along(day, before) and after.size > before.size)
+}
+
+pub spec fn due_along(day: Day, route: [Size]) -> Int { route.count(stop => day.is_due(stop)) }
