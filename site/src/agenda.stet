@@ -6,7 +6,8 @@ import ./timetable { driving_along, first_drives, spot_of }
 import ./verdict { improves }
 
 // While the route is growing, insertions come first. After that they come last, since a shorter
-// route may have made room for a restaurant that didn't fit before.
+// route may have made room for a restaurant that didn't fit before. Those of due restaurants
+// come before the others', and on a route of only due ones, so does all else.
 pub fn moves_to_try(day: Day, order: Order, is_growing: Bool) -> List<Move> {
   proved require order.count == day.restaurants.size
   claim never panics
@@ -25,10 +26,12 @@ pub fn moves_to_try(day: Day, order: Order, is_growing: Bool) -> List<Move> {
 
   drives = Drives(day)
   driving = drives.along(order.route)
-  adding = drives.shortest_first(order, insertions(order), under: Int.max_value())
+  due = drives.shortest_first(order, insertions(day, order, are_due: true), under: Int.max_value())
+  others = drives.shortest_first(order, insertions(day, order, are_due: false), under: Int.max_value())
   shortening = drives.shortest_first(order, reversals(order.route.size), under: driving)
     + drives.shortest_first(order, relocations(order.route.size), under: driving)
-  if is_growing { adding + shortening } else { shortening + adding }
+  if not is_growing { return shortening + due + others }
+  if day.are_all_due(order.route) { due + shortening + others } else { due + others + shortening }
 }
 
 // The move would improve the order, if the hours allowed it.
@@ -40,16 +43,17 @@ pub spec fn is_worth_trying(day: Day, order: Order, move: Move) -> Bool {
 
 // Each kind of move has its turn, and within a kind the least driving comes first.
 pub spec fn may_precede(day: Day, order: Order, is_growing: Bool, a: Move, b: Move) -> Bool {
-  (turn(a, is_growing), driving_after(day, order, a))
-    <= (turn(b, is_growing), driving_after(day, order, b))
+  (turn(day, order, is_growing, a), driving_after(day, order, a))
+    <= (turn(day, order, is_growing, b), driving_after(day, order, b))
 }
 
-spec fn turn(move: Move, is_growing: Bool) -> Int {
+spec fn turn(day: Day, order: Order, is_growing: Bool, move: Move) -> Int {
   match move {
-    :insert(_, _) => if is_growing { 0 } else { 3 }
-    :reverse(_, _) => 1
-    :relocate(_, _) => 2
-    :leave_out(_) => 4
+    :insert(restaurant, _) if day.is_due(restaurant) => if is_growing { 0 } else { 4 }
+    :insert(_, _) => if is_growing and not day.are_all_due(order.route) { 1 } else { 5 }
+    :reverse(_, _) => 2
+    :relocate(_, _) => 3
+    :leave_out(_) => 6
   }
 }
 
@@ -70,13 +74,14 @@ pub proof fn listed_move_is_the_same(order: Order, move: Move) {
   claim moved(order, as_listed(move)) == moved(order, move)
 }
 
-fn insertions(order: Order) -> List<Move> {
+fn insertions(day: Day, order: Order, are_due: Bool) -> List<Move> {
   claim every move: Move {
-    result.has(move) == (move is :insert(_, _) and applies(order, move))
+    result.has(move) == (move is :insert(added, _) and day.is_due(added) == are_due and applies(order, move))
   }
 
   var moves = List<Move>()
   for restaurant in order.unplaced {
+    if day.is_due(restaurant) != are_due { continue }
     spec before = moves
     for at in 0..order.route.size + 1 {
       invariant every move: Move {

@@ -92,6 +92,8 @@ pub fn Day.is_due(self, restaurant: Size) -> Bool {
 
 pub fn Day.count_due(self, among: [Size]) -> Int { among.count(restaurant => @is_due(restaurant)) }
 
+pub fn Day.are_all_due(self, among: [Size]) -> Bool { among.all(restaurant => @is_due(restaurant)) }
+
 pub fn Day.has_any_due(self) -> Bool { @restaurants.any(restaurant => restaurant.is_due) }
 
 // Each drive is a straight line, and its time is rounded up to a whole minute.

@@ -62,3 +62,15 @@ test "her own trial is kept for a due stop though it adds driving, and is marked
       + "It makes more due stops than version 1. It's version 2."
   expect tab.texts(css(".versions button:has(.best) > *")) == ["v2 · 1 stop", "32 min"]
 }
+
+test "her own trial is rejected for the loss of a due stop, though it saves driving" {
+  tab = open_day(with_due(narrow_day(), ["Cafe"]))
+  tab.click("Skip to result")
+  expect headline(tab) == "Result Version 1 makes 1 stop in 32 min of driving"
+    and route(tab) == ["Cafe"]
+  move_row(tab, "Cafe", ["right"])
+  move_row(tab, "Bakery", ["left"])
+  expect headline(tab) == "Rejected Your trial: Drive to Bakery and back"
+  expect detail(tab)
+    == "This would save 20 min of driving, but it makes fewer due stops than version 1."
+}

@@ -28,6 +28,14 @@ pub fn model_drive(day: Day, a: Spot, b: Spot) -> Int {
   (blocks * F64(day.minutes_per_block)).ceil().to_int() else panic("It's a small number.")
 }
 
+// The same day with a drawn share of its restaurants due, from none to all.
+pub fn with_some_due(day: Day, seed: u32) -> Day {
+  var dice = random.new(seed), marked = day
+  fifths = dice.below(6)
+  for edit restaurant in marked.restaurants { restaurant.is_due = dice.below(5) < fifths }
+  marked
+}
+
 // Generated Days rarely have a workable route, so this makes ones that are more like real days.
 pub fn likely_day(seed: u32, count: Size) -> Day {
   var dice = random.new(seed), restaurants = List<Restaurant>()

@@ -1,5 +1,5 @@
 import ./helpers { rectangle }
-import ./model { likely_day, model_driving }
+import ./model { likely_day, model_driving, with_some_due }
 
 fn finished(day: Day) -> Search {
   var search = Search(day)
@@ -75,4 +75,36 @@ test "nothing is reordered until no more stops will go in" (seed: u32) {
   search = finished(day)
   first = search.trials.first_where(trial => trial.move is not :insert(_, _)) else return
   expect model_insertions(day, search.versions[first.against].order).is_empty()
+}
+
+fn names(day: Day, route: [Size]) -> List<Text> { route.map(stop => day.restaurants[stop].name) }
+
+test "the others never cost a due stop, since the due ones are planned as if alone" (
+  seed: u32,
+  count: Few,
+) {
+  day = with_some_due(likely_day(seed, count), seed)
+  only_due = Day { ..day, restaurants: day.restaurants.filter(restaurant => restaurant.is_due) }
+  (search, alone) = (finished(day), finished(only_due))
+  for i, trial in alone.trials {
+    expect names(day, search.trials[i].order.route) == names(only_due, trial.order.route)
+  }
+
+  last = search.versions[search.newest()].order.route
+  expect last.count(stop => day.restaurants[stop].is_due)
+    >= alone.versions[alone.newest()].order.route.size
+}
+
+test "on any route, every insertion of a due restaurant is tried before any other" (seed: u32) {
+  day = with_some_due(likely_day(seed, 8), seed)
+  search = finished(day)
+  var others_tried_on = Set<Size>()
+  for trial in search.trials {
+    :insert(restaurant, _) = trial.move else continue
+    if day.restaurants[restaurant].is_due {
+      expect not others_tried_on.has(trial.against)
+    } else {
+      others_tried_on.add(trial.against)
+    }
+  }
 }
