@@ -1,7 +1,8 @@
 // Restaurants that are due today, as she meets them on the page.
 import test_tabs { css, open_tab }
 import ./app
-import ./helpers { narrow_day, small_day, with_due }
+import ./day { Day }
+import ./helpers { at, narrow_day, small_day, with_due }
 import ./page_helpers {
   detail, entry, headline, make_her_version, move_row, route, notices, open_day, shows_her_version,
   step, toggle_due,
@@ -73,4 +74,41 @@ test "her own trial is rejected for the loss of a due stop, though it saves driv
   expect headline(tab) == "Rejected Your trial: Drive to Bakery and back"
   expect detail(tab)
     == "This would save 20 min of driving, but it makes fewer due stops than version 1."
+}
+
+test "the result and the printout name the due restaurant that's left out" {
+  tab = open_day(with_due(narrow_day(), ["Grill", "Cafe"]))
+  tab.click("Skip to result")
+  expect headline(tab) == "Result Version 1 makes 1 stop in 20 min of driving"
+    and route(tab) == ["Grill"]
+  expect detail(tab).ends_with("2 restaurants don't fit anywhere on it. Cafe is due and left out.")
+  tab.set_printing(true)
+  expect tab.texts(css(".day-sheet h1 + p")) == ["1 due restaurant is left out."]
+  expect tab.texts(css(".day-sheet tbody tr > :first-child")) == ["1. Grill Due"]
+  expect tab.texts(css(".day-sheet li > *")) == ["Cafe", "Due", "Bakery"]
+}
+
+test "the result names every due restaurant when no visit fits at all" {
+  (due, sentence) = each(
+    (0, ""),
+    (2, " Bakery and Grill are due and left out."),
+    (3, " Bakery, Grill and Cafe are due and left out."),
+  )
+  tab = open_day(Day {
+    ..with_due(narrow_day(), ["Bakery", "Grill", "Cafe"][..due]),
+    back_by: at("08:30"),
+  })
+
+  tab.click("Skip to result")
+  expect detail(tab) == "Check each kitchen's hours, and your own under Your day.{sentence}"
+}
+
+test "the printout counts the due restaurants that the printed version leaves out" {
+  tab = open_day(with_due(small_day(), ["Grill", "Cafe"]))
+  for told in ["2 due restaurants are", "1 due restaurant is", "No due restaurant is"] {
+    tab.set_printing(true)
+    expect tab.texts(css(".day-sheet h1 + p")) == ["{told} left out."]
+    tab.set_printing(false)
+    step(tab, 1)
+  }
 }

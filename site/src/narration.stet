@@ -37,11 +37,12 @@ fn opening(day: Day) -> Story {
 
 fn ending(search: Search) -> Story {
   version = search.versions[search.newest()]
+  missed = name_due(search.day, version.order.unplaced)
   if version.order.route.is_empty() {
     return Story {
       badge: "Result",
       title: "No visit fits in your day",
-      detail: "Check each kitchen's hours, and your own under Your day.",
+      detail: "Check each kitchen's hours, and your own under Your day.{missed}",
     }
   }
 
@@ -57,8 +58,22 @@ fn ending(search: Search) -> Story {
   Story {
     badge: "Result",
     title: "Version {search.newest()} makes {stops} in {version.driving} min of driving",
-    detail: "No single reversal or moved visit shortens it within the hours. {left_out}{better}",
+    detail: "No single reversal or moved visit shortens it within the hours. {left_out}{missed}{better}",
   }
+}
+
+// A sentence to add to another, or nothing if none of them is due.
+fn name_due(day: Day, left_out: [Size]) -> Text {
+  due = left_out.filter(restaurant => day.is_due(restaurant))
+  if due.is_empty() { return "" }
+  " {list_names(day, due)} {if due.size == 1 { "is" } else { "are" }} due and left out."
+}
+
+// There has to be at least one.
+fn list_names(day: Day, restaurants: [Size]) -> Text {
+  names = restaurants.map(restaurant => day.restaurants[restaurant].name)
+  if names.size == 1 { return names[0] }
+  "{names[..names.size - 1].join(", ")} and {names[names.size - 1]}"
 }
 
 pub fn describe_move(day: Day, trial: Trial) -> Text {

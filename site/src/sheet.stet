@@ -37,6 +37,9 @@ pub view Sheet() {
 
   <article class="day-sheet">
     <h1>"Inspection round, version {@number}"</h1>
+    if day.has_any_due() {
+      <p class="due-summary">{due_summary(day.count_due(@printed.order.unplaced))}</p>
+    }
     <p class="summary">
       "{timetable.visits.size.with_noun("stop", "stops")} and {timetable.driving()} min of driving."
       if not timetable.visits.is_empty() {
@@ -50,6 +53,11 @@ pub view Sheet() {
       <Drawing day={day} frame={@printed}/>
     </svg>
   </article>
+}
+
+fn due_summary(left_out: Int) -> Text {
+  if left_out == 0 { return "No due restaurant is left out." }
+  "{left_out.with_noun("due restaurant is", "due restaurants are")} left out."
 }
 
 pub data Stop {
@@ -103,7 +111,7 @@ view Unplaced() {
   <h2>"Unplaced stops ({@printed.order.unplaced.size})"</h2>
   if @printed.order.unplaced.is_empty() { <p>"Every restaurant is on the route."</p> }
   <ul>
-    for restaurant in @printed.order.unplaced {
+    for restaurant in unplaced.due_first(planner.today, @printed.order) {
       kitchen = planner.today.restaurants[restaurant]
       <li>
         <b>{kitchen.name}</b>

@@ -9,6 +9,16 @@ pub table Reason | text: Str {
   impossible     | "It won't fit in your day, even as the only stop."
 }
 
+// The unplaced restaurants, with the due ones first.
+pub fn due_first(day: Day, order: Order) -> List<Size> {
+  claim is_permutation(result, order.unplaced)
+  claim every later in 0..result.size {
+    every earlier in 0..later { day.is_due(result[earlier]) or not day.is_due(result[later]) }
+  }
+
+  order.unplaced.sorted_by(restaurant => if day.is_due(restaurant) { 0 } else { 1 })
+}
+
 pub fn reason(day: Day, order: Order, restaurant: Size) -> Reason {
   require order.count == day.restaurants.size and order.unplaced.has(restaurant)
   claim never panics
