@@ -13,7 +13,9 @@ pub fn moves_to_try(day: Day, order: Order, is_growing: Bool) -> List<Move> {
   claim never panics
   claim every move: Move { result.has(move) == is_worth_trying(day, order, move) }
   claim every move: Move {
-    if improves(day, order.route, moved(order, move)) { result.has(as_listed(move)) }
+    if move is not :trade(_) and improves(day, order.route, moved(order, move)) {
+      result.has(as_listed(move))
+    }
   } by {
     listed_move_is_the_same(order, move)
   }
@@ -27,16 +29,18 @@ pub fn moves_to_try(day: Day, order: Order, is_growing: Bool) -> List<Move> {
   drives = Drives(day)
   driving = drives.along(order.route)
   due = drives.shortest_first(order, insertions(day, order, are_due: true), under: Int.max_value())
-  others = drives.shortest_first(order, insertions(day, order, are_due: false), under: Int.max_value())
+  others =
+    drives.shortest_first(order, insertions(day, order, are_due: false), under: Int.max_value())
   shortening = drives.shortest_first(order, reversals(order.route.size), under: driving)
     + drives.shortest_first(order, relocations(order.route.size), under: driving)
   if not is_growing { return shortening + due + others }
   if day.are_all_due(order.route) { due + shortening + others } else { due + others + shortening }
 }
 
-// The move would improve the order, if the hours allowed it.
+// It's a single move that would improve the order, if the hours allowed it.
 pub spec fn is_worth_trying(day: Day, order: Order, move: Move) -> Bool {
   applies(order, move)
+    and move is not :trade(_)
     and move == as_listed(move)
     and improves(day, order.route, moved(order, move))
 }
@@ -53,7 +57,7 @@ spec fn turn(day: Day, order: Order, is_growing: Bool, move: Move) -> Int {
     :insert(_, _) => if is_growing and not day.are_all_due(order.route) { 1 } else { 5 }
     :reverse(_, _) => 2
     :relocate(_, _) => 3
-    :leave_out(_) => 6
+    :leave_out(_) | :trade(_) => 6
   }
 }
 
@@ -76,7 +80,8 @@ pub proof fn listed_move_is_the_same(order: Order, move: Move) {
 
 fn insertions(day: Day, order: Order, are_due: Bool) -> List<Move> {
   claim every move: Move {
-    result.has(move) == (move is :insert(added, _) and day.is_due(added) == are_due and applies(order, move))
+    result.has(move)
+      == (move is :insert(added, _) and day.is_due(added) == are_due and applies(order, move))
   }
 
   var moves = List<Move>()

@@ -2,6 +2,7 @@
 import ./clock
 import ./day { Day }
 import ./frame { Frame }
+import ./order { Trade }
 import ./search { Search, Trial }
 
 pub type Tone = plain | kept | rejected
@@ -10,7 +11,7 @@ pub data Story { tone: Tone = :plain, badge: Text, title: Text, detail: Text }
 pub fn Story.new(search: Search, frame: Frame) -> Story {
   if frame.step == 0 { return opening(search.day) }
   trial = frame.trial else return ending(search)
-  move = describe_move(search.day, trial)
+  move = describe_move(search, trial)
   Story {
     tone: if frame.is_rejected() { :rejected } else { :kept },
     badge: if frame.is_rejected() { "Rejected" } else { "Kept" },
@@ -76,7 +77,9 @@ fn list_names(day: Day, restaurants: [Size]) -> Text {
   "{names[..names.size - 1].join(", ")} and {names[names.size - 1]}"
 }
 
-pub fn describe_move(day: Day, trial: Trial) -> Text {
+pub fn describe_move(search: Search, trial: Trial) -> Text {
+  day = search.day
+
   // A stop's position on the route is one less than its position here.
   office: List<Text> = ["the office"]
   places = office + trial.order.route.map(stop => day.restaurants[stop].name) + office
@@ -86,7 +89,17 @@ pub fn describe_move(day: Day, trial: Trial) -> Text {
     :reverse(first, last) => "Reverse the stretch from {places[last + 1]} to {places[first + 1]}"
     :relocate(_, to) => "Move {places[to + 1]} to between {places[to]} and {places[to + 2]}"
     :leave_out(_) => "Leave out {day.restaurants[trial.order.unplaced[0]].name}"
+    :trade(trade) => describe_trade(day, search.versions[trial.against].order.route, trade)
   }
+}
+
+fn describe_trade(day: Day, before: [Size], trade: Trade) -> Text {
+  off = before[trade.off]
+  var put_on: List<Size> = [trade.first.restaurant]
+  if trade.second is some(second) { put_on.push(second.restaurant) }
+  newcomers = list_names(day, put_on.filter(restaurant => restaurant != off))
+  makes_room = if put_on.has(off) { "Move" } else { "Leave out" }
+  "Trade: {makes_room} {day.restaurants[off].name} to bring in {newcomers}"
 }
 
 fn explain_verdict(search: Search, frame: Frame, trial: Trial) -> Text {

@@ -29,3 +29,25 @@ test "a move that doesn't apply is refused" {
   ]
   for move in moves { expect lists_after(move) is none }
 }
+
+fn trade(off: Size, first: (Size, Size), second: (Size, Size)? = none) -> Move {
+  :trade(Trade {
+    off,
+    first: Placing { restaurant: first.0, at: first.1 },
+    second: second.map(((restaurant, at)) => Placing { restaurant, at }),
+  })
+}
+
+test "a trade takes one visit off and puts one or two on, and the rest keep their order" {
+  expect lists_after(trade(1, (5, 3))) == some(([0, 2, 3, 5, 4], [1]))
+  expect lists_after(trade(1, (5, 0), second: (1, 5))) == some(([5, 0, 2, 3, 4, 1], []))
+  expect lists_after(trade(4, (4, 0), second: (5, 1))) == some(([4, 5, 0, 1, 2, 3], []))
+}
+
+test "a trade that doesn't apply is refused" {
+  moves = [
+    trade(5, (5, 0)), trade(1, (2, 0)), trade(1, (5, 5)), trade(1, (5, 0), second: (5, 1)),
+    trade(1, (5, 2), second: (1, 2)), trade(1, (5, 2), second: (1, 6)),
+  ]
+  for move in moves { expect lists_after(move) is none }
+}

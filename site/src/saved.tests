@@ -48,3 +48,11 @@ fn routes_tried(text: Str) -> List<List<Size>> {
   round = from_storage(text) else return []
   round.replay().trials.map(trial => trial.order.route)
 }
+
+test "a trade that's listed as hers isn't made" {
+  text = json.fill(
+    `{"day":?,"trials":2,"own":[{"earlier":1,"from":1,"move":{"trade":{"off":0,"first":{"restaurant":1,"at":0}}}}]}`,
+    rectangle(),
+  )
+  expect routes_tried(text) == [[0]]
+}

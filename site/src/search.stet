@@ -84,8 +84,10 @@ spec fn was_kept(trials: [Trial], version: Version) -> Bool {
   trial.verdict == :kept and trial.order == version.order and trial.against == version.parent
 }
 
+// This is about single moves. A trade has to do more than improve the route.
 spec fn would_keep(day: Day, order: Order, move: Move) -> Bool {
   order.count == day.restaurants.size
+    and move is not :trade(_)
     and order.after(move) is some(next)
     and judge(day, order.route, next.route) == :kept
 }
@@ -255,7 +257,7 @@ pub fn Search.try_next(edit self) {
 pub fn Search.try_own(edit self, step: Size, move: Move) -> Bool {
   claim never panics
   spec start = old @order_at(step)
-  claim result == applies(start, move)
+  claim result == (applies(start, move) and move is not :trade(_))
   claim if not result { identical(self, old self) }
   claim if result {
     @trials.size == old @trials.size + 1
@@ -266,6 +268,7 @@ pub fn Search.try_own(edit self, step: Size, move: Move) -> Bool {
       and start.after(move) == trial.order
   }
 
+  if move is :trade(_) { return false }  // Only the search trades.
   order = @order_at(step).after(move) else return false
   _ = @record(move, order, against: @version_at(step), own_from: step)
   true

@@ -40,6 +40,6 @@ view VersionButton(number: Size) {
 fn origin(search: Search, number: Size) -> Text {
   if number == 0 { return "The empty route" }
   version = search.versions[number]
-  move = narration.describe_move(search.day, search.trials[version.step - 1])
+  move = narration.describe_move(search, search.trials[version.step - 1])
   "From version {version.parent}: {move}"
 }
