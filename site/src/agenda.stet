@@ -1,8 +1,9 @@
 // Lists the moves that the search will try on a route. It looks only at driving, and puts the
 // shortest first, so each trial that fails is one that she'd have liked better but for the hours.
-import ./day { Day, DriveLength, Spot }
+import ./day { Day }
+import ./drives { Drives }
 import ./order { Move, Order, applies, moved }
-import ./timetable { driving_along, first_drives, spot_of }
+import ./timetable { driving_along }
 import ./verdict { improves }
 
 // While the route is growing, insertions come first. After that they come last, since a shorter
@@ -28,11 +29,11 @@ pub fn moves_to_try(day: Day, order: Order, is_growing: Bool) -> List<Move> {
 
   drives = Drives(day)
   driving = drives.along(order.route)
-  due = drives.shortest_first(order, insertions(day, order, are_due: true), under: Int.max_value())
+  due = shortest_first(drives, order, insertions(day, order, are_due: true), under: Int.max_value())
   others =
-    drives.shortest_first(order, insertions(day, order, are_due: false), under: Int.max_value())
-  shortening = drives.shortest_first(order, reversals(order.route.size), under: driving)
-    + drives.shortest_first(order, relocations(order.route.size), under: driving)
+    shortest_first(drives, order, insertions(day, order, are_due: false), under: Int.max_value())
+  shortening = shortest_first(drives, order, reversals(order.route.size), under: driving)
+    + shortest_first(drives, order, relocations(order.route.size), under: driving)
   if not is_growing { return shortening + due + others }
   if day.are_all_due(order.route) { due + shortening + others } else { due + others + shortening }
 }
@@ -149,71 +150,33 @@ spec fn are_apart(a: Size, b: Size, stops: Size) -> Bool {
   a < stops and b < stops and (a + 1 < b or b + 1 < a)
 }
 
-// The minutes between every two places. The office comes after the restaurants.
-type Drives { minutes: List<List<DriveLength>>, day: ProofOnly<Day> }
-  claim @minutes.size == @day.restaurants.size + 1
-  claim every from, row in @minutes {
-    row.size == @minutes.size and every to, minutes in row {
-      minutes == @day.drive_minutes(spot_at(@day, from), spot_at(@day, to))
-    }
-  }
-
-spec fn spot_at(day: Day, place: Int) -> Spot {
-  if 0 <= place < day.restaurants.size { day.restaurants[place].spot } else { day.office }
-}
-
-fn Drives.new(day: Day) -> Drives {
-  claim identical(result.day, day)
-
-  spots = day.spots()
-  minutes = spots.map(from => spots.map(to => day.drive_minutes(from, to)))
-  Drives { minutes, day: proof_only(day) }
-}
-
-fn Drives.along(self, route: [Size]) -> Int {
-  proved require every restaurant in route { restaurant < @day.restaurants.size }
-  claim result == driving_along(@day, route)
-
-  office = @minutes.size - 1
-  var total = 0, from = office
-  for done, to in route {
-    invariant 0 <= from <= office and spot_at(@day, from) == spot_of(@day, route, done - 1)
-    invariant total == first_drives(@day, route, done)
-
-    total += @minutes[from][to]
-    from = to
-  }
-
-  total + @minutes[from][office]
-}
-
 // The moves that leave fewer than `under` minutes of driving. Those that tie stay in order.
-fn Drives.shortest_first(self, order: Order, moves: [Move], under: Int) -> List<Move> {
-  proved require order.count == @day.restaurants.size
+fn shortest_first(drives: Drives, order: Order, moves: [Move], under: Int) -> List<Move> {
+  proved require order.count == drives.day.restaurants.size
   claim every move: Move {
-    result.has(move) == (moves.has(move) and driving_after(@day, order, move) < under)
+    result.has(move) == (moves.has(move) and driving_after(drives.day, order, move) < under)
   }
 
   claim every later in 0..result.size {
     every earlier in 0..later {
-      driving_after(@day, order, result[earlier]) <= driving_after(@day, order, result[later])
+      driving_after(drives.day, order, result[earlier]) <= driving_after(drives.day, order, result[later])
     }
   }
 
   var found = List<(Int, Move)>()
   for done, move in moves {
     invariant every entry in found {
-      moves.has(entry.1) and entry.0 == driving_after(@day, order, entry.1) and entry.0 < under
+      moves.has(entry.1) and entry.0 == driving_after(drives.day, order, entry.1) and entry.0 < under
     }
 
     invariant every tried in moves[..done] {
-      if driving_after(@day, order, tried) < under {
+      if driving_after(drives.day, order, tried) < under {
         any entry in found { entry.1 == tried }
       }
     }
 
     next = order.after(move) else panic("The move was made for this order.")
-    driving = @along(next.route)
+    driving = drives.along(next.route)
     if driving < under { found.push((driving, move)) }
   }
 

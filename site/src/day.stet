@@ -71,6 +71,23 @@ pub fn Restaurant.earliest_start(self, arrival: Int) -> Int? {
   earliest
 }
 
+// The last minute up to this one at which a visit can start, or none if there isn't one.
+pub fn Restaurant.latest_start(self, limit: Int) -> Int? {
+  claim if result is some(start) { start <= limit and @receives_at(start) }
+  claim every minute: Int {
+    if minute <= limit and @receives_at(minute) { result is some(start) and start >= minute }
+  }
+
+  var latest: Int? = none
+  for period in @hours {
+    if limit < period.from { continue }
+    start = min(limit, period.until)
+    latest = max(start, latest else start)
+  }
+
+  latest
+}
+
 // The last minute at which a visit may start.
 pub fn Restaurant.last_start(self) -> Int {
   claim @hours.is_empty() or @receives_at(result)
