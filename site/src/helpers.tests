@@ -67,3 +67,21 @@ pub fn narrow_day() -> Day {
     ],
   }
 }
+
+// The Cafe only fits if it comes first, and the Bakery second.
+pub fn morning_day() -> Day {
+  Day {
+    office: Spot { east: 2, north: 2 },
+    restaurants: [
+      kitchen("Bakery", 5, 2, hours: "08:00-10:00", visit_minutes: 60),
+      kitchen("Grill", 5, 6, hours: "08:00-16:00", visit_minutes: 60),
+      kitchen("Cafe", 2, 10, hours: "08:00-08:30", visit_minutes: 60),
+    ],
+  }
+}
+
+// The Canteen is nearest, and leaves no time for any other.
+pub fn long_day() -> Day {
+  canteen = kitchen("Canteen", 3, 2, hours: "08:00-16:00", visit_minutes: 520)
+  Day { ..small_day(), restaurants: [canteen] + small_day().restaurants }
+}

@@ -28,6 +28,36 @@ pub fn model_drive(day: Day, a: Spot, b: Spot) -> Int {
   (blocks * F64(day.minutes_per_block)).ceil().to_int() else panic("It's a small number.")
 }
 
+// The due stops, and then all the stops.
+pub fn model_stops(day: Day, route: [Size]) -> (Int, Int) {
+  (route.count(stop => day.restaurants[stop].is_due), route.size)
+}
+
+// The route after the best trade that counts, if only these restaurants may be put on.
+pub fn model_trade(day: Day, route: [Size], among: [Size]) -> List<Size>? {
+  var found = List<(Int, Int, Int, List<Size>)>()
+  for off in route {
+    for with_one in with_one_more(route.filter(stop => stop != off), among) {
+      for traded in [with_one] + with_one_more(with_one, among) {
+        (due, stops) = model_stops(day, traded)
+        if (due, stops) <= model_stops(day, route) { continue }
+        found.push((-due, -stops, model_driving(day, traded) else continue, traded))
+      }
+    }
+  }
+
+  found.min().map(best => best.3)
+}
+
+fn with_one_more(route: [Size], among: [Size]) -> List<List<Size>> {
+  var routes = List<List<Size>>()
+  for stop in among.filter(other => not route.has(other)) {
+    for at in 0..=route.size { routes.push(route[..at] + [stop] + route[at..]) }
+  }
+
+  routes
+}
+
 // The same day with a drawn share of its restaurants due, from none to all.
 pub fn with_some_due(day: Day, seed: u32) -> Day {
   var dice = random.new(seed), marked = day
