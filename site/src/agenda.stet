@@ -2,8 +2,9 @@
 // shortest first, so each trial that fails is one that she'd have liked better but for the hours.
 import ./day { Day }
 import ./drives { Drives }
-import ./order { Move, Order, applies, moved }
+import ./order { Move, Order, Trade, applies, moved }
 import ./timetable { driving_along }
+import ./trades { best_trade, puts_on_only_due }
 import ./verdict { improves }
 
 // While the route is growing, insertions come first. After that they come last, since a shorter
@@ -38,6 +39,24 @@ pub fn moves_to_try(day: Day, order: Order, is_growing: Bool) -> List<Move> {
   if day.are_all_due(order.route) { due + shortening + others } else { due + others + shortening }
 }
 
+// The trade to make before the `next` single move, if there is one. Trades have their turn when no
+// single move is left, and on a route of only due restaurants, before the others are first tried.
+pub fn trade_to_make(day: Day, order: Order, next: Move?, has_tried_others: Bool) -> Trade? {
+  proved require order.count == day.restaurants.size
+
+  if next is some(move) and not inserts_other(day, move) { return none }
+  if day.are_all_due(order.route) and not has_tried_others {
+    if best_trade(day, order, is_due_only: true) is some(trade) { return trade }
+  }
+
+  if next is none { best_trade(day, order, is_due_only: false) } else { none }
+}
+
+// Whether it inserts a restaurant that isn't due.
+pub fn inserts_other(day: Day, move: Move) -> Bool {
+  move is :insert(restaurant, _) and not day.is_due(restaurant)
+}
+
 // It's a single move that would improve the order, if the hours allowed it.
 pub spec fn is_worth_trying(day: Day, order: Order, move: Move) -> Bool {
   applies(order, move)
@@ -52,13 +71,14 @@ pub spec fn may_precede(day: Day, order: Order, is_growing: Bool, a: Move, b: Mo
     <= (turn(day, order, is_growing, b), driving_after(day, order, b))
 }
 
-spec fn turn(day: Day, order: Order, is_growing: Bool, move: Move) -> Int {
+pub spec fn turn(day: Day, order: Order, is_growing: Bool, move: Move) -> Int {
   match move {
     :insert(restaurant, _) if day.is_due(restaurant) => if is_growing { 0 } else { 4 }
-    :insert(_, _) => if is_growing and not day.are_all_due(order.route) { 1 } else { 5 }
+    :insert(_, _) => if is_growing and not day.are_all_due(order.route) { 1 } else { 6 }
     :reverse(_, _) => 2
     :relocate(_, _) => 3
-    :leave_out(_) | :trade(_) => 6
+    :trade(trade) => if day.are_all_due(order.route) and puts_on_only_due(day, trade) { 5 } else { 7 }
+    :leave_out(_) => 8
   }
 }
 

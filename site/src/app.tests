@@ -2,7 +2,7 @@ import json
 import test_tabs { css, open_tab }
 import ./day { Day }
 import ./helpers { at, kitchen }
-import ./page_helpers { headline, open_day }
+import ./page_helpers { figures, headline, open_day }
 import ./saved { Saved }
 
 with test_tabs
@@ -73,7 +73,13 @@ test "the largest round is planned and printed in full, and takes no more" {
   tab = open_tab("/")
   tab.store(:unsent, "round", json.encode(Saved { day: crowded_day() }))
   tab.click("Skip to result")
-  expect headline(tab) == "Result Version 35 makes 29 stops in 457 min of driving"
+  expect headline(tab) == "Result Version 44 makes 30 stops in 471 min of driving"
+
+  // Single moves get this far, and a trade brings in the last.
+  tab.click("Version 35: 29 stops, 457 min of driving")
+  tab.click("Next kept move")
+  expect headline(tab).starts_with("Kept Trade: Move") and figures(tab)[2] == "30 of 30"
+  tab.click("Version 35: 29 stops, 457 min of driving")
   expect tab.count(css(".timeline li")) == 30 and tab.count(css(".restaurants tbody tr")) == 30
   tab.click("Add restaurant")
   tab.click("Save")

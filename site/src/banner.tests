@@ -56,5 +56,6 @@ test "the result counts the restaurants that don't fit" {
   tab = open_day(day)
   tab.click("Skip to result")
   expect headline(tab) == "Result {title} min of driving"
-  expect detail(tab) == "No single reversal or moved visit shortens it within the hours. {left_out}"
+  expect detail(tab)
+    == "No single reversal or moved visit shortens it within the hours, and no trade makes room for more. {left_out}"
 }

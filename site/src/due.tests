@@ -4,8 +4,8 @@ import ./app
 import ./day { Day }
 import ./helpers { at, narrow_day, small_day, with_due }
 import ./page_helpers {
-  detail, entry, headline, make_her_version, move_row, route, notices, open_day, shows_her_version,
-  step, toggle_due,
+  choose_file, unplaced, detail, entry, headline, make_her_version, move_row, route, notices,
+  open_day, shows_her_version, step, toggle_due,
 }
 
 with test_tabs
@@ -111,4 +111,26 @@ test "the printout counts the due restaurants that the printed version leaves ou
     tab.set_printing(false)
     step(tab, 1)
   }
+}
+
+test "the sample makes room for the Early Bird Bakery once it's due" {
+  set_time_limit(120s)
+  tab = open_tab("/")
+  tab.click("Skip to result")
+  toggle_due(tab, "Early Bird Bakery")
+  expect headline(tab) == "Result Version 12 makes 11 stops in 185 min of driving"
+  expect tab.texts(css(".on-route .lane", showing: "Early Bird Bakery"))[0].ends_with("Due 09:51")
+  expect unplaced(tab) == ["Curry Leaf"]
+  shown = tab.texts(css("main"))
+  tab.reload()
+  expect tab.texts(css("main")) == shown
+  tab.click("Download")
+  other = open_tab("/", browser: "phone")
+  choose_file(other, "monday.json", tab.downloads()[0].body)
+  expect other.texts(css("main")) == shown
+  other.type("Trial", "1")
+  expect headline(other) == "Kept Drive to Early Bird Bakery and back"
+  tab.click("Undo")
+  expect headline(tab) == "Result Version 14 makes 11 stops in 140 min of driving"
+  expect tab.texts(css(".tally b")) == ["51 trials"] and tab.count(css(".due-tag")) == 0
 }

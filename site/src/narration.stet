@@ -59,7 +59,7 @@ fn ending(search: Search) -> Story {
   Story {
     badge: "Result",
     title: "Version {search.newest()} makes {stops} in {version.driving} min of driving",
-    detail: "No single reversal or moved visit shortens it within the hours. {left_out}{missed}{better}",
+    detail: "No single reversal or moved visit shortens it within the hours, and no trade makes room for more. {left_out}{missed}{better}",
   }
 }
 

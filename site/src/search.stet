@@ -1,8 +1,9 @@
 // The record of a search: every trial that has been made, and every version that has been accepted.
-import ./agenda { as_listed, is_worth_trying, may_precede }
+import ./agenda { as_listed, is_worth_trying, may_precede, turn }
 import ./day { Day }
-import ./order { Move, Order, applies }
+import ./order { Move, Order, Trade, applies }
 import ./timetable { Timetable, driving_along }
+import ./trades { counts, standing }
 import ./verdict { Verdict, due_along, gains, improves, is_workable, judge, tally }
 
 // An accepted route. `parent` is the version that it improved on, and `step` is the number of the
@@ -20,12 +21,14 @@ pub data Trial {
   own_from: Size?,
 }
 
-// `waiting` has the moves that are still to be tried on the newest version, with the next one last.
+// `waiting` has the single moves that are still to be tried on the newest version, with the next
+// one last. If there's a `trade`, it comes before them.
 pub type Search {
   pub readonly day: Day,
   pub readonly versions: List<Version>,
   pub readonly trials: List<Trial>,
   waiting: List<Move>,
+  trade: Trade? = none,
 }
   claim @versions.size > 0
   // With Order's own claim, this says that each of the day's restaurants appears exactly once.
@@ -67,6 +70,14 @@ pub type Search {
     has_grown(@day, @versions),
     @waiting,
   )
+  // Nor has a trade that would count.
+  claim is_trade_for(
+    @day,
+    @versions[@versions.size - 1].order,
+    has_grown(@day, @versions),
+    @waiting,
+    @trade,
+  )
   // She can always step back, since nothing loses or alters a version or a trial.
   claim every method { only_adds(old self, self) }
 
@@ -105,6 +116,37 @@ spec fn is_agenda_for(day: Day, order: Order, is_growing: Bool, waiting: [Move])
     }
 }
 
+// If it's the turn of a trade that counts, this is the best of them, and otherwise it's none.
+spec fn is_trade_for(
+  day: Day,
+  order: Order,
+  is_growing: Bool,
+  waiting: [Move],
+  trade: Trade?,
+) -> Bool {
+  match trade {
+    some(chosen) => is_best_trade(day, order, is_growing, chosen) and every move in waiting {
+      turn(day, order, is_growing, :trade(chosen)) < turn(day, order, is_growing, move)
+    }
+    none => every other: Trade {
+      if counts(day, order, other) {
+        waiting.last() is some(next)
+          and turn(day, order, is_growing, next) < turn(day, order, is_growing, :trade(other))
+      }
+    }
+  }
+}
+
+// It counts, and no other that does has an earlier turn, or the same turn and a better route.
+spec fn is_best_trade(day: Day, order: Order, is_growing: Bool, chosen: Trade) -> Bool {
+  counts(day, order, chosen) and every other: Trade {
+    if counts(day, order, other) {
+      (turn(day, order, is_growing, :trade(chosen)), standing(day, order, chosen))
+        <= (turn(day, order, is_growing, :trade(other)), standing(day, order, other))
+    }
+  }
+}
+
 // The newest version is the empty route, or it gained a stop or a due stop.
 spec fn has_grown(day: Day, versions: [Version]) -> Bool {
   newest = versions.last() else return true
@@ -136,7 +178,12 @@ pub fn Search.is_finished(self) -> Bool {
     every move: Move { not would_keep(@day, @versions[@newest()].order, move) }
   }
 
-  @waiting.is_empty()
+  // Nor does it stop while a trade would count.
+  claim if result {
+    every trade: Trade { not counts(@day, @versions[@newest()].order, trade) }
+  }
+
+  @waiting.is_empty() and @trade is none
 }
 
 pub fn Search.newest(self) -> Size { @versions.size - 1 }
@@ -238,7 +285,21 @@ pub fn Search.try_next(edit self) {
     }
   }
 
-  move = @waiting.last() else return
+  // A trade is the best that counts, and is always kept. No other trial takes the turn of one.
+  claim if not old @is_finished() and @trials.last() is some(trial) {
+    is_growing = has_grown(@day, old @versions)
+    if trial.move is :trade(trade) {
+      trial.verdict == :kept and is_best_trade(@day, before, is_growing, trade)
+    } else {
+      every other: Trade {
+        if counts(@day, before, other) {
+          turn(@day, before, is_growing, trial.move) < turn(@day, before, is_growing, :trade(other))
+        }
+      }
+    }
+  }
+
+  move = if @trade is some(trade) { Move.trade(trade) } else { @waiting.last() else return }
   order = @versions[@newest()].order.after(move) else panic("The move was made for this order.")
   if @record(move, order, against: @newest(), own_from: none) == :kept { return }
 
@@ -250,6 +311,13 @@ pub fn Search.try_next(edit self) {
   }
 
   _ = @waiting.pop()
+  has_tried_others = agenda.inserts_other(@day, move)
+  @trade = agenda.trade_to_make(
+    @day,
+    @versions[@versions.size - 1].order,
+    @waiting.last(),
+    has_tried_others,
+  )
 }
 
 // Tries a move of her own on the order at a step, even a rejected one, so that she can get to a
@@ -308,6 +376,7 @@ fn Search.record(
   if outcome == :kept {
     @versions.push(Version { order, driving, parent: against, step: @trials.size + 1 })
     @waiting = agenda.moves_to_try(@day, order, is_growing).reversed()
+    @trade = agenda.trade_to_make(@day, order, @waiting.last(), has_tried_others: false)
   }
 
   @trials.push(Trial { move, order, driving, against, verdict: outcome, own_from })
