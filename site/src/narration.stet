@@ -56,9 +56,18 @@ fn ending(search: Search) -> Story {
 
   // This can happen once she has branched off from an earlier version.
   better = if search.best() == search.newest() { "" } else { " Version {search.best()} is better." }
+  title = "Version {search.newest()} makes {stops} in {version.driving} min of driving"
+  if not search.is_finished() {
+    return Story {
+      badge: "Saved result",
+      title,
+      detail: "{left_out}{better} A trade can now make room for more. Play on to see it.",
+    }
+  }
+
   Story {
     badge: "Result",
-    title: "Version {search.newest()} makes {stops} in {version.driving} min of driving",
+    title,
     detail: "No single reversal or moved visit shortens it within the hours, and no trade makes room for more. {left_out}{missed}{better}",
   }
 }

@@ -23,7 +23,7 @@ live stored = storage.slot(
 )
 
 pub var log = @stored.value.replay()
-var step: Size = min(@stored.value.step, @log.last_step())
+var step: Size = @stored.value.step_in(@log)
 pub var is_playing = false
 
 // How many trials Play passed over on its way to this step.
@@ -32,11 +32,19 @@ pub var passed_over = 0
 pub live is_unreadable = @stored.is_unreadable or (@stored.found is none and @earlier.is_unreadable)
 pub live today = @log.day
 pub live shown = Frame(@log, @step)
-pub live last_step = @log.last_step()
+
+// She's past the last trial. The search has finished, unless this is an earlier release's result
+// and a trade is now possible.
+pub live is_at_result = @step > @log.trials.size
+pub live last_step = if @is_at_result { @log.trials.size + 1 } else { @log.last_step() }
 pub live is_at_end = @log.is_finished() and @step == @last_step
 
+// The step that going forward starts from. A trade takes the step of the result that it follows.
+live last_seen = min(@step, @log.trials.size)
+
 // The page tests check these after every event.
-tested claim @step <= @last_step
+tested claim @step <= @log.last_step()
+  or (@step == @last_step and @log.has_no_single_move_left() and not @log.is_finished())
 tested claim can_be_told_apart(@today)
 
 // Unless only names have changed, the old versions may not keep the new day's hours, so the search
@@ -48,7 +56,7 @@ pub fn change_day(day: Day) {
     return replace_round(Saved { ..Saved(@log, @step), day })
   }
 
-  wants_result = @is_at_end and @step > 0
+  wants_result = @is_at_result
   tell_of_dropped(@log.own_versions())
   replace_round(Saved { day })
   if wants_result { skip_to_result() }
@@ -108,7 +116,7 @@ fn restore(round: Saved) {
   pause()
   @passed_over = 0
   @log = round.replay()
-  @step = min(round.step, @last_step)
+  @step = round.step_in(@log)
   tell_if_cut_short(round)
 }
 
@@ -155,12 +163,13 @@ pub fn go_to(wanted: Int) {
 pub fn step_back() { go_to(@step - 1) }
 
 pub fn step_forward() {
-  if @step == @log.trials.size { @log.try_next() }
-  go_to(@step + 1)
+  from = @last_seen
+  if from == @log.trials.size { @log.try_next() }
+  go_to(from + 1)
 }
 
 pub fn skip_to_next_version() {
-  from = @step
+  from = @last_seen
   while not @log.is_finished() and @log.versions[@log.newest()].step <= from { @log.try_next() }
   go_to(@log.versions.first_where(version => version.step > from)?.step else @last_step)
 }
@@ -187,7 +196,7 @@ pub fn play_on() {
 }
 
 fn play_step() {
-  from = @step
+  from = @last_seen
   next = playback.next_step(edit @log, from)
   go_to(next)
   @passed_over = next - from - 1

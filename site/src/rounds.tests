@@ -1,9 +1,8 @@
 import test_tabs { BrowserTab, css, open_blank_tab, open_tab, wait }
 import ./helpers { kitchen, small_day }
-import ./history { History }
 import ./page_helpers {
-  choose_file, figures, headline, make_her_version, notices, open_day, open_kept, shows_her_version,
-  unplaced,
+  choose_file, detail, fill_in, route, figures, headline, make_her_version, notices, open_day,
+  open_kept, shows_her_version, unplaced,
 }
 import ./saved { OwnTrial }
 
@@ -97,9 +96,8 @@ test "she's told the same of the round that the browser kept" {
 
 type Door = file | kept | earlier_release | other_tab | undo
 
-fn open_by(door: Door, round: Saved) -> BrowserTab {
+fn open_by(door: Door, text: Str) -> BrowserTab {
   tab = open_blank_tab()
-  text = json.encode(round)
   if door == :earlier_release { tab.store(:local, "round", text) }
   tab.visit("/")
   match door {
@@ -111,7 +109,7 @@ fn open_by(door: Door, round: Saved) -> BrowserTab {
     :earlier_release => {}
     :other_tab => tab.store(:unsent, "round", text)
     :undo => {
-      tab.store(:unsent, "undo", json.encode(History { past: [round] }))
+      tab.store(:unsent, "undo", "\{\"past\":[{text}]}")
       tab.click("Undo")
     }
   }
@@ -130,8 +128,77 @@ test "however a round comes in, each of its trials is either made or counted in 
     (4, [good, good], 5),
   ]
   (trials, own, listed) = cases[each(0..cases.size)]
-  tab = open_by(Door.all[each(0..Door.all.size)], Saved { day: small_day(), trials, own })
+  tab = open_by(Door.all[each(0..Door.all.size)], json.encode(Saved {
+    day: small_day(),
+    trials,
+    own,
+  }))
+
   made = tab.texts(css(".tally b"))[0].cut(' ').0.to_int() else panic("It counts the trials.")
   wait(1m)  // She may not be looking at the tab when it opens.
   expect notices(tab) == if made == listed { [] } else { [shortfall(listed - made, listed)] }
+}
+
+// The morning day as the last release without trades saved it. `rest` has its trials and its step.
+fn earlier_morning(rest: Str = `"trials":5,"own":[],"step":6`) -> Text {
+  concat([
+    `{"day":{"office":{"east":2,"north":2},"leaves_at":480,"back_by":1020,"minutes_per_block":2,`,
+    `"restaurants":[{"name":"Bakery","spot":{"east":5,"north":2},"visit_minutes":60,`,
+    `"hours":[{"from":480,"until":600}]},{"name":"Grill","spot":{"east":5,"north":6},`,
+    `"visit_minutes":60,"hours":[{"from":480,"until":960}]},{"name":"Cafe",`,
+    `"spot":{"east":2,"north":10},"visit_minutes":60,"hours":[{"from":480,"until":510}]}]},`,
+    rest,
+    `}`,
+  ]).utf8_lossy()
+}
+
+fn shows_earlier_result(tab: BrowserTab) -> Bool {
+  headline(tab) == "Saved result Version 2 makes 2 stops in 24 min of driving"
+    and route(tab) == ["Grill", "Bakery"]
+    and tab.is_enabled("Print version 2")
+}
+
+const morning_trade = "Kept Trade: Move Grill to bring in Cafe"
+
+test "however an earlier release's result comes in, it opens on its version" {
+  tab = open_by(Door.all[each(0..Door.all.size)], earlier_morning())
+  wait(1m)
+  expect shows_earlier_result(tab) and notices(tab).is_empty() and tab.count(css(".due-tag")) == 0
+  expect detail(tab)
+    == "Cafe doesn't fit anywhere on it. A trade can now make room for more. Play on to see it."
+  expect tab.texts(css(".tally > *")) == ["5 trials", "2 kept", "3 rejected"]
+  tab.reload()
+  expect shows_earlier_result(tab)
+  tab.click("Next trial")
+  expect headline(tab) == morning_trade and route(tab) == ["Cafe", "Bakery", "Grill"]
+}
+
+test "no way forward from an earlier release's result misses the trade" {
+  tab = open_kept(earlier_morning())
+  for button in [["Play"], ["Next kept move"], ["Previous trial", "Next trial"]][each(0..3)] {
+    tab.click(button)
+  }
+
+  expect headline(tab) == morning_trade and tab.count(css(".story b")) == 0
+}
+
+test "an earlier release's result outlasts a new name, and another edit gets a result at once" {
+  tab = open_kept(earlier_morning())
+  fill_in(tab, "Edit Cafe", "Name", "Diner")
+  expect shows_earlier_result(tab)
+  fill_in(tab, "Edit Diner", "Visit (minutes)", "59")
+  expect headline(tab) == "Result Version 3 makes 3 stops in 52 min of driving"
+  tab.click("Undo")
+  expect shows_earlier_result(tab)
+}
+
+test "a trial that she made from an earlier release's result is made again" {
+  tab = open_kept(
+    earlier_morning(`"trials":6,"own":[{"earlier":5,"from":6,"move":{"reverse":[0,1]}}],"step":7`)
+  )
+  expect shows_earlier_result(tab) and notices(tab).is_empty()
+  tab.click("Previous trial")
+  expect headline(tab) == "Rejected Your trial: Reverse the stretch from Grill to Bakery"
+  tab.click("Next trial")
+  expect headline(tab) == morning_trade
 }

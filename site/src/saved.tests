@@ -1,4 +1,5 @@
 import ./helpers { rectangle }
+import ./model { likely_day }
 
 type Few = Int where 0 <= it <= 3
 type Action = next | insert(Few, Few) | reverse(Few, Few) | relocate(Few, Few) | leave_out(Few)
@@ -55,4 +56,30 @@ test "a trade that's listed as hers isn't made" {
     rectangle(),
   )
   expect routes_tried(text) == [[0]]
+}
+
+// The last release without trades gave these for the results of drawn days: the trials, the
+// versions, and a checksum of every route that was tried.
+const earlier_results: List<(Size, Size, Int)> = [
+  (57, 13, 589123), (146, 16, 737497), (94, 6, 270530), (92, 11, 291782), (51, 6, 301354),
+  (48, 13, 32024), (67, 9, 63277), (40, 8, 382127), (39, 8, 982498), (64, 10, 374788),
+  (64, 9, 925428), (91, 10, 255505),
+]
+
+test "a round from before there were trades has the same trials, and opens on its result" {
+  var can_go_on = 0
+  for seed, (trials, version, checksum) in earlier_results {
+    round = Saved { day: likely_day(u32(seed), 10), trials, step: trials + 1 }
+    search = round.replay()
+    var sum = 0
+    for stop in search.trials.flat_map(trial => trial.order.route) {
+      sum = (sum * 31 + stop + 1) % 1_000_003
+    }
+
+    expect (search.trials.size, search.newest(), sum) == (trials, version, checksum)
+    expect round.step_in(search) == trials + 1
+    if not search.is_finished() { can_go_on += 1 }
+  }
+
+  expect can_go_on > 0
 }

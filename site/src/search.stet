@@ -186,6 +186,15 @@ pub fn Search.is_finished(self) -> Bool {
   @waiting.is_empty() and @trade is none
 }
 
+// Earlier releases made no trades, so this is where their search ended.
+pub fn Search.has_no_single_move_left(self) -> Bool {
+  claim if result {
+    every move: Move { not would_keep(@day, @versions[@newest()].order, move) }
+  }
+
+  @waiting.is_empty()
+}
+
 pub fn Search.newest(self) -> Size { @versions.size - 1 }
 
 // The version with the most due stops, then the most stops, and then the least driving.

@@ -17,7 +17,7 @@ live printed = frame.of_version(planner.log, @number)
 
 pub view PrintButton() {
   <button
-    class.primary={planner.is_at_end}
+    class.primary={planner.is_at_result or planner.is_at_end}
     disabled={planner.today.restaurants.is_empty()}
     on.click={print()}
   >
