@@ -4,8 +4,8 @@ import ./day { Day }
 import ./drives { Drives }
 import ./order { Move, Order, Trade, applies, moved }
 import ./timetable { driving_along }
-import ./trades { best_trade, puts_on_only_due }
-import ./verdict { improves }
+import ./trades { best_trade, counts, puts_on_only_due, standing }
+import ./verdict { gains, improves }
 
 // While the route is growing, insertions come first. After that they come last, since a shorter
 // route may have made room for a restaurant that didn't fit before. Those of due restaurants
@@ -13,13 +13,19 @@ import ./verdict { improves }
 pub fn moves_to_try(day: Day, order: Order, is_growing: Bool) -> List<Move> {
   proved require order.count == day.restaurants.size
   claim never panics
-  claim every move: Move { result.has(move) == is_worth_trying(day, order, move) }
+  claim every move: Move { result.has(move) == is_worth_trying(day, order, move) } by {
+    only_insertions_gain(day, order, move)
+  }
+
   claim every move: Move {
     if move is not :trade(_) and improves(day, order.route, moved(order, move)) {
       result.has(as_listed(move))
     }
   } by {
     listed_move_is_the_same(order, move)
+    prove if improves(day, order.route, moved(order, move)) and move is not :trade(_) {
+      is_worth_trying(day, order, as_listed(move))
+    }
   }
 
   claim every later in 0..result.size {
@@ -42,7 +48,13 @@ pub fn moves_to_try(day: Day, order: Order, is_growing: Bool) -> List<Move> {
 // The trade to make before the `next` single move, if there is one. Trades have their turn when no
 // single move is left, and on a route of only due restaurants, before the others are first tried.
 pub fn trade_to_make(day: Day, order: Order, next: Move?, has_tried_others: Bool) -> Trade? {
-  proved require order.count == day.restaurants.size
+  proved require order.count == day.restaurants.size and next is not some(:trade(_))
+  proved require every trade: Trade {
+    if has_tried_others and is_among_due(day, order, trade) { not counts(day, order, trade) }
+  }
+
+  claim never panics
+  claim every is_growing: Bool { is_trade_for(day, order, is_growing, next, result) }
 
   if next is some(move) and not inserts_other(day, move) { return none }
   if day.are_all_due(order.route) and not has_tried_others {
@@ -55,6 +67,48 @@ pub fn trade_to_make(day: Day, order: Order, next: Move?, has_tried_others: Bool
 // Whether it inserts a restaurant that isn't due.
 pub fn inserts_other(day: Day, move: Move) -> Bool {
   move is :insert(restaurant, _) and not day.is_due(restaurant)
+}
+
+// If a trade that counts has its turn before the next single move, this is the best of them.
+// Otherwise it's none.
+pub spec fn is_trade_for(
+  day: Day,
+  order: Order,
+  is_growing: Bool,
+  next: Move?,
+  trade: Trade?,
+) -> Bool {
+  match trade {
+    some(chosen) => is_best_trade(day, order, chosen)
+      and if next is some(move) {
+        turn(day, order, is_growing, :trade(chosen)) < turn(day, order, is_growing, move)
+      }
+    none => every other: Trade {
+      if counts(day, order, other) {
+        next is some(move)
+          and turn(day, order, is_growing, move) < turn(day, order, is_growing, :trade(other))
+      }
+    }
+  }
+}
+
+// It counts, and none that does gives a better route. But while the search can trade among the due
+// restaurants alone, it looks at no other.
+pub spec fn is_best_trade(day: Day, order: Order, chosen: Trade) -> Bool {
+  counts(day, order, chosen) and every other: Trade {
+    if counts(day, order, other) {
+      if is_among_due(day, order, chosen) == is_among_due(day, order, other) {
+        standing(day, order, chosen) <= standing(day, order, other)
+      } else {
+        is_among_due(day, order, chosen)
+      }
+    }
+  }
+}
+
+// The route has only due restaurants, before the trade and after it.
+spec fn is_among_due(day: Day, order: Order, trade: Trade) -> Bool {
+  day.are_all_due(order.route) and puts_on_only_due(day, trade)
 }
 
 // It's a single move that would improve the order, if the hours allowed it.
@@ -77,8 +131,8 @@ pub spec fn turn(day: Day, order: Order, is_growing: Bool, move: Move) -> Int {
     :insert(_, _) => if is_growing and not day.are_all_due(order.route) { 1 } else { 6 }
     :reverse(_, _) => 2
     :relocate(_, _) => 3
-    :trade(trade) => if day.are_all_due(order.route) and puts_on_only_due(day, trade) { 5 } else { 7 }
-    :leave_out(_) => 8
+    :trade(trade) => if is_among_due(day, order, trade) { 5 } else { 7 }
+    :leave_out(_) => 0  // The search never tries this.
   }
 }
 
@@ -97,6 +151,15 @@ pub spec fn as_listed(move: Move) -> Move {
 
 pub proof fn listed_move_is_the_same(order: Order, move: Move) {
   claim moved(order, as_listed(move)) == moved(order, move)
+}
+
+// An insertion gains, leaving out loses, and a reordering does neither.
+proof fn only_insertions_gain(day: Day, order: Order, move: Move) {
+  spec after = moved(order, move)
+  claim if applies(order, move) and move is not :trade(_) {
+    gains(day, order.route, after) == (move is :insert(_, _))
+      and gains(day, after, order.route) == (move is :leave_out(_))
+  }
 }
 
 fn insertions(day: Day, order: Order, are_due: Bool) -> List<Move> {
@@ -179,14 +242,17 @@ fn shortest_first(drives: Drives, order: Order, moves: [Move], under: Int) -> Li
 
   claim every later in 0..result.size {
     every earlier in 0..later {
-      driving_after(drives.day, order, result[earlier]) <= driving_after(drives.day, order, result[later])
+      driving_after(drives.day, order, result[earlier])
+        <= driving_after(drives.day, order, result[later])
     }
   }
 
   var found = List<(Int, Move)>()
   for done, move in moves {
     invariant every entry in found {
-      moves.has(entry.1) and entry.0 == driving_after(drives.day, order, entry.1) and entry.0 < under
+      moves.has(entry.1)
+        and entry.0 == driving_after(drives.day, order, entry.1)
+        and entry.0 < under
     }
 
     invariant every tried in moves[..done] {

@@ -131,6 +131,19 @@ pub spec fn moved(order: Order, move: Move) -> [Size] {
   }
 }
 
+// What a trade of two adds to the same trade without its second.
+pub proof fn second_is_an_insertion(order: Order, single: Trade, halfway: Order, second: Placing) {
+  require single.second is none and order.after(:trade(single)) == halfway
+
+  spec pair = Trade { ..single, second }
+  claim can_trade(order, pair)
+    == (halfway.unplaced.has(second.restaurant)
+      and single.first.at < second.at <= halfway.route.size)
+  claim if can_trade(order, pair) {
+    moved(order, :trade(pair)) == inserted(halfway.route, second.at, second.restaurant)
+  }
+}
+
 pub spec fn inserted(route: [Size], at: Int, restaurant: Size) -> [Size] {
   route[..at] + [restaurant] + route[at..]
 }

@@ -45,6 +45,7 @@ live last_seen = min(@step, @log.trials.size)
 // The page tests check these after every event.
 tested claim @step <= @log.last_step()
   or (@step == @last_step and @log.has_no_single_move_left() and not @log.is_finished())
+
 tested claim can_be_told_apart(@today)
 
 // Unless only names have changed, the old versions may not keep the new day's hours, so the search

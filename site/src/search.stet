@@ -1,9 +1,9 @@
 // The record of a search: every trial that has been made, and every version that has been accepted.
-import ./agenda { as_listed, is_worth_trying, may_precede, turn }
+import ./agenda { as_listed, is_best_trade, is_trade_for, is_worth_trying, may_precede, turn }
 import ./day { Day }
 import ./order { Move, Order, Trade, applies }
 import ./timetable { Timetable, driving_along }
-import ./trades { counts, standing }
+import ./trades { counts }
 import ./verdict { Verdict, due_along, gains, improves, is_workable, judge, tally }
 
 // An accepted route. `parent` is the version that it improved on, and `step` is the number of the
@@ -75,7 +75,7 @@ pub type Search {
     @day,
     @versions[@versions.size - 1].order,
     has_grown(@day, @versions),
-    @waiting,
+    @waiting.last(),
     @trade,
   )
   // She can always step back, since nothing loses or alters a version or a trial.
@@ -114,37 +114,6 @@ spec fn is_agenda_for(day: Day, order: Order, is_growing: Bool, waiting: [Move])
         may_precede(day, order, is_growing, waiting[sooner], waiting[later])
       }
     }
-}
-
-// If it's the turn of a trade that counts, this is the best of them, and otherwise it's none.
-spec fn is_trade_for(
-  day: Day,
-  order: Order,
-  is_growing: Bool,
-  waiting: [Move],
-  trade: Trade?,
-) -> Bool {
-  match trade {
-    some(chosen) => is_best_trade(day, order, is_growing, chosen) and every move in waiting {
-      turn(day, order, is_growing, :trade(chosen)) < turn(day, order, is_growing, move)
-    }
-    none => every other: Trade {
-      if counts(day, order, other) {
-        waiting.last() is some(next)
-          and turn(day, order, is_growing, next) < turn(day, order, is_growing, :trade(other))
-      }
-    }
-  }
-}
-
-// It counts, and no other that does has an earlier turn, or the same turn and a better route.
-spec fn is_best_trade(day: Day, order: Order, is_growing: Bool, chosen: Trade) -> Bool {
-  counts(day, order, chosen) and every other: Trade {
-    if counts(day, order, other) {
-      (turn(day, order, is_growing, :trade(chosen)), standing(day, order, chosen))
-        <= (turn(day, order, is_growing, :trade(other)), standing(day, order, other))
-    }
-  }
 }
 
 // The newest version is the empty route, or it gained a stop or a due stop.
@@ -298,7 +267,7 @@ pub fn Search.try_next(edit self) {
   claim if not old @is_finished() and @trials.last() is some(trial) {
     is_growing = has_grown(@day, old @versions)
     if trial.move is :trade(trade) {
-      trial.verdict == :kept and is_best_trade(@day, before, is_growing, trade)
+      trial.verdict == :kept and is_best_trade(@day, before, trade)
     } else {
       every other: Trade {
         if counts(@day, before, other) {
@@ -377,14 +346,16 @@ fn Search.record(
   against: Size,
   own_from: Size?,
 ) -> Verdict {
-  proved require order.count == @day.restaurants.size
+  proved require order.count == @day.restaurants.size and against < @versions.size
 
   is_growing = tally(@day, order.route) > tally(@day, @versions[against].order.route)
   outcome = judge(@day, @versions[against].order.route, order.route)
   driving = Timetable(@day, order.route).driving()
   if outcome == :kept {
     @versions.push(Version { order, driving, parent: against, step: @trials.size + 1 })
+    prove is_growing == has_grown(@day, @versions)
     @waiting = agenda.moves_to_try(@day, order, is_growing).reversed()
+    prove is_agenda_for(@day, order, is_growing, @waiting)
     @trade = agenda.trade_to_make(@day, order, @waiting.last(), has_tried_others: false)
   }
 

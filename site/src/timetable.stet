@@ -148,7 +148,7 @@ spec fn arrival(day: Day, route: [Size], starts: [Int], stop: Int) -> Int {
 }
 
 // The visit at `i` comes a full drive after the one before, and lasts its full length.
-spec fn follows_on(day: Day, visits: [Visit], i: Int) -> Bool {
+pub spec fn follows_on(day: Day, visits: [Visit], i: Int) -> Bool {
   visit = visits[i]
   visit.restaurant < day.restaurants.size
     and visit.drive
@@ -164,7 +164,7 @@ spec fn spot_after(day: Day, visits: [Visit], count: Int) -> Spot {
 }
 
 // When she's free after the first `count` visits.
-spec fn time_after(day: Day, visits: [Visit], count: Int) -> Int {
+pub spec fn time_after(day: Day, visits: [Visit], count: Int) -> Int {
   if count == 0 { day.leaves_at } else { visits[count - 1].leaves }
 }
 

@@ -16,6 +16,11 @@ pub fn judge(day: Day, current: [Size], proposed: [Size]) -> Verdict {
     }
   }
 
+  // The same stops in another order are only kept for strictly less driving.
+  claim if result == :kept and is_permutation(current, proposed) {
+    driving_along(day, proposed) < driving_along(day, current)
+  }
+
   // The reason that she's given is true.
   spec times = Timetable(day, proposed)
   claim (result == :misses_hours) == any visit in times.visits { visit.is_late }
