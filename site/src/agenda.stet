@@ -23,9 +23,6 @@ pub fn moves_to_try(day: Day, order: Order, is_growing: Bool) -> List<Move> {
     }
   } by {
     listed_move_is_the_same(order, move)
-    prove if improves(day, order.route, moved(order, move)) and move is not :trade(_) {
-      is_worth_trying(day, order, as_listed(move))
-    }
   }
 
   claim every later in 0..result.size {

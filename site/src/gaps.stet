@@ -30,37 +30,16 @@ pub fn gaps_in(day: Day, drives: Drives, route: [Size]) -> List<Gap> {
 
   // After a visit that she's too late for, no gap opens until her day is over.
   for at, stop in route {
-    invariant follow_route(day, route, gaps)
-    invariant every done in 0..at { opens_soon_enough(day, route, gaps, done) }
-
     kitchen = day.restaurants[stop]
     start = kitchen.earliest_start(gaps[at].opens + drives.between(gaps[at].from, stop))
-    spec before = gaps
     gaps[at + 1].opens = (start else day.back_by) + kitchen.visit_minutes
-    prove opens_soon_enough(day, route, gaps, at)
-    prove every done in 0..at { opens_soon_enough(day, route, gaps, done) } by {
-      prove opens_soon_enough(day, route, before, done)
-    }
   }
 
   // Before a visit that can't start soon enough, every gap has closed before her day begins.
   for at, stop in reverse route {
-    invariant follow_route(day, route, gaps)
-    invariant every done in 0..route.size { opens_soon_enough(day, route, gaps, done) }
-    invariant every done in at..route.size { closes_late_enough(day, route, gaps, done) }
-
     kitchen = day.restaurants[stop]
     leave_by = gaps[at + 1].closes - drives.between(stop, gaps[at + 1].to)
-    spec before = gaps
     gaps[at].closes = kitchen.latest_start(leave_by - kitchen.visit_minutes) else -1
-    prove closes_late_enough(day, route, gaps, at)
-    prove every done in 0..route.size { opens_soon_enough(day, route, gaps, done) } by {
-      prove opens_soon_enough(day, route, before, done)
-    }
-
-    prove every done in at + 1..route.size { closes_late_enough(day, route, gaps, done) } by {
-      prove closes_late_enough(day, route, before, done)
-    }
   }
 
   gaps
@@ -150,7 +129,6 @@ pub proof fn workable_stop_has_room(
   visits = Timetable(day, longer).visits
   gaps_open_in_time(day, route, gaps, at, restaurant, longer, visits, at)
   gaps_close_in_time(day, route, gaps, at, restaurant, longer, visits, at)
-  prove follows_on(day, visits, at) and starts_in_hours(day, visits[at])
   prove admits(day, gaps[at], restaurant, visits[at].starts)
 }
 
@@ -189,8 +167,6 @@ proof fn gaps_open_in_time(
 
   if gap == 0 { return }
   gaps_open_in_time(day, route, gaps, at, restaurant, longer, visits, gap - 1)
-  prove opens_soon_enough(day, route, gaps, gap - 1)
-  prove follows_on(day, visits, gap - 1) and starts_in_hours(day, visits[gap - 1])
   prove day.restaurants[route[gap - 1]].receives_at(visits[gap - 1].starts)
 }
 
@@ -213,8 +189,6 @@ proof fn gaps_close_in_time(
 
   if gap == route.size { return }
   gaps_close_in_time(day, route, gaps, at, restaurant, longer, visits, gap + 1)
-  prove closes_late_enough(day, route, gaps, gap)
-  prove follows_on(day, visits, gap + 1) and starts_in_hours(day, visits[gap + 1])
   prove day.restaurants[route[gap]].receives_at(visits[gap + 1].starts)
 }
 

@@ -20,17 +20,13 @@ pub fn best_trade(day: Day, order: Order, is_due_only: Bool) -> Trade? {
   }
 
   var hunt = Hunt { day, drives: Drives(day), order, is_due_only }
-  spec start = hunt
   for off in 0..order.route.size {
-    invariant has_gone_on(start, hunt)
     invariant every other: Trade {
       if other.off < off { is_covered(hunt, other) }
     }
 
     shorter = order.after(:leave_out(off)) else panic("There's a visit there.")
-    spec before_off = hunt
     for done, restaurant in shorter.unplaced {
-      invariant has_gone_on(before_off, hunt)
       invariant every other: Trade {
         if other.off == off and shorter.unplaced[..done].has(other.first.restaurant) {
           is_covered(hunt, other)
@@ -195,7 +191,6 @@ proof fn gaps_measure_pair(
   claim if is_workable(day, longer) { gaps[at].has_room_for(day, hunt.drives, restaurant) }
 
   second_is_an_insertion(hunt.order, single, halfway, second)
-  prove adds_stop(halfway.route, at, restaurant, longer)
   stop_adds_its_detour(day, halfway.route, at, restaurant, longer, halfway.route.size + 1)
   if is_workable(day, longer) {
     workable_stop_has_room(day, hunt.drives, halfway.route, gaps, at, restaurant, longer)
