@@ -1,7 +1,7 @@
 import json
 import test_tabs { css, open_tab }
 import ./day { Day }
-import ./helpers { at, kitchen }
+import ./helpers { at, kitchen, with_due }
 import ./page_helpers { figures, headline, open_day }
 import ./saved { Saved }
 
@@ -35,14 +35,15 @@ test "it fits a phone" {
 
 test "no name is cut off or pushes anything out of sight, on the screen or on paper" {
   name = each("The Golden Dragon, on the corner of High Street", "Cafe".repeat(40))
-  tab = open_day(Day {
+  day = Day {
     restaurants: [kitchen("{name} 1", 1, 1), kitchen("{name} 2", 9, 1, hours: "05:00-06:00")],
-  })
+  }
 
+  tab = open_day(if each(false, true) { with_due(day, ["{name} 1", "{name} 2"]) } else { day })
   tab.click("Skip to result")
   for width in [1280, 360] {
     tab.resize(width, 1000)
-    for part in ["html", ".story", ".who", ".restaurants div"] {
+    for part in ["html", ".story", ".who", ".named", ".restaurants div"] {
       expect not tab.overflows_horizontally(css(part))
     }
   }

@@ -1,6 +1,6 @@
 import random
 import test_tabs { BrowserTab, css, open_tab, role, wait }
-import ./helpers { kitchen }
+import ./helpers { kitchen, with_due }
 import ./page_helpers { open_day }
 import ./sample { sample_day }
 
@@ -33,7 +33,7 @@ fn one_street() -> Day {
 
 test "along one street, no name covers another or a marker" {
   set_time_limit(120s)
-  tab = open_day(one_street())
+  tab = open_day(with_due(one_street(), street.map(name => name[..])[..each(0, 6)]))
   tab.click("Skip to result")
   expect covering(tab, ".map") == []
   tab.set_printing(true)
