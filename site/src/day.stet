@@ -109,7 +109,11 @@ pub fn Day.is_due(self, restaurant: Size) -> Bool {
 
 pub fn Day.count_due(self, among: [Size]) -> Int { among.count(restaurant => @is_due(restaurant)) }
 
-pub fn Day.are_all_due(self, among: [Size]) -> Bool { among.all(restaurant => @is_due(restaurant)) }
+pub fn Day.are_all_due(self, among: [Size]) -> Bool {
+  claim result == (@count_due(among) == among.size)
+
+  among.all(restaurant => @is_due(restaurant))
+}
 
 pub fn Day.has_any_due(self) -> Bool { @restaurants.any(restaurant => restaurant.is_due) }
 
