@@ -55,17 +55,19 @@ These hold for any day and any series of moves, hers included. They're about the
 
 - **Rule 1,** for every version and every trial. Each move changes the route just as its name says (`order.stet`, `search.stet`).
 - **Rule 2,** for every version, and that she's back in time (`search.stet`, `frame.stet`). The times behind that allow every drive and every visit its full length. A visit starts at the first permitted minute once she has arrived, and is only called late if there's none (`timetable.stet`).
-- **Rule 3.** Each version has more stops than the one that it's recorded as coming from, or as many and strictly less driving. Each version that the search makes improves in that way on the one just before it (`search.stet`). A route's driving is the sum of its drives, from the office and back (`timetable.stet`), and each is the straight line's time, rounded up (`day.stet`).
+- **Rule 3.** Each version beats the one that it's recorded as coming from: by due stops, then stops, and then strictly less driving. Each version that the search makes beats the one just before it (`search.stet`). The same stops in another order are only kept for strictly less driving (`verdict.stet`). A route's driving is the sum of its drives, from the office and back (`timetable.stet`), and each is the straight line's time, rounded up (`day.stet`).
+- **Part of rule 4.** No version has fewer due stops than the one that it came from. The search inserts no other restaurant while a due one would fit, and none on a route of only due ones while a reordering, or a trade among the due ones, would help (`search.stet`). That it ends with as many due stops as it would without the others is only tested.
+- **Rule 5.** The search doesn't end while any trade would count. Each trade that it makes counts, is kept, and gives the best route of those that it may choose from, with ties broken as above. The shortcut that makes this quick rules out no trade that keeps the hours (`trades.stet`, `gaps.stet`, `agenda.stet`, `search.stet`).
 - **No good trial is turned down.** An improvement is kept if any choice of start times would keep all the hours on it, and a rejected trial's verdict is true of it (`verdict.stet`).
 - **The record is true.** A trial's order is what its move made, and its driving and verdict are that order's. After the empty route, the versions are just the trials that were kept. No step of the search and no move of hers loses or alters a version or a trial (`search.stet`).
-- **The search misses nothing.** It tries moves in the order given above, and passes over none that would be kept, so each stop that it inserts adds the least driving of any that fits. It always ends, and only when no single move improves its newest version (`agenda.stet`, `search.stet`).
+- **The search misses nothing.** It tries moves in the order given above, and passes over none that would be kept, so each stop that it inserts adds the least driving of any that fits, taking the due ones first. It always ends, and only when no single move improves its newest version (`agenda.stet`, `search.stet`).
 - **Which version stands** at each step, and so which one her own trial has to beat. No version beats the one that's picked as best (`search.stet`).
-- **The reason picked for an unplaced stop** is true: it has a place on the route, or it has none, or it fails even as the only stop (`unplaced.stet`).
+- **The reason picked for an unplaced stop** is true: it has a place on the route, or it has none, or it fails even as the only stop. The list of them for the printout has each once, with the due ones first (`unplaced.stet`).
 - **Names and corners stay apart** when a restaurant is saved or a place is moved, and no other restaurant changes. The checks on a file and on the stored round pass none in which two restaurants share a name or a corner (`draft.stet`, `day.stet`, `saved.stet`).
 - **A restaurant is saved as it was typed,** if the form accepts it, and replaces none but the one that the form showed her. Reading a time such as 09:30 is only tested (`draft.stet`).
 - **Undo's list loses nothing.** Undo hands back the round that the latest change replaced, and Redo the one that Undo took, with every other round left in its place. A change ends Redo, and forgets only the oldest round once there are 1,000. Storing and sharing that list, and rebuilding a round from it, are only tested (`history.stet`).
 - **Whether she has a version of her own** is worked out truly. Telling her that it was dropped is only tested (`search.stet`).
-- **Play passes over just the fourth and later** of the search's rejected insertions in a row, and so never a version, a reordering or a trial of hers (`playback.stet`).
+- **Play passes over just the fourth and later** of the search's rejected insertions in a row, and so never a version, a trade, a reordering or a trial of hers (`playback.stet`).
 - **The room given to a name on the map** overlaps no other name's and no marker's. That the text stays inside that room, and that names are drawn where there's room, are only tested (`map_layout.stet`).
 - **The search never panics,** nor do her own moves. Replaying a saved round ends without a panic, whatever trials it lists (`search.stet`, `saved.stet`).
 
@@ -74,13 +76,17 @@ One claim is about the page itself, and rests on Stet's experimental model of pa
 ## What's only tested
 
 - All that's drawn, said or printed, and that the views and buttons pass the rules the right version, step or move. `screen.tests` works out every trial of two days again with a plain model, and compares the screen with that. The printout is read back with print styles. It has been looked at as a PDF on A4, but not on paper.
+- That the search begins with just the trials that it would make if only the due restaurants were there, and so ends with at least as many due stops, on generated days.
+- That rounds from earlier releases have the same trials and open on the same version. `saved.tests` pins twelve that the last release without trades made.
 - That Play makes the same trials as the search does by itself, on generated days.
 - The total of her waiting, and which of two equally short moves is tried first. Saved rounds depend on that order, so `saved.tests` pins one.
 - That a saved round comes back as it was, the count of trials that couldn't be made again, files, short storage and the use of two tabs. `undo.tests` compares Undo and Redo with what was on the screen, in drawn sessions with two tabs and reloads. Changing the day replaces the whole search, so no proof covers getting the old versions back, or keeping them when a name changes. That the round outlasts a crash, and Undo a restart of the browser itself, has only been tried by hand.
 - Dragging, the keys, that the forms accept what's valid, and that *Your day* saves what was typed. So is refusing a name that differs from another only in case.
 - That the page as a whole keeps names and corners apart, *Your day* included, and never shows a step past the last. Those are two `tested claim`s in `planner.stet`, which the page tests check after every event.
 
-The search is also compared with the plain model on generated days, in case a claim shares a mistake with the code.
+The search, its trades included, is also compared with the plain model on generated days, in case a claim shares a mistake with the code.
+
+Speed has only been measured by hand. In Chromium, on 45 days of 30 restaurants, some drawn to need many trades, *Skip to result* took at most 0.4 seconds and a reload 0.5.
 
 ## What's checked as it runs
 
@@ -88,7 +94,7 @@ The range of each number, that no period or day ends before it starts, the limit
 
 ## The code
 
-It's all in site/src. The rules have no vars or views, and are best read in the order `day`, `timetable`, `order`, `verdict`, `agenda`, `search`. `planner` has the page's state, `shared_undo` keeps Undo in the browser, and `app` lays out the views.
+It's all in site/src. The rules have no vars or views, and are best read in the order `day`, `timetable`, `order`, `verdict`, `trades`, `agenda`, `search`. `drives` and `gaps` only make the search quick. `planner` has the page's state, `shared_undo` keeps Undo in the browser, and `app` lays out the views.
 
 The page uses Stet's look, data tables, sortable lists, dialogs, popover, toasts, tooltips, shortcuts, file button and icons. It leaves out these parts:
 
