@@ -9,7 +9,7 @@ A page that plans a grease trap inspector's day one move at a time, and shows wh
 
 ## Using it
 
-- **Enter a day.** The page opens on a sample, which *New round* clears. Click the grid to place a restaurant, drag one to move it, point at one to see its name, and click one to change its visit length and hours, or to tick *Due today*. *Your day* has your own hours, your speed and your office.
+- **Enter a day.** The page opens on a sample, which *New round* clears. Click the grid to place a restaurant, drag one to move it, point at one to see its name, and click one to change its visit length and hours, or to tick *Due today*. *Your day* has your own hours, your speed and your office, and the box *Leave later to cut waiting*.
 - **Watch the search.** Press *Play*, or step a trial at a time. Each trial is drawn on the map and against the permitted hours, with a sentence on why it was kept or rejected.
 - **Try your own moves.** Drag a row of the timeline, or use *Reverse a stretch*.
 - **Step back and print.** Every accepted route is a version. Choose one, and print it with its unplaced stops.
@@ -23,11 +23,17 @@ The round is kept in the browser, with Undo and Redo, and can be downloaded as a
 3. An improving move is kept only if it strictly reduces the whole minutes of driving.
 4. Restaurants that aren't due never cost her a due stop. Left to itself, the search ends with at least as many due stops as it would without them, and no version has fewer than the one that it came from.
 5. The search never ends while a trade would count.
+6. *Leave later to cut waiting* changes no route, no verdict and no minute of driving, nor the time that she's back.
+7. She never leaves before her earliest time, and her waiting falls by just the minutes that she leaves later.
+8. The screen and the printout give the same times for a version.
 
 In more detail, and where SPEC.md is silent:
 
 - The hours limit when a visit *starts*, and include their last minute. A visit may run on past them. If she's early, she waits, and waiting isn't driving. A kitchen can have several periods, none of which crosses midnight.
-- A round starts and ends at her office. She leaves at a fixed time, and a route that gets her back late is rejected too.
+- A round starts and ends at her office. She leaves at the time that she entered, and a route that gets her back late is rejected too.
+- With *Leave later to cut waiting* ticked, that time is the earliest that she can leave. For each version she leaves at the last minute that keeps every kitchen's hours and gets her back at the same minute. That cuts the waiting at any stop, and may move a visit to a later period of its kitchen's. Each visit still starts as soon as it may once she's there.
+- The timeline, the figures and the printout give the times that follow from that. A rejected trial is drawn and explained from her earliest time, even one that keeps the hours. With or without the box, the screen says when she leaves for the route that's showing, unless it's empty.
+- The box is unticked at first, in the sample, and in rounds, files and Undo from earlier releases. It's kept with the round and in its file, and *New round* keeps it along with her hours.
 - Each drive is a straight line, rounded up to a whole minute.
 - The search inserts stops until no more fit, and then tries reversals, and then moves of one visit. Within each kind it goes from the least driving up, and keeps the first that works. It makes no trial of a reordering that isn't shorter. When nothing more can be saved, it tries the unplaced restaurants again.
 - While the route is empty or holds only due restaurants, the search plans the due ones as if the others weren't there, trades included. Only when nothing more helps does it try inserting the others, and it doesn't repeat the reorderings that it has just rejected. On any route, insertions of due restaurants come before the others'.
@@ -36,10 +42,11 @@ In more detail, and where SPEC.md is silent:
 - The result is a route that no single move improves, and on which no trade counts. A better one may still exist.
 - A route with more due stops beats one with fewer. Next comes more stops, and then less driving, even if she has swapped one restaurant for a nearer one. A trial's sentence speaks of due stops whenever it keeps the hours and has more or fewer of them than the version that it had to beat. Being due never bends anyone's hours.
 - Due restaurants are marked on the map, the timeline, the table and the printout. The result names each one that's left out. The printout lists those first among the unplaced stops, and if any restaurant is due, says at its top how many are left out.
+- When any restaurant is due, each version in the list says how many due stops it has, even if that's none.
 - Her own trials are judged as the search's are. She can build on a rejected one, and the outcome still has to beat the version that she began from. If it's kept, the search goes on from there, and the other versions stay.
 - After three rejected insertions of the search's in a row, *Play* goes straight to the next trial that isn't one, or to the result, and says how many it passed over. They're still made, counted and charted, and stepping by hand shows each.
 - What's printed is always an accepted version. While a rejected trial is showing, it's the version that the trial failed to beat.
-- Changing anything in the day but a name starts the search again. If that drops a version that a trial of hers made, she's told so, and that Undo brings it back.
+- Changing a name, or ticking or clearing *Leave later to cut waiting*, keeps every trial and version, and the step that she's looking at. Changing anything else in the day starts the search again. If that drops a version that a trial of hers made, she's told so, and that Undo brings it back.
 - Undo takes back an edit, *New round*, *Load the sample* or *Open a file*. It brings back the day, its versions, her own trials and the step that she was looking at. Redo gives back all that Undo took, trials made since included, until she makes a new change. A trial isn't a change. A new change ends Redo without a warning, even if a version of her own was waiting there, since she put that round aside herself.
 - Undo and Redo each reach 40 changes after a reload or closing the browser. While she stays in one tab, they reach 1,000. A downloaded file holds only the current round.
 - Keeping the round comes first. If what's kept for Undo is damaged, Undo starts empty, and the round opens as usual. If storage is short, Undo gives up its room, oldest changes first, and she's told that a reload will lose them.
