@@ -29,6 +29,7 @@ test "it fits a phone" {
   tab.click("Skip to result")
   expect not tab.overflows_horizontally(css("html"))
     and not tab.overflows_horizontally(css(".player"))
+    and not tab.overflows_horizontally(css(".figures dd"))
   tab.click("Edit Noodle Bar")
   expect not tab.overflows_horizontally(css("dialog"))
 }

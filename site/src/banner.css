@@ -35,7 +35,7 @@ dt { color: var(--muted-foreground); font-size: 0.8rem; }
 dd { margin: 0; font-size: 1.45rem; font-weight: 650; font-variant-numeric: tabular-nums; white-space: nowrap; }
 dd small { color: var(--muted-foreground); font-size: 0.8rem; font-weight: 400; }
 
-@media (max-width: 60rem) {
+@media (max-width: 66rem) {
   .banner { flex-direction: column; align-items: stretch; }
   .figures div { flex: 1; min-width: 0; padding-left: 0.5rem; }
   dd { font-size: 1.1rem; }
@@ -43,4 +43,5 @@ dd small { color: var(--muted-foreground); font-size: 0.8rem; font-weight: 400; 
 
 @media (max-width: 40rem) {
   .story { min-height: 8.4rem; }
+  .figures { display: grid; grid-template-columns: repeat(3, 1fr); row-gap: 0.3rem; }
 }

@@ -7,6 +7,11 @@ pub view Banner() {
   live story = Story(planner.log, planner.shown)
   live timetable = planner.shown.timetable
 
+  // With no stops, she never leaves the office.
+  fn time_of(minute: Int) -> Text {
+    if @timetable.visits.is_empty() { "–" } else { clock.time(minute) }
+  }
+
   <section class="panel banner tone-{@story.tone.name}" aria-label="This step">
     <div class="story" role="status" aria-live={if planner.is_playing { "off" } else { "polite" }}>
       <h2>
@@ -28,12 +33,8 @@ pub view Banner() {
         <dt>"Stops"</dt>
         <dd>"{@timetable.visits.size} "<small>"of {planner.today.restaurants.size}"</small></dd>
       </div>
-      <div>
-        <dt>"Back at"</dt>
-        <dd>
-          if @timetable.visits.is_empty() { "–" } else { {clock.time(@timetable.back_at)} }
-        </dd>
-      </div>
+      <div><dt>"Leave at"</dt><dd>{time_of(@timetable.leaves_at)}</dd></div>
+      <div><dt>"Back at"</dt><dd>{time_of(@timetable.back_at)}</dd></div>
     </dl>
   </section>
 }

@@ -1,6 +1,6 @@
-import test_tabs { open_tab }
+import test_tabs { css, open_tab }
 import ./helpers { rectangle }
-import ./page_helpers { detail, figures, headline, open_day, route, step }
+import ./page_helpers { detail, figures, headline, move_row, open_day, route, step }
 
 with test_tabs
 
@@ -12,12 +12,12 @@ test "a cheaper insertion fails, and the next cheapest is kept" {
   expect detail(tab)
     == "This would add 11 min of driving, but you'd reach Dawn Donuts at 09:02, "
       + "47 min after its last permitted start at 08:15."
-  expect figures(tab) == ["53 min", "14 min", "4 of 12", "10:57"]
+  expect figures(tab) == ["53 min", "14 min", "4 of 12", "08:00", "10:57"]
   step(tab, 1)
   expect headline(tab) == "Kept Insert Rosa's Tacos between Dawn Donuts and Golden Wok"
   expect detail(tab)
     == "This adds 13 min of driving, and every visit starts within its hours. It's version 4."
-  expect figures(tab) == ["55 min", "0 min", "4 of 12", "10:45"]
+  expect figures(tab) == ["55 min", "0 min", "4 of 12", "08:00", "10:45"]
 }
 
 test "reversals and a moved visit untangle the sample" {
@@ -34,7 +34,7 @@ test "reversals and a moved visit untangle the sample" {
   tab.click("Skip to result")
   expect headline(tab) == "Result Version 14 makes 11 stops in 140 min of driving"
   expect detail(tab).ends_with("Early Bird Bakery doesn't fit anywhere on it.")
-  expect figures(tab) == ["140 min", "29 min", "11 of 12", "16:04"]
+  expect figures(tab) == ["140 min", "29 min", "11 of 12", "08:00", "16:04"]
   expect route(tab)[..3] == ["Dawn Donuts", "Golden Wok", "Curry Leaf"]
 }
 
@@ -58,4 +58,14 @@ test "the result counts the restaurants that don't fit" {
   expect headline(tab) == "Result {title} min of driving"
   expect detail(tab)
     == "No single reversal or moved visit shortens it within the hours, and no trade makes room for more. {left_out}"
+}
+
+test "the figures say when she leaves, unless the route that's showing is empty" {
+  tab = open_day(rectangle())
+  expect tab.texts(css(".figures div"))[3..] == ["Leave at –", "Back at –"]
+  step(tab, 1)
+  expect tab.texts(css(".figures div"))[3..] == ["Leave at 08:00", "Back at 08:22"]
+  move_row(tab, "Bakery", ["right"])
+  expect headline(tab) == "Rejected Your trial: Leave out Bakery"
+  expect figures(tab)[3..] == ["–", "–"]
 }

@@ -12,7 +12,7 @@ test "her start, her speed and her office all change the times" {
   tab.type("Minutes to drive a block", "5")
   tab.click("Save")
   step(tab, 1)
-  expect figures(tab) == ["20 min", "0 min", "1 of 12", "10:20"]
+  expect figures(tab) == ["20 min", "0 min", "1 of 12", "09:30", "10:20"]
 }
 
 test "a day that's too short for any visit leaves everything unplaced" {

@@ -27,7 +27,7 @@ pub fn headline(tab: BrowserTab) -> Text { tab.texts(css(".story h2")).join("") 
 
 pub fn detail(tab: BrowserTab) -> Text { tab.texts(css(".story p")).join("") }
 
-// The driving, the waiting, the stops and the time that she's back.
+// The driving, the waiting, the stops, and the times that she leaves and is back.
 pub fn figures(tab: BrowserTab) -> List<Text> { tab.texts(css(".figures dd")) }
 
 pub fn problem(tab: BrowserTab) -> Text { tab.texts(css("form .alert")).join("") }

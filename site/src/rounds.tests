@@ -17,7 +17,7 @@ test "she starts from an empty grid, and goes back to the sample" {
   tab.type("Name", "Pho 88")
   tab.click("Save")
   tab.click("Skip to result")
-  expect figures(tab) == ["34 min", "43 min", "1 of 1", "09:47"]
+  expect figures(tab) == ["34 min", "43 min", "1 of 1", "08:00", "09:47"]
   tab.click("Load the sample")
   expect unplaced(tab).size == 12
 }

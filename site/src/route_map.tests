@@ -84,7 +84,7 @@ test "the office moves too, but not onto a restaurant, nor a restaurant onto it"
   tab.press_in("Bakery, 5 east and 2 north", "left")
   step(tab, 1)
   expect tab.attribute(css(".map .office"), "transform") == "translate(128 416)"
-  expect figures(tab) == ["4 min", "0 min", "1 of 3", "08:14"]
+  expect figures(tab) == ["4 min", "0 min", "1 of 3", "08:00", "08:14"]
 }
 
 test "a drop doesn't write over a change that was made during the drag" {

@@ -83,6 +83,7 @@ test "every trial on the screen has the right times, figures and verdict" {
       "{expected.driving} min",
       "{expected.waiting} min",
       "{names.size} of {everyone.size}",
+      clock.time(day.leaves_at),
       clock.time(expected.back_at),
     ]
 

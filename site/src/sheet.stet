@@ -43,7 +43,7 @@ pub view Sheet() {
     <p class="summary">
       "{timetable.visits.size.with_noun("stop", "stops")} and {timetable.driving()} min of driving."
       if not timetable.visits.is_empty() {
-        " Leave the office at {clock.time(day.leaves_at)}, and be back at "
+        " Leave the office at {clock.time(timetable.leaves_at)}, and be back at "
         "{clock.time(timetable.back_at)} after a last drive of {timetable.drive_back} min."
       }
     </p>

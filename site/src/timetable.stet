@@ -1,4 +1,5 @@
 // Works out when she arrives everywhere on a route, and whether that keeps everyone's hours.
+import ./clock { Minute }
 import ./day { Day, DriveLength, Spot, longest_drive, max_restaurants }
 
 // `restaurant` is a position in the day's list, and `drive` is the minutes that it took to get
@@ -12,13 +13,13 @@ pub data Visit {
   is_late: Bool,
 }
 
-pub data Timetable { visits: List<Visit>, drive_back: DriveLength, back_at: Int }
+pub data Timetable { leaves_at: Minute, visits: List<Visit>, drive_back: DriveLength, back_at: Int }
   where visits.size <= max_restaurants
 
 pub fn Timetable.new(day: Day, route: [Size]) -> Timetable {
   proved require is_route_of(day, route)
   claim never panics
-  claim result.visits.size == route.size
+  claim result.leaves_at == day.leaves_at and result.visits.size == route.size
   claim every i, visit in result.visits { visit.restaurant == route[i] }
 
   // She's never in two places at once, and no drive or visit is cut short.
@@ -54,7 +55,7 @@ pub fn Timetable.new(day: Day, route: [Size]) -> Timetable {
   }
 
   drive_back = day.drive_minutes(spot, day.office)
-  Timetable { visits, drive_back, back_at: now + drive_back }
+  Timetable { leaves_at: day.leaves_at, visits, drive_back, back_at: now + drive_back }
 }
 
 fn next_visit(day: Day, from: Spot, now: Int, restaurant: Size) -> Visit {
