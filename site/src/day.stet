@@ -40,12 +40,14 @@ pub data Restaurant {
 // A round with nothing due is saved just as it was before anything could be.
 pub Restaurant is Json { omits_defaults = true }
 
+// If she `leaves_later` to cut her waiting, `leaves_at` is the earliest that she can leave.
 pub data Day is Json {
   office: Spot = Spot { east: 12, north: 9 },
   leaves_at: Minute = 8 * 60,
   back_by: Minute = 17 * 60,
   minutes_per_block: Pace = 2,
   restaurants: List<Restaurant> = [],
+  leaves_later: Bool = false,
 } where leaves_at <= back_by and restaurants.size <= max_restaurants
 
 // Whether a visit may start at this minute.

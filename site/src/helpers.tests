@@ -85,3 +85,15 @@ pub fn long_day() -> Day {
   canteen = kitchen("Canteen", 3, 2, hours: "08:00-16:00", visit_minutes: 520)
   Day { ..small_day(), restaurants: [canteen] + small_day().restaurants }
 }
+
+// From 08:00 she waits 220 minutes, none of them at her first stop.
+pub fn noon_day() -> Day {
+  Day {
+    office: Spot { east: 2, north: 2 },
+    restaurants: [
+      kitchen("Bakery", 5, 2, hours: "08:00-12:30", visit_minutes: 30),
+      kitchen("Grill", 5, 6, hours: "12:00-15:00", visit_minutes: 30),
+      kitchen("Cafe", 2, 6, hours: "13:00-15:00", visit_minutes: 30),
+    ],
+  }
+}

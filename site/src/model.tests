@@ -5,13 +5,20 @@ import ./day { Day, Period, Restaurant, Spot }
 // A slow and plain account of a route, which shares no code with the page's. It gives the minutes
 // of driving, or none if the route breaks anyone's hours.
 pub fn model_driving(day: Day, route: [Size]) -> Int? {
-  var now: Int = day.leaves_at, driving = 0, spot = day.office
+  model_round(day, route, day.leaves_at).map(round => round.driving)
+}
+
+data Round { driving: Int, waiting: Int, back_at: Int }
+
+fn model_round(day: Day, route: [Size], leaves_at: Int) -> Round? {
+  var now = leaves_at, waiting = 0, driving = 0, spot = day.office
   for stop in route {
     kitchen = day.restaurants[stop]
     now += model_drive(day, spot, kitchen.spot)
     driving += model_drive(day, spot, kitchen.spot)
     while not kitchen.hours.any(period => period.from <= now and now <= period.until) {
       now += 1
+      waiting += 1
       if now > day.back_by { return none }
     }
 
@@ -20,7 +27,22 @@ pub fn model_driving(day: Day, route: [Size]) -> Int? {
   }
 
   home = model_drive(day, spot, day.office)
-  if now + home > day.back_by { none } else { driving + home }
+  if now + home > day.back_by { return none }
+  Round { driving: driving + home, waiting, back_at: now + home }
+}
+
+// Tries every minute of her day, for the least waiting that has her back at the same time.
+pub fn model_departure(day: Day, route: [Size]) -> Int {
+  var best = model_round(day, route, day.leaves_at) else panic("The route keeps the hours.")
+  var leaves_at: Int = day.leaves_at
+  for minute in day.leaves_at..=day.back_by {
+    round = model_round(day, route, minute) else continue
+    if round.back_at == best.back_at and round.waiting < best.waiting {
+      (best, leaves_at) = (round, minute)
+    }
+  }
+
+  leaves_at
 }
 
 pub fn model_drive(day: Day, a: Spot, b: Spot) -> Int {
