@@ -182,9 +182,10 @@ pub fn Day.moving(self, place: Place, to: Spot) -> Day? {
   moved
 }
 
-// All that a search depends on.
-pub fn Day.without_names(self) -> Day {
-  Day { ..self, restaurants: @restaurants.map(restaurant => Restaurant { ..restaurant, name: "" }) }
+// All that a search depends on, which is neither the names nor whether she leaves later.
+pub fn Day.as_searched(self) -> Day {
+  restaurants = @restaurants.map(restaurant => Restaurant { ..restaurant, name: "" })
+  Day { ..self, restaurants, leaves_later: false }
 }
 
 // Where each restaurant is, and then the office.

@@ -27,6 +27,7 @@ view Form() {
   var seen = @settings
   var leaves = clock.time(planner.today.leaves_at)
   var back = clock.time(planner.today.back_by)
+  var leaves_later = planner.today.leaves_later
   var pace: Pace? = planner.today.minutes_per_block
   var east: East? = planner.today.office.east
   var north: North? = planner.today.office.north
@@ -47,7 +48,15 @@ view Form() {
       refuse("A restaurant is on that corner. Use the next one.")
     }
 
-    planner.change_day(Day { ..planner.today, office, leaves_at, back_by, minutes_per_block })
+    planner.change_day(Day {
+      ..planner.today,
+      office,
+      leaves_at,
+      back_by,
+      minutes_per_block,
+      leaves_later: @leaves_later,
+    })
+
     @is_open = false
   }
 
@@ -57,6 +66,10 @@ view Form() {
       <label>"Leave the office at" <input type="time" value={edit @leaves}/></label>
       <label>"Be back by" <input type="time" value={edit @back}/></label>
     </div>
+    <label><input type="checkbox" checked={edit @leaves_later}/>"Leave later to cut waiting"</label>
+    <small class="muted">
+      "If this is ticked, the time above is the earliest that you can leave. You're back no later."
+    </small>
     <div class="fields">
       <label>"Office, blocks east" <input inputmode="numeric" value={edit @east}/></label>
       <label>"Office, blocks north" <input inputmode="numeric" value={edit @north}/></label>

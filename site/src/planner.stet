@@ -48,12 +48,12 @@ tested claim @step <= @log.last_step()
 
 tested claim can_be_told_apart(@today)
 
-// Unless only names have changed, the old versions may not keep the new day's hours, so the search
-// starts again. If she was looking at the result, she gets the new one at once.
+// If the search depends on what has changed, the old versions may not keep the new day's hours, so
+// it starts again. If she was looking at the result, she gets the new one at once.
 pub fn change_day(day: Day) {
   if day == @today { return }
   catch_up()
-  if day.without_names() == @today.without_names() {
+  if day.as_searched() == @today.as_searched() {
     return replace_round(Saved { ..Saved(@log, @step), day })
   }
 

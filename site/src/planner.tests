@@ -2,8 +2,8 @@ import json
 import test_tabs { BrowserTab, css, open_blank_tab, open_tab, role, wait }
 import ./helpers { kitchen, rectangle, small_day, with_her_own_version }
 import ./page_helpers {
-  change_field, entry, fill_in, headline, make_her_version, notices, open_day, open_kept, problem,
-  reverse_stretch, route, shows_her_version, step, unplaced,
+  change_field, entry, fill_in, headline, leave_later, make_her_version, notices, open_day,
+  open_kept, problem, reverse_stretch, route, shows_her_version, step, unplaced,
 }
 import ./search { Search }
 
@@ -181,12 +181,13 @@ const edits: List<(Text, Text, Text)> = [
   ("Edit Grill", "Due today", ""),
   ("Your day", "Leave the office at", "08:01"),
   ("Your day", "Be back by", "16:59"),
+  ("Your day", leave_later, ""),
   ("Your day", "Office, blocks east", "1"),
   ("Your day", "Office, blocks north", "1"),
   ("Your day", "Minutes to drive a block", "3"),
 ]
 
-test "an edit keeps her versions unless times depend on it, and then Undo has them" {
+test "an edit keeps her versions unless the search depends on it, and then Undo has them" {
   (form, field, text) = edits[each(0..edits.size)]
   tab = open_kept(json.encode(with_her_own_version()))
   versions = tab.texts(css(".versions li"))
@@ -194,7 +195,7 @@ test "an edit keeps her versions unless times depend on it, and then Undo has th
   expect tab.count(css("dialog input")) == edits.count(other => other.0 == form)
   change_field(tab, field, text)
   tab.click("Save")
-  if field != "Name" {
+  if field != "Name" and field != leave_later {
     expect tab.count(css(".versions li")) == 1
     tab.click("Undo")
   }

@@ -1,8 +1,8 @@
 import test_tabs { BrowserTab, css, open_blank_tab, open_tab, wait }
 import ./helpers { kitchen, small_day }
 import ./page_helpers {
-  choose_file, detail, fill_in, route, figures, headline, make_her_version, notices, open_day,
-  open_kept, shows_her_version, unplaced,
+  choose_file, detail, fill_in, route, figures, headline, leave_later, make_her_version, notices,
+  open_day, open_kept, shows_her_version, unplaced,
 }
 import ./saved { OwnTrial }
 
@@ -164,6 +164,9 @@ test "however an earlier release's result comes in, it opens on its version" {
   tab = open_by(Door.all[each(0..Door.all.size)], earlier_morning())
   wait(1m)
   expect shows_earlier_result(tab) and notices(tab).is_empty() and tab.count(css(".due-tag")) == 0
+  tab.click("Your day")
+  expect not tab.is_checked(leave_later)
+  tab.click("Cancel")
   expect detail(tab)
     == "Cafe doesn't fit anywhere on it. A trade can now make room for more. Play on to see it."
   expect tab.texts(css(".tally > *")) == ["5 trials", "2 kept", "3 rejected"]
@@ -182,9 +185,11 @@ test "no way forward from an earlier release's result misses the trade" {
   expect headline(tab) == morning_trade and tab.count(css(".story b")) == 0
 }
 
-test "an earlier release's result outlasts a new name, and another edit gets a result at once" {
+test "an earlier release's result outlasts a new name or the box, and another edit gets a result at once" {
   tab = open_kept(earlier_morning())
   fill_in(tab, "Edit Cafe", "Name", "Diner")
+  expect shows_earlier_result(tab)
+  fill_in(tab, "Your day", leave_later, "")
   expect shows_earlier_result(tab)
   fill_in(tab, "Edit Diner", "Visit (minutes)", "59")
   expect headline(tab) == "Result Version 3 makes 3 stops in 52 min of driving"
