@@ -3,7 +3,7 @@ import test_tabs { BrowserTab, css }
 import ./app
 import ./clock
 import ./day { Day }
-import ./model { likely_day, model_drive }
+import ./model { likely_day, model_departure, model_drive }
 import ./page_helpers { detail, figures, headline, open_day, route, step, unplaced }
 
 with test_tabs
@@ -52,6 +52,10 @@ fn work_out(day: Day, names: [Text]) -> Expected {
   Expected { lanes, late, excuse, driving: driving + home, waiting, back_at: now + home }
 }
 
+fn departure(day: Day, names: [Text]) -> Int {
+  model_departure(day, names.filter_map(name => day.restaurants.find_where(it => it.name == name)))
+}
+
 // The page lets no two places share a corner.
 fn enterable(day: Day) -> Day {
   var kept = Day { ..day, restaurants: [] }
@@ -65,15 +69,22 @@ fn enterable(day: Day) -> Day {
 // On each of these days a reversal and a moved visit are kept, and some trial gets her back late.
 test "every trial on the screen has the right times, figures and verdict" {
   set_time_limit(120s)
-  day = enterable(likely_day(each(13, 25), 7))
+  day = Day { ..enterable(likely_day(each(13, 25), 7)), leaves_later: each(false, true) }
   tab = open_day(day)
   everyone = day.restaurants.map(restaurant => restaurant.name).sorted()
-  var version = 0, stops = 0, to_beat = 0
+  var version = 0, stops = 0, to_beat = 0, has_left_later = false
   step(tab, 1)
   while not headline(tab).starts_with("Result") {
     names = route(tab)
     expect (names + unplaced(tab)).sorted() == everyone
-    expected = work_out(day, names)
+    earliest = work_out(day, names)
+    change = earliest.driving - to_beat
+    is_kept = earliest.late.is_empty()
+      and earliest.back_at <= day.back_by
+      and (names.size > stops or (names.size == stops and change < 0))
+    leaves_at = if is_kept and day.leaves_later { departure(day, names) } else { day.leaves_at }
+    if leaves_at > day.leaves_at { has_left_later = true }
+    expected = work_out(Day { ..day, leaves_at }, names)
     expect tab.texts(css(".on-route .lane")) == expected.lanes
     expect tab.texts(css(".on-route .late .stop")) == expected.late
     expect tab.texts(css(".map .marker.late")).sorted() == expected.late
@@ -83,11 +94,10 @@ test "every trial on the screen has the right times, figures and verdict" {
       "{expected.driving} min",
       "{expected.waiting} min",
       "{names.size} of {everyone.size}",
-      clock.time(day.leaves_at),
+      clock.time(leaves_at),
       clock.time(expected.back_at),
     ]
 
-    change = expected.driving - to_beat
     if change > 0 {
       expect detail(tab).contains("add {change} min") or detail(tab).contains("adds {change} min")
     }
@@ -99,9 +109,6 @@ test "every trial on the screen has the right times, figures and verdict" {
 
     expect detail(tab).contains(expected.excuse)
 
-    is_kept = expected.late.is_empty()
-      and expected.back_at <= day.back_by
-      and (names.size > stops or (names.size == stops and change < 0))
     if is_kept {
       (version, stops, to_beat) = (version + 1, names.size, expected.driving)
     }
@@ -114,4 +121,5 @@ test "every trial on the screen has the right times, figures and verdict" {
   }
 
   expect version > 0 and figures(tab)[0] == "{to_beat} min"
+  expect has_left_later == day.leaves_later
 }
