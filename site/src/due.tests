@@ -2,7 +2,7 @@
 import test_tabs { css, open_tab }
 import ./app
 import ./day { Day }
-import ./helpers { at, narrow_day, small_day, with_due }
+import ./helpers { at, long_day, narrow_day, small_day, with_due }
 import ./page_helpers {
   choose_file, unplaced, detail, entry, headline, make_her_version, move_row, route, notices,
   open_day, shows_her_version, step, toggle_due,
@@ -61,7 +61,22 @@ test "her own trial is kept for a due stop though it adds driving, and is marked
   expect detail(tab)
     == "This adds 20 min of driving, and every visit starts within its hours. "
       + "It makes more due stops than version 1. It's version 2."
-  expect tab.texts(css(".versions button:has(.best) > *")) == ["v2 · 1 stop", "32 min"]
+  expect tab.texts(css(".versions button:has(.best) > *"))
+    == ["v2 · 1 stop", "1 due stop", "32 min"]
+}
+
+test "each version in the list says how many due stops it has, if any restaurant is due" {
+  tab = open_day(with_due(long_day(), ["Canteen", "Grill", "Cafe"]))
+  tab.click("Skip to result")
+  expect tab.texts(css(".versions small")) == [
+    "v0 · 0 stops", "0 due stops", "v1 · 1 stop", "1 due stop", "v2 · 2 stops", "2 due stops",
+    "v3 · 3 stops", "2 due stops",
+  ]
+  expect tab.is_visible("Version 3: 3 stops, 2 due stops, 28 min of driving")
+  for name in ["Canteen", "Grill", "Cafe"] { toggle_due(tab, name) }
+  expect tab.texts(css(".versions small"))
+    == ["v0 · 0 stops", "v1 · 1 stop", "v2 · 2 stops", "v3 · 3 stops"]
+  expect tab.is_visible("Version 3: 3 stops, 28 min of driving")
 }
 
 test "her own trial is rejected for the loss of a due stop, though it saves driving" {

@@ -73,7 +73,7 @@ test "going on from her own version, the search trades her stop for a due one" {
   move_row(tab, "Bakery", ["left"])
   tab.click("Skip to result")
   expect route(tab) == ["Cafe"] and unplaced(tab) == ["Bakery", "Grill"]
-  tab.click("Version 2: 1 stop, 32 min of driving")
+  tab.click("Version 2: 1 stop, 1 due stop, 32 min of driving")
   expect headline(tab) == "Kept Trade: Leave out Bakery to bring in Cafe"
   expect tab.count(css(".versions li")) == 3
 }

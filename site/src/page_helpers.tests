@@ -64,7 +64,7 @@ pub fn notices(tab: BrowserTab) -> List<Text> {
 // On the small day, this makes version 4, which visits the Bakery and then the Cafe.
 pub fn make_her_version(tab: BrowserTab) {
   tab.click("Skip to result")
-  tab.click("Version 1: 1 stop, 12 min of driving")
+  tab.click(css(".versions button", showing: "v1 · 1 stop"))
   move_row(tab, "Cafe", ["left"])
 }
 

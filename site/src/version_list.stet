@@ -19,15 +19,18 @@ pub view VersionList() {
 view VersionButton(number: Size) {
   version = planner.log.versions.get(number) else return
   stops = version.order.route.size.with_noun("stop", "stops")
+  due = planner.today.count_due(version.order.route).with_noun("due stop", "due stops")
+  tally = if planner.today.has_any_due() { "{stops}, {due}" } else { stops }
 
   <button
     class="plain"
-    aria-label="Version {number}: {stops}, {version.driving} min of driving"
+    aria-label="Version {number}: {tally}, {version.driving} min of driving"
     aria-pressed={planner.shown.version == number}
     data-tip={origin(planner.log, number)}
     on.click={planner.go_to(version.step)}
   >
     <small>"v{number} · {stops}"</small>
+    if planner.today.has_any_due() { <small>{due}</small> }
     <b>
       "{version.driving} min"
       if number > 0 and number == planner.log.best() {
