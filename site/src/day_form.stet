@@ -68,7 +68,7 @@ view Form() {
     </div>
     <label><input type="checkbox" checked={edit @leaves_later}/>"Leave later to cut waiting"</label>
     <small class="muted">
-      "If this is ticked, the time above is the earliest that you can leave. You're back no later."
+      "You never leave before the time that you entered, and you get back at the same minute."
     </small>
     <div class="fields">
       <label>"Office, blocks east" <input inputmode="numeric" value={edit @east}/></label>
