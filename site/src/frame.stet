@@ -25,11 +25,12 @@ pub fn Frame.new(search: Search, step: Size) -> Frame {
   }
 
   // A rejected trial is timed from her earliest time, and a version just as it's printed.
-  claim result.timetable == if result.is_rejected() {
-    Timetable(search.day, result.order.route)
-  } else {
-    of_version(search, result.version).timetable
-  }
+  claim result.timetable
+    == if result.is_rejected() {
+      Timetable(search.day, result.order.route)
+    } else {
+      of_version(search, result.version).timetable
+    }
 
   // Her own moves are made on the order that she's looking at.
   claim result.order == search.order_at(step)
@@ -53,6 +54,8 @@ pub fn Frame.new(search: Search, step: Size) -> Frame {
 }
 
 pub fn of_version(search: Search, version: Size) -> Frame {
+  require version < search.versions.size
+  claim never panics
   claim result.order == search.versions[version].order
   claim result.timetable == times_for(search.day, result.order.route)
 

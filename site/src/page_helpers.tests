@@ -79,7 +79,11 @@ pub const leave_later = "Leave later to cut waiting"
 
 // A box takes no text, and is ticked or cleared.
 pub fn change_field(tab: BrowserTab, field: Str, text: Str) {
-  if field == "Due today" or field == leave_later { tab.click(field) } else { tab.type(field, text) }
+  if field == "Due today" or field == leave_later {
+    tab.click(field)
+  } else {
+    tab.type(field, text)
+  }
 }
 
 // Opens a form by its button, changes one field, and saves.

@@ -32,10 +32,16 @@ pub fn Timetable.new(day: Day, route: [Size]) -> Timetable {
   claim every visit in result.visits { waits_no_longer_than_needed(day, visit) }
   claim result.driving() == driving_along(day, route)
 
-  // If she could keep all the hours on this route by any choice of times, these times keep them.
+  // Her waiting is all the time that she's out, and neither driving nor visiting.
+  claim result.waiting()
+    == result.back_at - result.leaves_at - result.driving() - visiting_along(day, route)
+
+  // If she could keep all the hours on this route by any choice of times, these times keep them,
+  // and have her back no later.
   claim every starts: List<Int> {
     if keeps_all_hours(day, route, starts) {
-      result.back_at <= day.back_by and every visit in result.visits { not visit.is_late }
+      result.back_at <= arrival(day, route, starts, route.size) <= day.back_by
+        and every visit in result.visits { not visit.is_late }
     }
   } by {
     no_plan_is_earlier(day, route, result.visits, starts, route.size)
@@ -48,6 +54,8 @@ pub fn Timetable.new(day: Day, route: [Size]) -> Timetable {
     invariant 0 <= now <= day.leaves_at + done * (longest_drive + 2 * 24 * 60)
     invariant spot == spot_of(day, route, done - 1)
     invariant visits.sum(visit => visit.drive) == first_drives(day, route, done)
+    invariant visits.sum(visit => visit.starts - visit.arrives)
+      == now - day.leaves_at - first_drives(day, route, done) - visiting_along(day, route[..done])
 
     visit = next_visit(day, spot, now, restaurant)
     (spot, now) = (day.restaurants[restaurant].spot, visit.leaves)
@@ -85,6 +93,10 @@ pub spec fn is_route_of(day: Day, route: [Size]) -> Bool {
 // What a route's driving means: the drive to each stop and the drive back, whatever the hours.
 pub spec fn driving_along(day: Day, route: [Size]) -> Int {
   first_drives(day, route, route.size + 1)
+}
+
+pub spec fn visiting_along(day: Day, route: [Size]) -> Int {
+  route.sum(stop => day.restaurants[stop].visit_minutes)
 }
 
 // The minutes that a route's first `count` drives take.
@@ -142,7 +154,8 @@ pub spec fn keeps_all_hours(day: Day, route: [Size], starts: [Int]) -> Bool {
     }
 }
 
-spec fn arrival(day: Day, route: [Size], starts: [Int], stop: Int) -> Int {
+// When those times get her to a stop, or after the last one to the office.
+pub spec fn arrival(day: Day, route: [Size], starts: [Int], stop: Int) -> Int {
   drive = day.drive_minutes(spot_of(day, route, stop - 1), spot_of(day, route, stop))
   if stop == 0 { return day.leaves_at + drive }
   starts[stop - 1] + day.restaurants[route[stop - 1]].visit_minutes + drive
