@@ -127,10 +127,6 @@ proof fn putting_off_keeps_hours(
   require every stop in 0..route.size { stop == at or after[stop] == before[stop] }
   require fits_before_next(day, route, after, back_at, at)
   claim is_back_by(day, route, after, back_at)
-
-  prove every stop in 0..=route.size {
-    stop == at + 1 or arrival(day, route, after, stop) == arrival(day, route, before, stop)
-  }
 }
 
 // `starts` shows that she can leave this much later, and be back as soon.
@@ -180,18 +176,4 @@ pub proof fn box_changes_no_verdict(day: Day, current: [Size], proposed: [Size])
   spec other = Day { ..day, leaves_later: not day.leaves_later }
   claim Timetable(other, proposed) == Timetable(day, proposed)
   claim judge(other, current, proposed) == judge(day, current, proposed)
-
-  same_visits(day, other, proposed, proposed.size)
-  same_drives(day, other, current, current.size + 1)
-  same_drives(day, other, proposed, proposed.size + 1)
-}
-
-proof fn same_visits(day: Day, other: Day, route: [Size], count: Int) {
-  require identical(other, Day { ..day, leaves_later: other.leaves_later })
-  require is_route_of(day, route) and 0 <= count <= route.size
-  claim every i in 0..count {
-    Timetable(other, route).visits[i] == Timetable(day, route).visits[i]
-  }
-
-  if count > 0 { same_visits(day, other, route, count - 1) }
 }
