@@ -2,7 +2,7 @@ import json
 import test_tabs { css, open_tab }
 import ./day { Day }
 import ./helpers { at, kitchen, with_due }
-import ./page_helpers { figures, headline, open_day }
+import ./page_helpers { figures, fill_in, headline, leave_later, open_day }
 import ./saved { Saved }
 
 with test_tabs
@@ -88,6 +88,16 @@ test "the largest round is planned and printed in full, and takes no more" {
   expect tab.is_visible("A round can have 30 restaurants at most.")
   tab.set_printing(true)
   expect tab.count(css(".day-sheet tbody tr")) == 29 and tab.count(css(".day-sheet li")) == 1
+}
+
+test "the largest round keeps its result when she leaves later" {
+  set_time_limit(120s)
+  tab = open_day(Day { ..crowded_day(), leaves_at: at("04:00") })
+  tab.click("Skip to result")
+  expect figures(tab) == ["471 min", "241 min", "30 of 30", "04:00", "20:52"]
+  fill_in(tab, "Your day", leave_later, "")
+  expect headline(tab) == "Result Version 44 makes 30 stops in 471 min of driving"
+  expect figures(tab) == ["471 min", "29 min", "30 of 30", "07:32", "20:52"]
 }
 
 test "nothing that she presses at random breaks the page" {
