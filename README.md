@@ -32,7 +32,7 @@ In more detail, and where SPEC.md is silent:
 - The hours limit when a visit *starts*, and include their last minute. A visit may run on past them. If she's early, she waits, and waiting isn't driving. A kitchen can have several periods, none of which crosses midnight.
 - A round starts and ends at her office. She leaves at the time that she entered, and a route that gets her back late is rejected too.
 - With *Leave later to cut waiting* ticked, that time is the earliest that she can leave. For each version she leaves at the last minute that keeps every kitchen's hours and gets her back at the same minute. That cuts the waiting at any stop, and may move a visit to a later period of its kitchen's. Each visit still starts as soon as it may once she's there.
-- The timeline, the figures and the printout give the times that follow from that. A rejected trial is drawn and explained from her earliest time, even one that keeps the hours. With or without the box, the screen says when she leaves for the route that's showing, unless it's empty.
+- The timeline, the figures and the printout give the times that follow from that. A rejected trial is drawn and explained from her earliest time, even one that keeps the hours. With or without the box, the screen says when she leaves for the route that's showing, unless it's empty. The printout's reason for an unplaced stop is also judged from her earliest time, so one that would still fit may need her to leave sooner than it says.
 - The box is unticked at first, in the sample, and in rounds, files and Undo from earlier releases. It's kept with the round and in its file, and *New round* keeps it along with her hours.
 - Each drive is a straight line, rounded up to a whole minute.
 - The search inserts stops until no more fit, and then tries reversals, and then moves of one visit. Within each kind it goes from the least driving up, and keeps the first that works. It makes no trial of a reordering that isn't shorter. When nothing more can be saved, it tries the unplaced restaurants again.
@@ -65,6 +65,9 @@ These hold for any day and any series of moves, hers included. They're about the
 - **Rule 3.** Each version beats the one that it's recorded as coming from: by due stops, then stops, and then strictly less driving. Each version that the search makes beats the one just before it (`search.stet`). The same stops in another order are only kept for strictly less driving (`verdict.stet`). A route's driving is the sum of its drives, from the office and back (`timetable.stet`), and each is the straight line's time, rounded up (`day.stet`).
 - **Part of rule 4.** No version has fewer due stops than the one that it came from. The search inserts no other restaurant while a due one would fit, and none on a route of only due ones while a reordering, or a trade among the due ones, would help (`search.stet`). That it ends with as many due stops as it would without the others is only tested.
 - **Rule 5.** The search doesn't end while any trade would count. Each trade that it makes counts, is kept, and gives the best route of those that it may choose from, with ties broken as above. The shortcut that makes this quick rules out no trade that keeps the hours (`trades.stet`, `gaps.stet`, `agenda.stet`, `search.stet`).
+- **Most of rule 6.** A version has the same driving with the box as without it, and she's back at the same minute. Any trial gets the same verdict either way (`departure.stet`). That the search makes the same trials, and that ticking the box keeps them, are only tested.
+- **Rule 7,** for every version. With the box, its times still keep every kitchen's hours, and each visit starts as soon as it may. No choice of start times would let her leave later still and be back as soon. Without the box, she leaves at the time that she entered (`departure.stet`). Her waiting is all the time that she's out, and neither driving nor visiting (`timetable.stet`).
+- **Rule 8,** for the times that the screen and the printout are given. A rejected trial's are from her earliest time (`frame.stet`). What each shows of them is only tested.
 - **No good trial is turned down.** An improvement is kept if any choice of start times would keep all the hours on it, and a rejected trial's verdict is true of it (`verdict.stet`).
 - **The record is true.** A trial's order is what its move made, and its driving and verdict are that order's. After the empty route, the versions are just the trials that were kept. No step of the search and no move of hers loses or alters a version or a trial (`search.stet`).
 - **The search misses nothing.** It tries moves in the order given above, and passes over none that would be kept, so each stop that it inserts adds the least driving of any that fits, taking the due ones first. It always ends, and only when no single move improves its newest version (`agenda.stet`, `search.stet`).
@@ -82,18 +85,19 @@ One claim is about the page itself, and rests on Stet's experimental model of pa
 
 ## What's only tested
 
-- All that's drawn, said or printed, and that the views and buttons pass the rules the right version, step or move. `screen.tests` works out every trial of two days again with a plain model, and compares the screen with that. The printout is read back with print styles. It has been looked at as a PDF on A4, but not on paper.
+- All that's drawn, said or printed, and that the views and buttons pass the rules the right version, step or move. `screen.tests` works out every trial of two days again with a plain model, with and without *Leave later to cut waiting*, and compares the screen with that. The printout is read back with print styles. It has been looked at as a PDF on A4, but not on paper.
 - That the search begins with just the trials that it would make if only the due restaurants were there, and so ends with at least as many due stops, on generated days.
 - That rounds from earlier releases have the same trials and open on the same version. `saved.tests` pins twelve that the last release without trades made.
 - That Play makes the same trials as the search does by itself, on generated days.
-- The total of her waiting, and which of two equally short moves is tried first. Saved rounds depend on that order, so `saved.tests` pins one.
-- That a saved round comes back as it was, the count of trials that couldn't be made again, files, short storage and the use of two tabs. `undo.tests` compares Undo and Redo with what was on the screen, in drawn sessions with two tabs and reloads. Changing the day replaces the whole search, so no proof covers getting the old versions back, or keeping them when a name changes. That the round outlasts a crash, and Undo a restart of the browser itself, has only been tried by hand.
+- That the search makes the same trials and versions with the box as without it, on generated days.
+- Which of two equally short moves is tried first. Saved rounds depend on that order, so `saved.tests` pins one.
+- That a saved round comes back as it was, the count of trials that couldn't be made again, files, short storage and the use of two tabs. `undo.tests` compares Undo and Redo with what was on the screen, in drawn sessions with two tabs and reloads. Changing the day replaces the whole search, so no proof covers getting the old versions back, or keeping them when a name or the box changes. That the round outlasts a crash, and Undo a restart of the browser itself, has only been tried by hand.
 - Dragging, the keys, that the forms accept what's valid, and that *Your day* saves what was typed. So is refusing a name that differs from another only in case.
 - That the page as a whole keeps names and corners apart, *Your day* included, and never shows a step past the last. Those are two `tested claim`s in `planner.stet`, which the page tests check after every event.
 
-The search, its trades included, is also compared with the plain model on generated days, in case a claim shares a mistake with the code.
+The search, its trades included, and the time that she leaves are also compared with the plain model on generated days, in case a claim shares a mistake with the code.
 
-Speed has only been measured by hand. In Chromium, on 45 days of 30 restaurants, some drawn to need many trades, *Skip to result* took at most 0.4 seconds and a reload 0.5.
+Speed has only been measured by hand. In Chromium, on 45 days of 30 restaurants, some drawn to need many trades, *Skip to result* took at most 0.4 seconds and a reload 0.5. On one day of 30, ticking *Leave later to cut waiting* at the result took about 0.3 seconds, which is no more than changing a name.
 
 ## What's checked as it runs
 
@@ -101,7 +105,7 @@ The range of each number, that no period or day ends before it starts, the limit
 
 ## The code
 
-It's all in site/src. The rules have no vars or views, and are best read in the order `day`, `timetable`, `order`, `verdict`, `trades`, `agenda`, `search`. `drives` and `gaps` only make the search quick. `planner` has the page's state, `shared_undo` keeps Undo in the browser, and `app` lays out the views.
+It's all in site/src. The rules have no vars or views, and are best read in the order `day`, `timetable`, `order`, `verdict`, `trades`, `agenda`, `search`, `departure`. `drives` and `gaps` only make the search quick. `planner` has the page's state, `shared_undo` keeps Undo in the browser, and `app` lays out the views.
 
 The page uses Stet's look, data tables, sortable lists, dialogs, popover, toasts, tooltips, shortcuts, file button and icons. It leaves out these parts:
 
