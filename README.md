@@ -58,28 +58,28 @@ In more detail, and where SPEC.md is silent:
 
 ## What's proved
 
-These hold for any day and any series of moves, hers included. They're about the values that the views are given, and say nothing of what's drawn from them. Except where a line says that something ends or never panics, they're about calls that return.
+These hold for any day and any series of moves, hers included. They cover what the page works out. How that's drawn, worded, printed and stored is only tested. They don't rule out a crash or a hang, except where a line says so.
 
-- **Rule 1,** for every version and every trial. Each move changes the route just as its name says (`order.stet`, `search.stet`).
-- **Rule 2,** for every version, and that she's back in time (`search.stet`, `frame.stet`). The times behind that allow every drive and every visit its full length. A visit starts at the first permitted minute once she has arrived, and is only called late if there's none (`timetable.stet`).
-- **Rule 3.** Each version beats the one that it's recorded as coming from: by due stops, then stops, and then strictly less driving. Each version that the search makes beats the one just before it (`search.stet`). The same stops in another order are only kept for strictly less driving (`verdict.stet`). A route's driving is the sum of its drives, from the office and back (`timetable.stet`), and each is the straight line's time, rounded up (`day.stet`).
-- **Part of rule 4.** No version has fewer due stops than the one that it came from. The search inserts no other restaurant while a due one would fit, and none on a route of only due ones while a reordering, or a trade among the due ones, would help (`search.stet`). That it ends with as many due stops as it would without the others is only tested.
-- **Rule 5.** The search doesn't end while any trade would count. Each trade that it makes counts, is kept, and gives the best route of those that it may choose from, with ties broken as above. The shortcut that makes this quick rules out no trade that keeps the hours (`trades.stet`, `gaps.stet`, `agenda.stet`, `search.stet`).
-- **Most of rule 6.** A version has the same driving with the box as without it, and she's back at the same minute. Any trial gets the same verdict either way (`departure.stet`). That the search makes the same trials, and that ticking the box keeps them, are only tested.
-- **Rule 7,** for every version. With the box, its times still keep every kitchen's hours, and each visit starts as soon as it may. No choice of start times would let her leave later still and be back as soon. Without the box, she leaves at the time that she entered (`departure.stet`). Her waiting is all the time that she's out, and neither driving nor visiting (`timetable.stet`).
-- **Rule 8,** for the times that the screen and the printout are given. A rejected trial's are from her earliest time (`frame.stet`). What each shows of them is only tested.
+- **Each restaurant appears exactly once (rule 1),** in every version and every trial. Each move changes the route just as its name says (`order.stet`, `search.stet`).
+- **Every version keeps the kitchens' hours (rule 2),** and has her back in time (`search.stet`, `frame.stet`). Its times allow every drive and every visit its full length. A visit starts at the first permitted minute once she has arrived, and is only called late if there's none (`timetable.stet`).
+- **Only a better route is kept (rule 3).** Each version beats the one that it came from: by due stops, then stops, and then strictly less driving. Each version that the search makes beats the one just before it (`search.stet`). The same stops in another order are only kept for strictly less driving (`verdict.stet`). A route's driving is the sum of its drives, from the office and back (`timetable.stet`), and each is the straight line's time, rounded up (`day.stet`).
+- **Due restaurants come first (part of rule 4).** No version has fewer due stops than the one that it came from. The search inserts no other restaurant while a due one would fit, and none on a route of only due ones while a reordering, or a trade among the due ones, would help (`search.stet`). That it ends with as many due stops as it would without the others is only tested.
+- **The search never ends while a trade would count (rule 5).** Each trade that it makes is kept, and is the best of those that count, with ties broken as above. But on a route of only due restaurants, a trade among the due ones comes before any other (`trades.stet`, `gaps.stet`, `agenda.stet`, `search.stet`).
+- **Leaving later changes no driving and no verdict (most of rule 6).** With or without *Leave later to cut waiting*, a version has the same driving, she's back at the same minute, and any trial gets the same verdict (`departure.stet`). That the search makes the same trials, and that ticking the box keeps them, are only tested.
+- **She never leaves before her earliest time, and each minute later comes off her waiting (rule 7).** With the box, every version still keeps the hours, though perhaps with no minute to spare, and each visit starts as soon as it may. She couldn't leave later still and be back as soon. Without the box, she leaves at the time that she entered (`departure.stet`). Her waiting is all the time that she's out, and neither driving nor visiting (`timetable.stet`).
+- **The screen and the printout are given the same times for a version (rule 8).** A rejected trial is timed from her earliest time (`frame.stet`).
 - **No good trial is turned down.** An improvement is kept if any choice of start times would keep all the hours on it, and a rejected trial's verdict is true of it (`verdict.stet`).
 - **The record is true.** A trial's order is what its move made, and its driving and verdict are that order's. After the empty route, the versions are just the trials that were kept. No step of the search and no move of hers loses or alters a version or a trial (`search.stet`).
-- **The search misses nothing.** It tries moves in the order given above, and passes over none that would be kept, so each stop that it inserts adds the least driving of any that fits, taking the due ones first. It always ends, and only when no single move improves its newest version (`agenda.stet`, `search.stet`).
-- **Which version stands** at each step, and so which one her own trial has to beat. No version beats the one that's picked as best (`search.stet`).
-- **The reason picked for an unplaced stop** is true: it has a place on the route, or it has none, or it fails even as the only stop. The list of them for the printout has each once, with the due ones first (`unplaced.stet`).
-- **Names and corners stay apart** when a restaurant is saved or a place is moved, and no other restaurant changes. The checks on a file and on the stored round pass none in which two restaurants share a name or a corner (`draft.stet`, `day.stet`, `saved.stet`).
-- **A restaurant is saved as it was typed,** if the form accepts it, and replaces none but the one that the form showed her. Reading a time such as 09:30 is only tested (`draft.stet`).
-- **Undo's list loses nothing.** Undo hands back the round that the latest change replaced, and Redo the one that Undo took, with every other round left in its place. A change ends Redo, and forgets only the oldest round once there are 1,000. Storing and sharing that list, and rebuilding a round from it, are only tested (`history.stet`).
+- **The search misses no single move that would help.** It tries moves in the order given above, and passes over none that would be kept. So each stop that it inserts adds the least driving of any that fits, taking the due ones first. It always ends, and only when no single move improves its newest version (`agenda.stet`, `search.stet`). That needn't be the best route: it can leave out a restaurant, even a due one, when another order would fit them all.
+- **Her own trial is judged against the right version:** the one that she's looking at, or the one that a rejected trial on the screen failed to beat. No version beats the one that's picked for the star (`search.stet`).
+- **The reason picked for an unplaced stop is true if she leaves at her earliest time:** it would still fit, or it has no place on the route, or it fails even as the only stop. With the box ticked, a stop that "would still fit" may not fit if she leaves when the printout says. The printout's list has each unplaced stop once, with the due ones first (`unplaced.stet`).
+- **Names and corners stay apart** when a restaurant is saved or a place is moved on the map, and no other restaurant changes. The checks on a file and on the stored round pass none in which two restaurants share a name or a corner (`draft.stet`, `day.stet`, `saved.stet`).
+- **A restaurant is saved as it was typed,** if the form accepts it, and replaces none but the one that the form showed her. Reading a time such as 09:30, and removing a restaurant, are only tested (`draft.stet`).
+- **Undo and Redo pick the right round.** Undo hands back the round that the latest change replaced, and Redo the one that Undo took, with every other round left in its place. A new change drops all that was waiting for Redo, versions of her own included. Of the rounds for Undo it drops only the oldest, once there are 1,000. Storing and sharing those rounds, and rebuilding one, are only tested (`history.stet`).
 - **Whether she has a version of her own** is worked out truly. Telling her that it was dropped is only tested (`search.stet`).
 - **Play passes over just the fourth and later** of the search's rejected insertions in a row, and so never a version, a trade, a reordering or a trial of hers (`playback.stet`).
 - **The room given to a name on the map** overlaps no other name's and no marker's. That the text stays inside that room, and that names are drawn where there's room, are only tested (`map_layout.stet`).
-- **The search never panics,** nor do her own moves. Replaying a saved round ends without a panic, whatever trials it lists (`search.stet`, `saved.stet`).
+- **The search never crashes,** nor do her own moves. Replaying a saved round ends without a crash, whatever trials it lists (`search.stet`, `saved.stet`).
 
 One claim is about the page itself, and rests on Stet's experimental model of pages: `print` in `sheet.stet` calls for the browser's print dialog once.
 
