@@ -1,7 +1,9 @@
 // The map under her fingers, on a phone.
 import json
+import random
 import test_tabs { BrowserTab, css, open_blank_tab, role, wait }
 import ./app
+import ./day { Day }
 import ./helpers { noon_day }
 import ./map_layout { width, x_of, y_of }
 import ./page_helpers { entry, figures }
@@ -65,4 +67,55 @@ test "a swipe from a restaurant, or from beside it, scrolls the page" {
   tab.finger_up()
   expect_no_change(tab)
   expect tab.bounding_box(css(".map")).y < top - 150.0
+}
+
+fn kept_day(tab: BrowserTab) -> Day {
+  json.decode<Saved>(tab.stored(:unsent, "round") else "nothing").day
+}
+
+// Where a finger comes down.
+type Landing = by_marker | empty_corner | off_map
+
+fn land_on(tab: BrowserTab, landing: Landing, finger: Int, edit dice: random.Rng) {
+  marker = noon_day().spots()[dice.below(4)]
+  off = (dice.below(21) - 10, dice.below(21) - 10)
+  match landing {
+    :by_marker => land(tab, (marker.east, marker.north), off: off, finger: finger)
+    :empty_corner => land(tab, empty_corner, off: off, finger: finger)
+    :off_map => tab.finger_down(css(".beside h2"), 5.0, 5.0, finger: finger)
+  }
+}
+
+// This is far enough from every landing not to be a tap.
+fn slide_away(tab: BrowserTab, finger: Int, edit dice: random.Rng) {
+  slide(tab, (17 + dice.below(8), dice.below(7)), finger: finger)
+}
+
+test "no finger changes the day unless it rests first, and is alone until it lifts" {
+  set_time_limit(120s)
+  (first, second) = (Landing.all[each(0..3)], Landing.all[each(0..3)])
+  var dice = random.new(u32(3 * Int(first) + Int(second)))
+  tab = open_noon_result()
+  for gesture in 0..6 {
+    // The first gesture is a swipe. In the others, a second finger lands sooner or later.
+    var down: List<Int> = [1]
+    land_on(tab, first, 1, edit dice)
+    if gesture > 0 {
+      if gesture % 2 == 0 { wait(1s) }
+      if gesture > 3 { slide_away(tab, 1, edit dice) }
+      land_on(tab, second, 2, edit dice)
+      down.push(2)
+    }
+
+    dice.shuffle(edit down)
+    for finger in down {
+      if gesture > 0 and dice.below(2) == 0 { wait(1s) }
+      if gesture == 0 or dice.below(3) > 0 { slide_away(tab, finger, edit dice) }
+      if dice.below(2) == 0 { wait(1s) }
+      tab.finger_up(finger)
+    }
+
+    expect kept_day(tab) == noon_day()
+    expect_no_change(tab)
+  }
 }
