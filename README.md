@@ -9,7 +9,7 @@ A page that plans a grease trap inspector's day one move at a time, and shows wh
 
 ## Using it
 
-- **Enter a day.** The page opens on a sample, which *New round* clears. Click the grid to place a restaurant, drag one to move it, point at one to see its name, and click one to change its visit length and hours, or to tick *Due today*. *Your day* has your own hours, your speed and your office, and the box *Leave later to cut waiting*.
+- **Enter a day.** The page opens on a sample, which *New round* clears. Click the grid to place a restaurant, drag one to move it (with a finger, rest on it first), point at one to see its name, and click one to change its visit length and hours, or to tick *Due today*. *Your day* has your own hours, your speed and your office, and the box *Leave later to cut waiting*.
 - **Watch the search.** Press *Play*, or step a trial at a time. Each trial is drawn on the map and against the permitted hours, with a sentence on why it was kept or rejected.
 - **Try your own moves.** Drag a row of the timeline, or use *Reverse a stretch*.
 - **Step back and print.** Every accepted route is a version. Choose one, and print it with its unplaced stops.
@@ -53,6 +53,7 @@ In more detail, and where SPEC.md is silent:
 - Tabs share one round and one Undo, which takes back the latest change, whichever tab made it. A form isn't saved if another tab has changed what it shows.
 - Rounds, files and Undo from before there were trades open with nothing due, and with the same trials and versions. One that was saved at its result opens on that version, ready to print. If a trade is now possible, the page says so, and she can play on to it.
 - A file or a kept round whose trials can't all be made again opens as far as it goes, and she's told how many couldn't be.
+- On the map, a swipe scrolls and a pinch zooms, wherever they start. A finger picks up a restaurant or the office only by resting on it first, for as long as on a row of the timeline, and a ring then shows round it. A second finger anywhere on the page cancels the drag, and nothing is picked up until both have lifted. A finger that lifts without sliding has tapped, however long it rested.
 - No name on the map covers another name or a marker. Where there's no room, it's shortened or left off, and pointing at its marker shows it whole.
 - A round has up to 30 restaurants, each with its own name and its own corner of a 24 by 18 grid.
 
@@ -92,6 +93,7 @@ One claim is about the page itself, and rests on Stet's experimental model of pa
 - That the search makes the same trials and versions with the box as without it, on generated days.
 - Which of two equally short moves is tried first. Saved rounds depend on that order, so `saved.tests` pins one.
 - That a saved round comes back as it was, the count of trials that couldn't be made again, files, short storage and the use of two tabs. `undo.tests` compares Undo and Redo with what was on the screen, in drawn sessions with two tabs and reloads. Changing the day replaces the whole search, so no proof covers getting the old versions back, or keeping them when a name or the box changes. That the round outlasts a crash, and Undo a restart of the browser itself, has only been tried by hand.
+- That scrolling and zooming never change the day. `touch.tests` draws gestures of one and two fingers on an emulated phone. That a pinch really zooms has only been tried by hand, also emulated.
 - Dragging, the keys, that the forms accept what's valid, and that *Your day* saves what was typed. So is refusing a name that differs from another only in case.
 - That the page as a whole keeps names and corners apart, *Your day* included, and never shows a step past the last. Those are two `tested claim`s in `planner.stet`, which the page tests check after every event.
 
@@ -110,6 +112,6 @@ It's all in site/src. The rules have no vars or views, and are best read in the 
 The page uses Stet's look, data tables, sortable lists, dialogs, popover, toasts, tooltips, shortcuts, file button and icons. It leaves out these parts:
 
 - extra/zoomable, since the whole grid fits on the screen, and a drag there moves a restaurant.
-- extra/sortable/dragging on the map, where a press takes the nearest marker. The markers are too small on a phone to be pressed as elements of their own.
+- extra/sortable/dragging for a whole drag on the map, which needs the pointer in the map's own units. There it only says when a finger has rested.
 - extra/undo, whose history can't be stored, and so can't outlast a reload or be shared by tabs.
 - extra/panes, since the map's shape is fixed, and the two panels have to stack on a phone.

@@ -57,7 +57,10 @@ view Boards() {
     <section class="panel" aria-label="Map">
       <div class="beside">
         <header>
-          <h2>"Map"</h2><small>"Click to add a restaurant. Drag one to move it."</small>
+          <h2>"Map"</h2>
+          <small>
+            "Click to add a restaurant. Drag one to move it. With a finger, rest on it first."
+          </small>
         </header>
         <RouteMap/>
         <MapLegend/>

@@ -153,6 +153,13 @@ pub fn Day.place_at(self, spot: Spot) -> Place? {
   :restaurant(try @restaurants.find_where(restaurant => restaurant.spot == spot))
 }
 
+pub fn Day.spot_of(self, place: Place) -> Spot {
+  match place {
+    :office => @office
+    :restaurant(position) => @restaurants[position].spot
+  }
+}
+
 // The day with a place moved to another corner, or none if something else is there.
 pub fn Day.moving(self, place: Place, to: Spot) -> Day? {
   claim if @has_separate_corners() and result is some(after) { after.has_separate_corners() }

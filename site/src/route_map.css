@@ -5,6 +5,9 @@
 .handle:hover, .handle:focus-visible { stroke: var(--office); }
 .dragging, .dragging .handle { cursor: grabbing; }
 
+/* It's wide enough to show round the finger that covers the marker. */
+.picked-up { fill: var(--office); fill-opacity: 0.25; stroke: var(--office); stroke-width: 3; }
+
 .legend { justify-content: center; margin-top: 0.6rem; }
 .legend i { width: 1.3rem; }
 .same { border-top: 2px solid var(--route); }

@@ -1,4 +1,6 @@
 // The map, on which she places restaurants and drags them about.
+import browser
+import extra/sortable/dragging
 import ./day { Day, Place, Spot }
 import ./day_form
 import ./map_drawing { Drawing }
@@ -7,7 +9,7 @@ import ./planner
 import ./restaurant_form
 
 // `day` is the day as it was at the press, and `preview` is what a drop would make of it.
-data Drag { pointer: Int, start: (F64, F64), place: Place, day: Day, preview: Day }
+data Drag { pointer: Int, by_finger: Bool, start: (F64, F64), place: Place, day: Day, preview: Day }
 
 pub view RouteMap() {
   var drag: Drag? = none
@@ -15,6 +17,9 @@ pub view RouteMap() {
 
   // The browser ends a drag with a click, which mustn't open a form.
   var has_dragged = false
+
+  // A finger has to rest before it picks anything up, since one that moves at once is scrolling.
+  live resting = dragging.drag<Drag>(on.lift: pick_up(value))
 
   task cancel_on_escape {
     run while @drag is not none
@@ -24,12 +29,28 @@ pub view RouteMap() {
   }
 
   fn press(event: PointerEvent) {
-    if @drag is not none or event.button != 0 { return }
+    if @drag is not none or event.button != 0 or is_second_finger(event) { return }
     @has_dragged = false
     place = place_under(event) else return
-    planner.pause()
     start = (event.client_x, event.client_y)
-    @drag = Drag { pointer: event.id, start, place, day: planner.today, preview: planner.today }
+    day = planner.today
+    pressed = Drag { pointer: event.id, by_finger: event.touch, start, place, day, preview: day }
+    if event.touch { @resting.begin(pressed, event.handle) } else { pick_up(pressed) }
+  }
+
+  fn pick_up(pressed: Drag) {
+    @resting.stop()
+    planner.pause()
+    @drag = pressed
+  }
+
+  // Two fingers are a pinch, wherever on the page the second one lands.
+  fn watch_for_pinches() {
+    window.on_pointerdown(event => {
+      if event.is_primary { return }
+      @resting.stop()
+      if @drag is some(held) and held.by_finger { @drag = none }
+    }, capture: true)
   }
 
   fn follow(event: PointerEvent) {
@@ -64,6 +85,7 @@ pub view RouteMap() {
     class.dragging={@drag is not none}
     viewBox="0 0 {width} {height}"
     role="presentation"
+    on.mount={watch_for_pinches()}
     on.pointerdown={press(event)}
     on.pointermove={follow(event)}
     on.pointerup={release(event)}
@@ -76,6 +98,10 @@ pub view RouteMap() {
       held.preview
     } else {
       planner.today
+    }
+    if @drag is some(held) and held.by_finger and held.day == planner.today {
+      spot = drawn.spot_of(held.place)
+      <circle class="picked-up" cx={x_of(spot.east)} cy={y_of(spot.north)} r="56"/>
     }
     <Drawing day={drawn} frame={planner.shown}/>
     if @empty_corner is some(corner) {
@@ -138,6 +164,10 @@ fn open_form(place: Place) {
     :office => day_form.open()
     :restaurant(position) => restaurant_form.open(position)
   }
+}
+
+fn is_second_finger(event: PointerEvent) -> Bool {
+  event.touch and event_of(event.handle)?.as<browser.PointerEvent>()?.is_primary == false
 }
 
 // A click or a tap seldom ends on the pixel where it began.

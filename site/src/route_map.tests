@@ -1,4 +1,4 @@
-import test_tabs { BrowserTab, css, open_tab, role }
+import test_tabs { BrowserTab, css, open_tab, role, wait }
 import ./helpers { rectangle }
 import ./page_helpers { entry, figures, headline, open_day, step }
 
@@ -13,6 +13,11 @@ fn carry(tab: BrowserTab, corners: [(Int, Int)]) {
   point(tab, 7, 3)
   tab.pointer_down()
   for (east, north) in corners { point(tab, east, north) }
+}
+
+fn rest_finger(tab: BrowserTab, x: F64, y: F64) {
+  tab.finger_down(css(".map"), x, y)
+  wait(1s)
 }
 
 test "the lines join the right corners" {
@@ -59,7 +64,7 @@ test "a drag that's canceled, or brought back, changes nothing" {
   tab.pointer_up()
   carry(tab, [(12, 4), (7, 3)])
   tab.pointer_up()
-  tab.finger_down(css(".map"), 200.0, 392.0)
+  rest_finger(tab, 200.0, 392.0)
   tab.finger_move(css(".map"), 320.0, 368.0)
   tab.cancel_touch()
   expect entry(tab, "Noodle Bar").ends_with("30 7 3") and tab.count(css(".versions li")) == 3
@@ -68,7 +73,7 @@ test "a drag that's canceled, or brought back, changes nothing" {
 
 test "a finger and the arrow keys both move a restaurant" {
   tab = open_tab("/")
-  tab.finger_down(css(".map"), 200.0, 392.0)
+  rest_finger(tab, 200.0, 392.0)
   tab.finger_move(css(".map"), 200.0, 464.0)
   tab.finger_up()
   tab.press_in("Noodle Bar, 7 east and 0 north", "left")
@@ -108,7 +113,7 @@ test "a click that slips a little at a marker's edge doesn't move the restaurant
 
 test "a finger can move a restaurant by one block" {
   tab = open_tab("/")
-  tab.finger_down(css(".map"), 200.0, 392.0)
+  rest_finger(tab, 200.0, 392.0)
   tab.finger_move(css(".map"), 200.0, 416.0)
   tab.finger_up()
   expect entry(tab, "Noodle Bar").ends_with("30 7 2")
@@ -120,7 +125,7 @@ fn slide(tab: BrowserTab, by_finger: Bool, heading: (Int, Int), from: Int, to: I
   [start, end] = [from, to].map(far => (F64(152 + far * heading.0), F64(320 - far * heading.1)))
     else panic("There are two.")
   if by_finger {
-    tab.finger_down(css(".map"), start.0, start.1)
+    rest_finger(tab, start.0, start.1)
     tab.finger_move(css(".map"), end.0, end.1)
     tab.finger_up()
   } else {

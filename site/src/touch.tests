@@ -1,9 +1,9 @@
 // The map under her fingers, on a phone.
 import json
 import random
-import test_tabs { BrowserTab, css, open_blank_tab, role, wait }
+import test_tabs { BrowserTab, css, becomes_true, open_blank_tab, role, wait }
 import ./app
-import ./day { Day }
+import ./day { Day, Spot }
 import ./helpers { noon_day }
 import ./map_layout { width, x_of, y_of }
 import ./page_helpers { entry, figures }
@@ -69,6 +69,67 @@ test "a swipe from a restaurant, or from beside it, scrolls the page" {
   expect tab.bounding_box(css(".map")).y < top - 150.0
 }
 
+fn pick_up(tab: BrowserTab, corner: (Int, Int)) {
+  land(tab, corner)
+  expect not tab.is_visible(css(".picked-up"))
+  expect becomes_true(1s, () => tab.is_visible(css(".picked-up")))
+}
+
+test "a finger that rests on a restaurant picks it up, and carries it" {
+  tab = open_noon_result()
+  expect tab.is_visible(
+    "Click to add a restaurant. Drag one to move it. With a finger, rest on it first."
+  )
+  pick_up(tab, grill)
+  top = tab.bounding_box(css(".map")).y
+  for corner in [(5, 16), (8, 6)] {
+    slide(tab, corner)
+    expect tab.bounding_box(css(".map")).y == top
+    expect tab.attribute(css(".picked-up"), "cx") == "{x_of(corner.0)}"
+    expect tab.attribute(css(".picked-up"), "cy") == "{y_of(corner.1)}"
+  }
+
+  tab.finger_up()
+  expect entry(tab, "Grill").ends_with("30 8 6") and figures(tab)[0] == "36 min"
+  expect not tab.is_visible(css(".picked-up")) and tab.count(role(:dialog)) == 0
+}
+
+test "it carries the office too, even by one block" {
+  tab = open_noon_result()
+  pick_up(tab, (2, 2))
+  slide(tab, (2, 1))
+  tab.finger_up()
+  expect kept_day(tab) == Day { ..noon_day(), office: Spot { east: 2, north: 1 } }
+}
+
+test "a second finger puts it back, whichever finger she then moves or lifts" {
+  tab = open_noon_result()
+  pick_up(tab, grill)
+  slide(tab, (8, 6))
+  land(tab, empty_corner, finger: 2)
+  expect not tab.is_visible(css(".picked-up")) and tab.is_visible("Grill, 5 east and 6 north")
+  (lifted, moved) = each((1, 2), (2, 1))
+  tab.finger_up(lifted)
+  slide(tab, (10, 6), finger: moved)
+  tab.finger_up(moved)
+  expect_no_change(tab)
+
+  // The next drag is none the worse for it.
+  pick_up(tab, grill)
+  slide(tab, (8, 6))
+  tab.finger_up()
+  expect entry(tab, "Grill").ends_with("30 8 6")
+}
+
+test "a tap opens the form, even a slow one" {
+  tab = open_noon_result()
+  land(tab, grill, off: (each(0, 13), 0))
+  wait(each(0s, 1s))
+  tab.finger_up()
+  expect tab.value("Name") == "Grill" and kept_day(tab) == noon_day()
+  expect not tab.is_visible(css(".picked-up"))
+}
+
 fn kept_day(tab: BrowserTab) -> Day {
   json.decode<Saved>(tab.stored(:unsent, "round") else "nothing").day
 }
@@ -96,6 +157,8 @@ test "no finger changes the day unless it rests first, and is alone until it lif
   (first, second) = (Landing.all[each(0..3)], Landing.all[each(0..3)])
   var dice = random.new(u32(3 * Int(first) + Int(second)))
   tab = open_noon_result()
+  tab.resize(390, 1200)  // The gestures scroll the page, and the map has to stay in reach.
+  tab.set_frame_rate(10)
   for gesture in 0..6 {
     // The first gesture is a swipe. In the others, a second finger lands sooner or later.
     var down: List<Int> = [1]
