@@ -1,9 +1,9 @@
 // Whether an arrow key goes to a marker on the map, or steps through the trials.
-import test_tabs { BrowserTab, css }
+import test_tabs { BrowserTab, css, role, wait }
 import ./app
 import ./helpers { noon_day }
 import ./map_layout { x_of, y_of }
-import ./page_helpers { entry, headline, open_day }
+import ./page_helpers { entry, headline, kept_day, open_day }
 
 with test_tabs
 
@@ -56,4 +56,80 @@ test "a marker that she has reached by Tab takes a plain arrow, and leaves a sho
   expect headline(tab) == "Kept Drive to Bakery and back"
   tab.press("left")
   expect entry(tab, "Grill").ends_with("30 4 6")
+}
+
+const arrows: List<Text> = ["left", "up", "right", "down"]
+
+fn expect_arrows_only_step(tab: BrowserTab) {
+  (day, shown) = (kept_day(tab), headline(tab))
+  for arrow in arrows {
+    tab.press(arrow)
+    expect kept_day(tab) == day and (headline(tab) != shown) == (arrow is "left" | "up")
+  }
+}
+
+type Pointing = click | right_click | tap | slow_tap | mouse_drag | finger_drag | canceled_drag
+
+// The drags go to the next corner, which for a finger can end in a click.
+fn point_at_grill(tab: BrowserTab, way: Pointing) {
+  match way {
+    :click => tab.click(grill)
+    :right_click => tab.right_click(grill)
+    :tap => tab.tap(grill)
+    :mouse_drag => drag(tab, grill, 6, 6)
+    :slow_tap | :finger_drag | :canceled_drag => {
+      tab.finger_down(css(".map"), F64(x_of(5)), F64(y_of(6)))
+      wait(1s)
+      if way != :slow_tap { tab.finger_move(css(".map"), F64(x_of(6)), F64(y_of(6))) }
+      if way == :canceled_drag { tab.cancel_touch() } else { tab.finger_up() }
+    }
+  }
+}
+
+test "no way of pointing at a marker leaves it the keys, whatever had them before" {
+  set_time_limit(120s)
+  way = Pointing.all[each(0..Pointing.all.size)]
+  tab = open_noon_result()
+  for (before, closing) in [
+    ("Replay", "Cancel"),
+    (grill, "escape"),
+    ("Office, 2 east and 2 north", "Save"),
+    ("Speed", "enter"),
+  ] {
+    tab.focus(before)
+    point_at_grill(tab, way)
+    expect tab.count(role(:dialog)) == if way is :click | :tap | :slow_tap { 1 } else { 0 }
+    if tab.count(role(:dialog)) == 1 {
+      if closing is "Cancel" | "Save" { tab.click(closing) } else { tab.press(closing) }
+    }
+
+    expect_arrows_only_step(tab)
+    if kept_day(tab) != noon_day() { tab.click("Undo") }
+  }
+}
+
+test "nor does a marker have them while the mouse is holding it" {
+  tab = open_noon_result()
+  tab.hover(grill)
+  tab.pointer_down()
+  expect_arrows_only_step(tab)
+}
+
+test "a restaurant that's removed doesn't pass the keys to the next" {
+  tab = open_noon_result()
+  tab_to(tab, grill)
+  tab.press("enter")
+  tab.press_in("Remove", "enter")
+  expect_arrows_only_step(tab)
+}
+
+test "no arrow with Shift, Alt, Ctrl or Command moves a marker" {
+  tab = open_noon_result()
+  tab_to(tab, each(grill, "Office, 2 east and 2 north"))
+  for held in ["shift", "alt", "ctrl", "meta", "ctrl+shift"] {
+    for arrow in arrows {
+      tab.press("{held}+{arrow}")
+      expect kept_day(tab) == noon_day()
+    }
+  }
 }

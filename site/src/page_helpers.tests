@@ -15,6 +15,10 @@ pub fn open_kept(text: Str, browser: Str = "tab") -> BrowserTab {
 // Opens the page on this day, before its first trial.
 pub fn open_day(day: Day) -> BrowserTab { open_kept(json.encode(Saved { day })) }
 
+pub fn kept_day(tab: BrowserTab) -> Day {
+  json.decode<Saved>(tab.stored(:unsent, "round") else "nothing").day
+}
+
 pub fn step(tab: BrowserTab, times: Int) {
   for _ in 0..times { tab.click("Next trial") }
 }

@@ -6,7 +6,7 @@ import ./app
 import ./day { Day, Spot }
 import ./helpers { noon_day }
 import ./map_layout { width, x_of, y_of }
-import ./page_helpers { entry, figures }
+import ./page_helpers { entry, figures, kept_day }
 import ./saved { Saved }
 
 with test_tabs
@@ -128,10 +128,6 @@ test "a tap opens the form, even a slow one" {
   tab.finger_up()
   expect tab.value("Name") == "Grill" and kept_day(tab) == noon_day()
   expect not tab.is_visible(css(".picked-up"))
-}
-
-fn kept_day(tab: BrowserTab) -> Day {
-  json.decode<Saved>(tab.stored(:unsent, "round") else "nothing").day
 }
 
 // Where a finger comes down.
