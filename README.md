@@ -54,6 +54,7 @@ In more detail, and where SPEC.md is silent:
 - Rounds, files and Undo from before there were trades open with nothing due, and with the same trials and versions. One that was saved at its result opens on that version, ready to print. If a trade is now possible, the page says so, and she can play on to it.
 - A file or a kept round whose trials can't all be made again opens as far as it goes, and she's told how many couldn't be.
 - On the map, a swipe scrolls and a pinch zooms, wherever they start. A finger picks up a restaurant or the office only by resting on it first, for as long as on a row of the timeline, and a ring then shows round it. A second finger anywhere on the page cancels the drag, and nothing is picked up until both have lifted. A finger that lifts without sliding has tapped, however long it rested.
+- The arrow keys move a marker only when she has reached it by keyboard, and it then has arrows round it. A click, a tap or a drag on the map leaves no marker with the keys, however its form is closed, and nor does adding or removing a restaurant. An arrow with Shift, Alt, Ctrl or Command never moves one.
 - No name on the map covers another name or a marker. Where there's no room, it's shortened or left off, and pointing at its marker shows it whole.
 - A round has up to 30 restaurants, each with its own name and its own corner of a 24 by 18 grid.
 
@@ -93,7 +94,7 @@ One claim is about the page itself, and rests on Stet's experimental model of pa
 - That the search makes the same trials and versions with the box as without it, on generated days.
 - Which of two equally short moves is tried first. Saved rounds depend on that order, so `saved.tests` pins one.
 - That a saved round comes back as it was, the count of trials that couldn't be made again, files, short storage and the use of two tabs. `undo.tests` compares Undo and Redo with what was on the screen, in drawn sessions with two tabs and reloads. Changing the day replaces the whole search, so no proof covers getting the old versions back, or keeping them when a name or the box changes. That the round outlasts a crash, and Undo a restart of the browser itself, has only been tried by hand.
-- That scrolling and zooming never change the day. `touch.tests` draws gestures of one and two fingers on an emulated phone. That a pinch really zooms has only been tried by hand, also emulated.
+- That scrolling, zooming and stepping through trials never change the day. `touch.tests` draws gestures of one and two fingers on an emulated phone, and `marker_keys.tests` presses the arrows after each way of pointing at a marker. That a pinch really zooms has only been tried by hand, also emulated.
 - Dragging, the keys, that the forms accept what's valid, and that *Your day* saves what was typed. So is refusing a name that differs from another only in case.
 - That the page as a whole keeps names and corners apart, *Your day* included, and never shows a step past the last. Those are two `tested claim`s in `planner.stet`, which the page tests check after every event.
 

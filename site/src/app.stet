@@ -54,7 +54,7 @@ view Screen() {
 
 view Boards() {
   <div class="boards">
-    <section class="panel" aria-label="Map">
+    <section id="map" class="panel" aria-label="Map" tabindex="-1">
       <div class="beside">
         <header>
           <h2>"Map"</h2>

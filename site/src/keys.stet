@@ -40,6 +40,10 @@ pub view KeysHelp() {
       <div class="stack">
         <h2>"Shortcuts"</h2>
         <shortcuts.Sheet commands={commands}/>
+        <p>
+          "To move a restaurant or the office, press Tab until its marker on the map has arrows "
+          "round it. Each arrow key then moves it by a block, and Enter opens its form."
+        </p>
         <button on.click={@shows_help = false}>"Close"</button>
       </div>
     </dialog.Dialog>

@@ -54,13 +54,32 @@ test "a marker that she has reached by Tab takes a plain arrow, and leaves a sho
   tab.press("shift+right")
   expect entry(tab, "Grill").ends_with("30 5 6")
   expect headline(tab) == "Kept Drive to Bakery and back"
+  expect tab.is_visible(css(".arrows"))
   tab.press("left")
   expect entry(tab, "Grill").ends_with("30 4 6")
+}
+
+test "it keeps the keys, and shows that, when a form that she opened by keyboard closes" {
+  tab = open_noon_result()
+  tab_to(tab, grill)
+  tab.press("enter")
+  tab.type("Name", "Diner")
+  tab.click("Save")
+  expect tab.bounding_box(css(".arrows")).overlaps(tab.bounding_box("Diner, 5 east and 6 north"))
+  tab.press("up")
+  expect entry(tab, "Diner").ends_with("30 5 7")
+}
+
+test "the list of shortcuts says how the keys move a marker" {
+  tab = open_day(noon_day())
+  tab.press("?")
+  expect tab.has_text(role(:dialog), "press Tab until its marker on the map has arrows round it")
 }
 
 const arrows: List<Text> = ["left", "up", "right", "down"]
 
 fn expect_arrows_only_step(tab: BrowserTab) {
+  expect not tab.is_visible(css(".arrows"))
   (day, shown) = (kept_day(tab), headline(tab))
   for arrow in arrows {
     tab.press(arrow)

@@ -2,8 +2,12 @@
 .plus { stroke: var(--office); stroke-width: 3; stroke-linecap: round; }
 
 .handle { fill: transparent; stroke-width: 3; outline: none; cursor: grab; }
-.handle:hover, .handle:focus-visible { stroke: var(--office); }
+.handle:hover, .handle:focus { stroke: var(--office); }
 .dragging, .dragging .handle { cursor: grabbing; }
+
+/* These show that a marker has the keys, which a ring can't, since pointing at it gives one too. */
+.arrows { visibility: hidden; fill: var(--office); stroke: var(--paper); pointer-events: none; }
+.handle:focus + .arrows { visibility: visible; }
 
 /* It's wide enough to show round the finger that covers the marker. */
 .picked-up { fill: var(--office); fill-opacity: 0.25; stroke: var(--office); stroke-width: 3; }

@@ -29,6 +29,7 @@ pub view RouteMap() {
   }
 
   fn press(event: PointerEvent) {
+    focus_map()
     if @drag is not none or event.button != 0 or is_second_finger(event) { return }
     @has_dragged = false
     place = place_under(event) else return
@@ -87,6 +88,8 @@ pub view RouteMap() {
     role="presentation"
     on.mount={watch_for_pinches()}
     on.pointerdown={press(event)}
+    on.mousedown={event.prevent_default()}
+    on.contextmenu={focus_map()}
     on.pointermove={follow(event)}
     on.pointerup={release(event)}
     on.pointercancel={@drag = none}
@@ -108,7 +111,8 @@ pub view RouteMap() {
       <path class="plus" d="M{x_of(corner.east) - 7} {y_of(corner.north)}h14m-7 -7v14"/>
     }
     <Handle name="Office" place={:office} spot={drawn.office}/>
-    for i, restaurant in drawn.restaurants key i {
+    // Without the count in the key, removing a restaurant would pass its focus to the next.
+    for i, restaurant in drawn.restaurants key (i, drawn.restaurants.size) {
       <Handle
         name={restaurant.name}
         place={:restaurant(Size(i))}
@@ -145,6 +149,8 @@ view Handle(name: Str, place: Place, spot: Spot, is_due: Bool = false) {
     aria-label="{name}, {spot.east} east and {spot.north} north{if is_due { ", due today" } else { "" }}"
     data-tip={name}
     on.keydown={
+      is_modified = event.shift or event.alt or event.ctrl or event.meta
+      if is_modified and event.key.starts_with("Arrow") { return }
       match event.key {
         "ArrowLeft" => nudge(-1, 0)
         "ArrowRight" => nudge(1, 0)
@@ -157,6 +163,19 @@ view Handle(name: Str, place: Place, spot: Spot, is_due: Bool = false) {
       event.stop_propagation()
     }
   />
+  <path
+    class="arrows"
+    transform="translate({x_of(spot.east)} {y_of(spot.north)})"
+    d="M-30 0l9 -7v14zM30 0l-9 -7v14zM0 -30l-7 9h14zM0 30l-7 -9h14z"
+  />
+}
+
+// A marker that has the focus takes the arrow keys, so a press gives the focus to the map's
+// panel, and a form then returns it there. The map stops a mousedown from focusing a marker, but a
+// long press can do that without one, just before its contextmenu.
+fn focus_map() {
+  panel = document.get_element_by_id("map")?.as<HTMLElement>() else panic("The map has a panel.")
+  panel.focus(prevent_scroll: true)
 }
 
 fn open_form(place: Place) {
