@@ -1,6 +1,6 @@
 import test_tabs { css, open_tab }
 import ./day { Day }
-import ./helpers { kitchen, rectangle }
+import ./helpers { kitchen, noon_day, rectangle }
 import ./page_helpers { open_day, step }
 
 with test_tabs
@@ -70,6 +70,27 @@ test "an earlier version is printed with its own reason for each unplaced stop" 
     "Cafe (10 min, may start 07:00–08:05, 09:00–10:00). It would still fit on this route.",
     "Diner (45 min, may start 05:00–07:00). It won't fit in your day, even as the only stop.",
   ]
+}
+
+// With the box ticked, she leaves at 09:54 for version 1, which has just the Bakery.
+test "a stop that only fits if she leaves sooner is printed with the time to leave by" {
+  set_time_limit(120s)
+  (hours, leaves_later, reason) = each(
+    ("08:00-08:30", true, "It would fit on this route if you left by 08:14."),
+    ("08:00-08:30", false, "It would still fit on this route."),
+    ("08:00-10:09", true, "It would fit on this route if you left by 09:53."),
+    ("08:00-10:10", true, "It would still fit on this route."),
+    ("08:00-08:30 14:00-15:00", true, "It would still fit on this route."),
+  )
+  bakery = kitchen("Bakery", 5, 2, hours: "10:00-12:00", visit_minutes: 30)
+  donuts = kitchen("Donuts", 2, 10, hours: hours, visit_minutes: 30)
+  tab = open_day(Day { ..noon_day(), restaurants: [bakery, donuts], leaves_later })
+  step(tab, 1)
+  tab.set_printing(true)
+  leaves = if leaves_later { "09:54" } else { "08:00" }
+  expect tab.has_text(css(".summary"), "Leave the office at {leaves},")
+  expect tab.texts(css(".day-sheet li"))
+    == ["Donuts (30 min, may start {hours.replace("-", "–").replace(" ", ", ")}). {reason}"]
 }
 
 test "the printed map has the route alone, without what its trial added or dropped" {
