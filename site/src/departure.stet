@@ -51,7 +51,7 @@ pub fn times_for(day: Day, route: [Size]) -> Timetable {
   Timetable(later, route)
 }
 
-fn leaving_at(day: Day, minute: Minute) -> Day {
+pub fn leaving_at(day: Day, minute: Minute) -> Day {
   proved require minute <= day.back_by
 
   Day { ..day, leaves_at: minute }

@@ -117,7 +117,11 @@ view Unplaced() {
         <b>{kitchen.name}</b>
         if kitchen.is_due { " "<DueTag/> }
         " ({kitchen.visit_minutes} min, may start {kitchen.hours_text()}). "
-        {unplaced.reason(planner.today, @printed.order, restaurant).text}
+        {
+          unplaced.reason(
+            planner.today, @printed.order, restaurant, @printed.timetable.leaves_at,
+          ).text
+        }
       </li>
     }
   </ul>

@@ -1,5 +1,7 @@
 // Why a restaurant isn't on a route.
+import ./clock { Minute }
 import ./day { Day }
+import ./departure { leaving_at }
 import ./order { Order }
 import ./verdict { is_workable, judge }
 
@@ -19,13 +21,18 @@ pub fn due_first(day: Day, order: Order) -> List<Size> {
   order.unplaced.sorted_by(restaurant => if day.is_due(restaurant) { 0 } else { 1 })
 }
 
-pub fn reason(day: Day, order: Order, restaurant: Size) -> Reason {
+// `leaves_at` is when the printout tells her to leave.
+pub fn reason(day: Day, order: Order, restaurant: Size, leaves_at: Minute) -> Reason {
   require order.count == day.restaurants.size and order.unplaced.has(restaurant)
+  require day.leaves_at <= leaves_at <= day.back_by
   claim never panics
   spec has_room = any at in 0..=order.route.size { fits_at(day, order, restaurant, at) }
   claim (result == :impossible) == not is_workable(day, [restaurant])
   claim if result == :would_fit { has_room }
   claim if result == :no_room { not has_room }
+
+  // She's only told that it would still fit if it does when she leaves as she's told.
+  claim if result == :would_fit { fits_leaving_at(day, order, restaurant, leaves_at) }
 
   if judge(day, [], [restaurant]) != :kept { return :impossible }
   for at in 0..=order.route.size {
@@ -34,6 +41,11 @@ pub fn reason(day: Day, order: Order, restaurant: Size) -> Reason {
   }
 
   :no_room
+}
+
+spec fn fits_leaving_at(day: Day, order: Order, restaurant: Size, minute: Minute) -> Bool {
+  minute <= day.back_by
+    and any at in 0..=order.route.size { fits_at(leaving_at(day, minute), order, restaurant, at) }
 }
 
 spec fn fits_at(day: Day, order: Order, restaurant: Size, at: Size) -> Bool {
