@@ -32,7 +32,8 @@ In more detail, and where SPEC.md is silent:
 - The hours limit when a visit *starts*, and include their last minute. A visit may run on past them. If she's early, she waits, and waiting isn't driving. A kitchen can have several periods, none of which crosses midnight.
 - A round starts and ends at her office. She leaves at the time that she entered, and a route that gets her back late is rejected too.
 - With *Leave later to cut waiting* ticked, that time is the earliest that she can leave. For each version she leaves at the last minute that keeps every kitchen's hours and gets her back at the same minute. That cuts the waiting at any stop, and may move a visit to a later period of its kitchen's. Each visit still starts as soon as it may once she's there.
-- The timeline, the figures and the printout give the times that follow from that. A rejected trial is drawn and explained from her earliest time, even one that keeps the hours. With or without the box, the screen says when she leaves for the route that's showing, unless it's empty. The printout's reason for an unplaced stop is also judged from her earliest time, so one that would still fit may need her to leave sooner than it says.
+- The timeline, the figures and the printout give the times that follow from that. A rejected trial is drawn and explained from her earliest time, even one that keeps the hours. With or without the box, the screen says when she leaves for the route that's showing, unless it's empty.
+- The printout says that an unplaced stop "would still fit" only if it does when she leaves at the printed time. If it fits only by leaving sooner, it gives the last minute at which she could leave and fit it in somewhere, keeping all the hours. Either may get her back later than the version does.
 - The box is unticked at first, in the sample, and in rounds, files and Undo from earlier releases. It's kept with the round and in its file, and *New round* keeps it along with her hours.
 - Each drive is a straight line, rounded up to a whole minute.
 - The search inserts stops until no more fit, and then tries reversals, and then moves of one visit. Within each kind it goes from the least driving up, and keeps the first that works. It makes no trial of a reordering that isn't shorter. When nothing more can be saved, it tries the unplaced restaurants again.
@@ -74,7 +75,7 @@ These hold for any day and any series of moves, hers included. They cover what t
 - **The record is true.** A trial's order is what its move made, and its driving and verdict are that order's. After the empty route, the versions are just the trials that were kept. No step of the search and no move of hers loses or alters a version or a trial (`search.stet`).
 - **The search misses no single move that would help.** It tries moves in the order given above, and passes over none that would be kept. So each stop that it inserts adds the least driving of any that fits, taking the due ones first. It always ends, and only when no single move improves its newest version (`agenda.stet`, `search.stet`). That needn't be the best route: it can leave out a restaurant, even a due one, when another order would fit them all.
 - **Her own trial is judged against the right version:** the one that she's looking at, or the one that a rejected trial on the screen failed to beat. No version beats the one that's picked for the star (`search.stet`).
-- **The reason picked for an unplaced stop is true if she leaves at her earliest time:** it would still fit, or it has no place on the route, or it fails even as the only stop. With the box ticked, a stop that "would still fit" may not fit if she leaves when the printout says. The printout's list has each unplaced stop once, with the due ones first (`unplaced.stet`).
+- **The reason picked for an unplaced stop is true if she leaves at the time that it's given:** it would still fit, or it has no place on the route, or it fails even as the only stop. Those last two are true from her earliest time too. Or else it names a sooner time to leave by, and the stop then fits if she leaves at any minute from her earliest to that one, and at none after. That the printout gives it the printed time is only tested. The printout's list has each unplaced stop once, with the due ones first (`unplaced.stet`, `departure.stet`).
 - **Names and corners stay apart** when a restaurant is saved or a place is moved on the map, and no other restaurant changes. The checks on a file and on the stored round pass none in which two restaurants share a name or a corner (`draft.stet`, `day.stet`, `saved.stet`).
 - **A restaurant is saved as it was typed,** if the form accepts it, and replaces none but the one that the form showed her. Reading a time such as 09:30, and removing a restaurant, are only tested (`draft.stet`).
 - **Undo and Redo pick the right round.** Undo hands back the round that the latest change replaced, and Redo the one that Undo took, with every other round left in its place. A new change drops all that was waiting for Redo, versions of her own included. Of the rounds for Undo it drops only the oldest, once there are 1,000. Storing and sharing those rounds, and rebuilding one, are only tested (`history.stet`).
@@ -98,7 +99,7 @@ One claim is about the page itself, and rests on Stet's experimental model of pa
 - Dragging, the keys, that the forms accept what's valid, and that *Your day* saves what was typed. So is refusing a name that differs from another only in case.
 - That the page as a whole keeps names and corners apart, *Your day* included, and never shows a step past the last. Those are two `tested claim`s in `planner.stet`, which the page tests check after every event.
 
-The search, its trades included, and the time that she leaves are also compared with the plain model on generated days, in case a claim shares a mistake with the code.
+The search, its trades included, the time that she leaves and the reasons for unplaced stops are also compared with the plain model on generated days, in case a claim shares a mistake with the code.
 
 Speed has only been measured by hand. In Chromium, on 45 days of 30 restaurants, some drawn to need many trades, *Skip to result* took at most 0.4 seconds and a reload 0.5. On one day of 30, ticking *Leave later to cut waiting* at the result took about 0.3 seconds, which is no more than changing a name.
 

@@ -51,6 +51,43 @@ pub fn times_for(day: Day, route: [Size]) -> Timetable {
   Timetable(later, route)
 }
 
+// The last minute at which she can leave and keep all the hours, however much later she's back.
+pub fn last_departure(day: Day, route: [Size]) -> Minute {
+  proved require is_workable(day, route) and not route.is_empty()
+  claim never panics
+  claim day.leaves_at <= result <= day.back_by
+  claim every minute: Minute {
+    if day.leaves_at <= minute <= day.back_by {
+      is_workable(leaving_at(day, minute), route) == (minute <= result)
+    }
+  }
+
+  earliest = Timetable(day, route)
+  proof times_are_a_plan(day, route)
+  latest = latest_starts(day, route, earliest.visits.map(visit => visit.starts), day.back_by)
+  last: Minute = latest[0] - earliest.visits[0].drive
+  prove every minute: Minute {
+    if day.leaves_at <= minute <= last { is_workable(leaving_at(day, minute), route) }
+  } by {
+    if day.leaves_at <= minute <= last {
+      prove is_back_by(leaving_at(day, minute), route, latest, day.back_by)
+    }
+  }
+
+  prove every minute: Minute {
+    if last < minute <= day.back_by { not is_workable(leaving_at(day, minute), route) }
+  } by {
+    if last < minute <= day.back_by and is_workable(leaving_at(day, minute), route) {
+      later = leaving_at(day, minute)
+      starts = Timetable(later, route).visits.map(visit => visit.starts)
+      times_are_a_plan(later, route)
+      could_leave_sooner(day, later, route, starts, day.back_by)
+    }
+  }
+
+  last
+}
+
 pub fn leaving_at(day: Day, minute: Minute) -> Day {
   proved require minute <= day.back_by
 
@@ -152,6 +189,19 @@ proof fn could_leave_sooner(day: Day, later: Day, route: [Size], starts: [Int], 
   require identical(later, leaving_at(day, later.leaves_at))
   require is_back_by(later, route, starts, back_at)
   claim is_back_by(day, route, starts, back_at)
+}
+
+// Leaving later never makes a route work.
+pub proof fn works_from_earliest(day: Day, route: [Size], minute: Minute) {
+  require day.leaves_at <= minute <= day.back_by
+  claim if is_workable(leaving_at(day, minute), route) { is_workable(day, route) }
+
+  later = leaving_at(day, minute)
+  if is_workable(later, route) {
+    starts = Timetable(later, route).visits.map(visit => visit.starts)
+    times_are_a_plan(later, route)
+    could_leave_sooner(day, later, route, starts, day.back_by)
+  }
 }
 
 proof fn times_are_a_plan(day: Day, route: [Size]) {

@@ -45,6 +45,16 @@ pub fn model_departure(day: Day, route: [Size]) -> Int {
   leaves_at
 }
 
+// The last minute of her day at which she could leave, and fit this restaurant in somewhere.
+pub fn model_leave_by(day: Day, route: [Size], restaurant: Size) -> Int? {
+  routes = with_one_more(route, [restaurant])
+  for minute in reverse day.leaves_at..=day.back_by {
+    if routes.any(longer => model_round(day, longer, minute) is not none) { return minute }
+  }
+
+  none
+}
+
 pub fn model_drive(day: Day, a: Spot, b: Spot) -> Int {
   blocks = F64((a.east - b.east).pow(2) + (a.north - b.north).pow(2)).sqrt()
   (blocks * F64(day.minutes_per_block)).ceil().to_int() else panic("It's a small number.")

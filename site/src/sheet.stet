@@ -108,20 +108,19 @@ fn stop_at(position: Size) -> Stop {
 }
 
 view Unplaced() {
-  <h2>"Unplaced stops ({@printed.order.unplaced.size})"</h2>
-  if @printed.order.unplaced.is_empty() { <p>"Every restaurant is on the route."</p> }
+  order = @printed.order
+
+  <h2>"Unplaced stops ({order.unplaced.size})"</h2>
+  if order.unplaced.is_empty() { <p>"Every restaurant is on the route."</p> }
   <ul>
-    for restaurant in unplaced.due_first(planner.today, @printed.order) {
+    for restaurant in unplaced.due_first(planner.today, order) {
       kitchen = planner.today.restaurants[restaurant]
+      reason = unplaced.reason(planner.today, order, restaurant, @printed.timetable.leaves_at)
       <li>
         <b>{kitchen.name}</b>
         if kitchen.is_due { " "<DueTag/> }
         " ({kitchen.visit_minutes} min, may start {kitchen.hours_text()}). "
-        {
-          unplaced.reason(
-            planner.today, @printed.order, restaurant, @printed.timetable.leaves_at,
-          ).text
-        }
+        {reason.text()}
       </li>
     }
   </ul>

@@ -1,14 +1,19 @@
 // Why a restaurant isn't on a route.
 import ./clock { Minute }
 import ./day { Day }
-import ./departure { leaving_at }
+import ./departure { last_departure, leaving_at, works_from_earliest }
 import ./order { Order }
 import ./verdict { is_workable, judge }
 
-pub table Reason | text: Str {
-  would_fit      | "It would still fit on this route."
-  no_room        | "There's no place for it on this route that keeps all the hours."
-  impossible     | "It won't fit in your day, even as the only stop."
+pub type Reason = would_fit | leave_by(Minute) | no_room | impossible
+
+pub fn Reason.text(self) -> Text {
+  match self {
+    :would_fit => "It would still fit on this route."
+    :leave_by(minute) => "It would fit on this route if you left by {clock.time(minute)}."
+    :no_room => "There's no place for it on this route that keeps all the hours."
+    :impossible => "It won't fit in your day, even as the only stop."
+  }
 }
 
 // The unplaced restaurants, with the due ones first.
@@ -28,19 +33,53 @@ pub fn reason(day: Day, order: Order, restaurant: Size, leaves_at: Minute) -> Re
   claim never panics
   spec has_room = any at in 0..=order.route.size { fits_at(day, order, restaurant, at) }
   claim (result == :impossible) == not is_workable(day, [restaurant])
-  claim if result == :would_fit { has_room }
+  claim if result is :would_fit | :leave_by(_) { has_room }
   claim if result == :no_room { not has_room }
 
   // She's only told that it would still fit if it does when she leaves as she's told.
   claim if result == :would_fit { fits_leaving_at(day, order, restaurant, leaves_at) }
 
-  if judge(day, [], [restaurant]) != :kept { return :impossible }
-  for at in 0..=order.route.size {
-    longer = order.after(:insert(restaurant, at)) else panic("The restaurant is unplaced.")
-    if judge(day, order.route, longer.route) == :kept { return :would_fit }
+  // A time to leave by is sooner than that, and is just the last minute at which it fits.
+  claim if result is :leave_by(last) {
+    day.leaves_at <= last < leaves_at and every minute: Minute {
+      minute < day.leaves_at or fits_leaving_at(day, order, restaurant, minute) == (minute <= last)
+    }
   }
 
-  :no_room
+  // The other two reasons are true whenever she leaves.
+  claim if result == :no_room { not fits_leaving_at(day, order, restaurant, leaves_at) }
+  claim if result == :impossible { not is_workable(leaving_at(day, leaves_at), [restaurant]) }
+
+  if judge(day, [], [restaurant]) != :kept { return :impossible }
+  var leave_by: Minute? = none
+  for at in 0..=order.route.size {
+    invariant (leave_by is none)
+      == every tried in 0..at { not fits_at(day, order, restaurant, tried) }
+    invariant if leave_by is some(last) { day.leaves_at <= last < leaves_at }
+    invariant every minute: Minute {
+      if day.leaves_at <= minute <= day.back_by {
+        (any tried in 0..at { fits_at(leaving_at(day, minute), order, restaurant, tried) })
+          == (leave_by is some(last) and minute <= last)
+      }
+    }
+
+    longer = order.after(:insert(restaurant, at)) else panic("The restaurant is unplaced.")
+    prove every minute: Minute {
+      if day.leaves_at <= minute <= day.back_by
+          and is_workable(leaving_at(day, minute), longer.route) {
+        is_workable(day, longer.route)
+      }
+    } by {
+      if day.leaves_at <= minute <= day.back_by { works_from_earliest(day, longer.route, minute) }
+    }
+
+    if judge(day, order.route, longer.route) != :kept { continue }
+    last = last_departure(day, longer.route)
+    if last >= leaves_at { return :would_fit }
+    leave_by = max(last, leave_by else last)
+  }
+
+  :leave_by(leave_by else return :no_room)
 }
 
 spec fn fits_leaving_at(day: Day, order: Order, restaurant: Size, minute: Minute) -> Bool {
