@@ -2,8 +2,8 @@ import json
 import test_tabs { BrowserTab, css, open_blank_tab, open_tab, role, wait }
 import ./helpers { kitchen, rectangle, small_day, with_her_own_version }
 import ./page_helpers {
-  change_field, entry, fill_in, headline, leave_later, make_her_version, notices, open_day,
-  open_kept, problem, reverse_stretch, route, shows_her_version, step, unplaced,
+  change_field, entry, fill_in, headline, kept_day, leave_later, make_her_version, notices,
+  open_day, open_kept, problem, reverse_stretch, route, shows_her_version, step, unplaced,
 }
 import ./search { Search }
 
@@ -214,6 +214,37 @@ test "a form that was left open writes over no field that another tab has change
   first.click("Save")
   expect first.stored(:unsent, "round") == changed
   expect problem(first).ends_with("in another tab. Cancel, and look at it again.")
+}
+
+test "she's told of a removal just when it took the restaurant that she saw, and nothing else" {
+  set_time_limit(120s)
+  (in_form, is_heard) = each((true, true), (true, false), (false, false))
+  tab = open_day(rectangle())
+  if in_form { tab.click("Edit Grill") }
+  other = open_kept(json.encode(Saved { day: rectangle() }), browser: "other")
+  if edits.get(each(0..=edits.size)) is some((form, field, text)) {
+    fill_in(other, form, field, text)
+  } else {
+    other.click(each("Remove Grill", "Remove Bakery", "New round", "Load the sample"))
+  }
+
+  for key in ["round", "undo"] {
+    tab.store(:unsent, key, other.stored(:unsent, key), is_heard: is_heard)
+  }
+
+  tab.click(if in_form { "Remove" } else { "Remove Grill" })
+  (seen, left) = (rectangle().restaurants[1], kept_day(other))
+  was_there = left.restaurants.has(seen)
+  expect notices(tab).has("Grill has been removed. Undo brings it back.") == was_there
+  expect kept_day(tab) == Day { ..left, restaurants: left.restaurants.filter(it => it != seen) }
+  if was_there {
+    tab.click("Undo")
+    expect kept_day(tab) == left
+  } else {
+    told = if in_form { problem(tab) } else { notices(tab).join("") }
+    expect told.starts_with("Grill has been changed in another tab.")
+    expect tab.stored(:unsent, "undo") == other.stored(:unsent, "undo")
+  }
 }
 
 test "Undo outlasts whatever she does in another tab, and Redo gives that back" {
