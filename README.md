@@ -51,7 +51,7 @@ In more detail, and where SPEC.md is silent:
 - Undo takes back an edit, *New round*, *Load the sample* or *Open a file*. It brings back the day, its versions, her own trials and the step that she was looking at. Redo gives back all that Undo took, trials made since included, until she makes a new change. A trial isn't a change. A new change ends Redo without a warning, even if a version of her own was waiting there, since she put that round aside herself.
 - Undo and Redo each reach 40 changes after a reload or closing the browser. While she stays in one tab, they reach 1,000. A downloaded file holds only the current round.
 - Keeping the round comes first. If what's kept for Undo is damaged, Undo starts empty, and the round opens as usual. If storage is short, Undo gives up its room, oldest changes first, and she's told that a reload will lose them.
-- Tabs share one round and one Undo, which takes back the latest change, whichever tab made it. A form isn't saved if another tab has changed what it shows.
+- Tabs share one round and one Undo, which takes back the latest change, whichever tab made it. A form isn't saved if another tab has changed what it shows. *Remove* refuses in the same way if another tab has changed or removed that restaurant, and its form stays open.
 - Rounds, files and Undo from before there were trades open with nothing due, and with the same trials and versions. One that was saved at its result opens on that version, ready to print. If a trade is now possible, the page says so, and she can play on to it.
 - A file or a kept round whose trials can't all be made again opens as far as it goes, and she's told how many couldn't be.
 - On the map, a swipe scrolls and a pinch zooms, wherever they start. A finger picks up a restaurant or the office only by resting on it first, for as long as on a row of the timeline, and a ring then shows round it. A second finger anywhere on the page cancels the drag, and nothing is picked up until both have lifted. A finger that lifts without sliding has tapped, however long it rested.
@@ -77,7 +77,8 @@ These hold for any day and any series of moves, hers included. They cover what t
 - **Her own trial is judged against the right version:** the one that she's looking at, or the one that a rejected trial on the screen failed to beat. No version beats the one that's picked for the star (`search.stet`).
 - **The reason picked for an unplaced stop is true if she leaves at the time that it's given:** it would still fit, or it has no place on the route, or it fails even as the only stop. Those last two are true from her earliest time too. Or else it names a sooner time to leave by, and the stop then fits if she leaves at any minute from her earliest to that one, and at none after. That the printout gives it the printed time is only tested. The printout's list has each unplaced stop once, with the due ones first (`unplaced.stet`, `departure.stet`).
 - **Names and corners stay apart** when a restaurant is saved or a place is moved on the map, and no other restaurant changes. The checks on a file and on the stored round pass none in which two restaurants share a name or a corner (`draft.stet`, `day.stet`, `saved.stet`).
-- **A restaurant is saved as it was typed,** if the form accepts it, and replaces none but the one that the form showed her. Reading a time such as 09:30, and removing a restaurant, are only tested (`draft.stet`).
+- **A restaurant is saved as it was typed,** if the form accepts it, and replaces none but the one that the form showed her. Reading a time such as 09:30 is only tested (`draft.stet`).
+- **A removal takes the restaurant that she saw, and no other,** and is refused just when the day no longer has that one as she saw it. What she's then told is only tested (`draft.stet`).
 - **Undo and Redo pick the right round.** Undo hands back the round that the latest change replaced, and Redo the one that Undo took, with every other round left in its place. A new change drops all that was waiting for Redo, versions of her own included. Of the rounds for Undo it drops only the oldest, once there are 1,000. Storing and sharing those rounds, and rebuilding one, are only tested (`history.stet`).
 - **Whether she has a version of her own** is worked out truly. Telling her that it was dropped is only tested (`search.stet`).
 - **Play passes over just the fourth and later** of the search's rejected insertions in a row, and so never a version, a trade, a reordering or a trial of hers (`playback.stet`).

@@ -75,6 +75,20 @@ pub fn Draft.applied_to(self, take day: Day) -> Day {
   day
 }
 
+// The day without the restaurant that she saw, unless another tab has changed it since.
+pub fn removed_from(day: Day, seen: Restaurant) -> Day {
+  claim succeeds == day.restaurants.has(seen)
+  claim if succeeds {
+    result == Day { ..day, restaurants: result.restaurants }
+      and every other: Restaurant {
+        result.restaurants.has(other) == (day.restaurants.has(other) and other != seen)
+      }
+  }
+
+  if not day.restaurants.has(seen) { refuse_stale(seen.name) }
+  Day { ..day, restaurants: day.restaurants.filter(other => other != seen) }
+}
+
 spec fn is_as_typed(draft: Draft, restaurant: Restaurant) -> Bool {
   restaurant.name == unicode.trim(draft.name)
     and draft.east == restaurant.spot.east
@@ -97,7 +111,7 @@ spec fn reads_as(entry: PeriodDraft, period: Period) -> Bool {
   clock.parse(entry.from) == period.from and clock.parse(entry.until) == period.until
 }
 
-// Each restaurant has its own name and its own corner. The page edits and removes them by name.
+// Each restaurant has its own name and its own corner.
 pub fn can_be_told_apart(day: Day) -> Bool {
   day.has_separate_corners() and every later, restaurant in day.restaurants {
     every earlier in 0..later { day.restaurants[earlier].name != restaurant.name }

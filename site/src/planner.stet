@@ -1,8 +1,8 @@
 // The page's state: the search so far, and the step of it that she's looking at.
 import storage
 import widgets/toasts
-import ./day { Day }
-import ./draft { can_be_told_apart }
+import ./day { Day, Restaurant }
+import ./draft { can_be_told_apart, removed_from }
 import ./frame { Frame }
 import ./order { Move }
 import ./playback
@@ -146,9 +146,10 @@ fn save_round() -> Bool {
   not @stored.has_failed
 }
 
-pub fn remove_restaurant(name: Str) {
-  change_day(Day { ..@today, restaurants: @today.restaurants.filter(other => other.name != name) })
-  toasts.show("{name} has been removed. Undo brings it back.")
+pub fn remove_restaurant(seen: Restaurant) {
+  catch_up()
+  change_day(removed_from(@today, seen))
+  toasts.show("{seen.name} has been removed. Undo brings it back.")
 }
 
 pub fn pause() { @is_playing = false }

@@ -218,32 +218,36 @@ test "a form that was left open writes over no field that another tab has change
 
 test "she's told of a removal just when it took the restaurant that she saw, and nothing else" {
   set_time_limit(120s)
-  (in_form, is_heard) = each((true, true), (true, false), (false, false))
-  tab = open_day(rectangle())
-  if in_form { tab.click("Edit Grill") }
-  other = open_kept(json.encode(Saved { day: rectangle() }), browser: "other")
+  before = json.encode(Saved { day: rectangle() })
+  (tab, other) = (open_kept(before), open_kept(before, browser: "other"))
   if edits.get(each(0..=edits.size)) is some((form, field, text)) {
     fill_in(other, form, field, text)
   } else {
     other.click(each("Remove Grill", "Remove Bakery", "New round", "Load the sample"))
   }
 
-  for key in ["round", "undo"] {
-    tab.store(:unsent, key, other.stored(:unsent, key), is_heard: is_heard)
-  }
-
-  tab.click(if in_form { "Remove" } else { "Remove Grill" })
   (seen, left) = (rectangle().restaurants[1], kept_day(other))
   was_there = left.restaurants.has(seen)
-  expect notices(tab).has("Grill has been removed. Undo brings it back.") == was_there
-  expect kept_day(tab) == Day { ..left, restaurants: left.restaurants.filter(it => it != seen) }
-  if was_there {
-    tab.click("Undo")
-    expect kept_day(tab) == left
-  } else {
-    told = if in_form { problem(tab) } else { notices(tab).join("") }
-    expect told.starts_with("Grill has been changed in another tab.")
-    expect tab.stored(:unsent, "undo") == other.stored(:unsent, "undo")
+  for (in_form, is_heard) in [(true, true), (true, false), (false, false)] {
+    tab.store(:unsent, "round", before)
+    wait(1m)  // The last notice goes meanwhile.
+    if in_form { tab.click("Edit Grill") }
+    for key in ["round", "undo"] {
+      tab.store(:unsent, key, other.stored(:unsent, key), is_heard: is_heard)
+    }
+
+    tab.click(if in_form { "Remove" } else { "Remove Grill" })
+    expect notices(tab).has("Grill has been removed. Undo brings it back.") == was_there
+    expect kept_day(tab) == Day { ..left, restaurants: left.restaurants.filter(it => it != seen) }
+    if was_there {
+      tab.click("Undo")
+      expect kept_day(tab) == left
+    } else {
+      told = if in_form { problem(tab) } else { notices(tab).join("") }
+      expect told.starts_with("Grill has been changed in another tab.")
+      expect tab.stored(:unsent, "undo") == other.stored(:unsent, "undo")
+      if in_form { tab.click("Cancel") }
+    }
   }
 }
 

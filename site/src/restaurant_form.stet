@@ -1,7 +1,7 @@
 // The dialog in which a restaurant is added or changed.
 import icons { Icon }
 import widgets/dialog
-import ./day { Spot }
+import ./day { Restaurant, Spot }
 import ./draft { Draft, PeriodDraft }
 import ./planner
 
@@ -39,8 +39,12 @@ view Form(first: Draft) {
     @opened = none
   }
 
-  fn remove(name: Str) {
-    planner.remove_restaurant(name)
+  fn remove(seen: Restaurant) {
+    planner.remove_restaurant(seen) catch refusal {
+      @problem = refusal.message
+      return
+    }
+
     @opened = none
   }
 
@@ -61,9 +65,7 @@ view Form(first: Draft) {
     if not @problem.is_empty() { <p class="alert danger" role="alert">{@problem}</p> }
     <footer>
       if first.replaces is some(saved) {
-        <button type="button" class="ghost danger apart" on.click={remove(saved.name)}>
-          "Remove"
-        </button>
+        <button type="button" class="ghost danger apart" on.click={remove(saved)}>"Remove"</button>
       }
       <button type="button" on.click={@opened = none}>"Cancel"</button>
       <button class="primary">"Save"</button>

@@ -2,7 +2,8 @@
 import fields
 import icons { Icon }
 import extra/data_table { Query, column }
-import ./day { max_restaurants }
+import widgets/toasts
+import ./day { Restaurant, max_restaurants }
 import ./due_tag { DueTag }
 import ./planner
 import ./restaurant_form
@@ -71,7 +72,15 @@ fn entry_at(position: Size) -> Entry {
   }
 }
 
+fn remove(seen: Restaurant) {
+  planner.remove_restaurant(seen) catch _ {
+    toasts.show("{seen.name} has been changed in another tab. Look at it again.", kind: :warning)
+  }
+}
+
 view Actions(entry: Entry) {
+  restaurant = planner.today.restaurants.get(entry.position) else return
+
   <span class="row-actions">
     <button
       class="icon ghost small"
@@ -85,7 +94,7 @@ view Actions(entry: Entry) {
       key={entry.name}
       class="icon ghost small"
       aria-label="Remove {entry.name}"
-      on.click={planner.remove_restaurant(entry.name)}
+      on.click={remove(restaurant)}
     >
       <Icon name={icons.trash_2}/>
     </button>
