@@ -1,6 +1,6 @@
 import json
 import test_tabs { BrowserTab, css, open_blank_tab, open_tab, role, wait }
-import ./helpers { kitchen, rectangle, small_day, with_her_own_version }
+import ./helpers { kitchen, noon_day, rectangle, small_day, with_her_own_version }
 import ./page_helpers {
   change_field, entry, fill_in, headline, kept_day, leave_later, make_her_version, notices,
   open_day, open_kept, problem, reverse_stretch, route, shows_her_version, step, unplaced,
@@ -160,6 +160,18 @@ test "she's told when an earlier release's round can't be read, until she has sa
   expect tab.is_visible(unreadable)
   step(tab, 1)
   expect not tab.is_visible(unreadable) and tab.stored(:local, "round") == "[]"
+}
+
+test "a damaged round gives her the sample, and not an earlier release's round" {
+  tab = open_blank_tab()
+  tab.store(:local, "round", json.encode(Saved { day: noon_day() }))
+  tab.visit("/")
+  expect unplaced(tab) == ["Bakery", "Grill", "Cafe"] and not tab.is_visible(unreadable)
+  tab.store(:unsent, "round", json.encode(Saved { day: rectangle() })[..100], is_heard: false)
+  for _ in 0..2 {
+    tab.reload()
+    expect tab.is_visible(unreadable) and unplaced(tab).size == 12
+  }
 }
 
 test "what she has undone stays undone after a reload" {
