@@ -1,10 +1,11 @@
 import json
 import test_tabs { BrowserTab, css, open_blank_tab, open_tab, role, wait }
-import ./helpers { kitchen, noon_day, rectangle, small_day, with_her_own_version }
+import ./helpers { kitchen, long_day, noon_day, rectangle, small_day, with_her_own_version }
 import ./page_helpers {
   change_field, entry, fill_in, headline, kept_day, leave_later, make_her_version, notices,
   open_day, open_kept, problem, reverse_stretch, route, shows_her_version, step, unplaced,
 }
+import ./sample { sample_day }
 import ./search { Search }
 
 with test_tabs
@@ -172,6 +173,42 @@ test "a damaged round gives her the sample, and not an earlier release's round" 
     tab.reload()
     expect tab.is_visible(unreadable) and unplaced(tab).size == 12
   }
+}
+
+type Kept = nothing | whole | damaged
+
+fn text_of(kept: Kept, day: Day) -> Text? {
+  text = json.encode(Saved { day })
+  match kept {
+    :nothing => none
+    :whole => text
+    :damaged => text[..100]
+  }
+}
+
+fn shows(tab: BrowserTab, day: Day) -> Bool {
+  unplaced(tab) == day.restaurants.map(restaurant => restaurant.name)
+}
+
+test "she gets her latest round, or else the sample, and is told of the sample only while it shows" {
+  set_time_limit(120s)
+  (early, late) = (Kept.all[each(0..3)], Kept.all[each(0..3)])
+  tab = open_blank_tab()
+  tab.store(:local, "round", text_of(early, long_day()))
+  tab.visit("/")
+  tab.store(:unsent, "round", text_of(late, noon_day()))
+  (latest, its_day) = if late == :nothing { (early, long_day()) } else { (late, noon_day()) }
+  for reloads in [false, true] {
+    if reloads { tab.reload() }
+    expect shows(tab, if latest == :whole { its_day } else { sample_day })
+    expect tab.is_visible(unreadable) == (latest == :damaged)
+  }
+
+  // The day stops being the sample, or an old tab damages its own round, and nothing is saved.
+  tab.set_storage_full(true)
+  if each(false, true) { tab.click("New round") } else { tab.store(:local, "round", "[]") }
+
+  expect shows(tab, sample_day) or not tab.is_visible(unreadable)
 }
 
 test "what she has undone stays undone after a reload" {
