@@ -95,7 +95,7 @@ One claim is about the page itself, and rests on Stet's experimental model of pa
 - That Play makes the same trials as the search does by itself, on generated days.
 - That the search makes the same trials and versions with the box as without it, on generated days.
 - Which of two equally short moves is tried first. Saved rounds depend on that order, so `saved.tests` pins one.
-- That a saved round comes back as it was, the count of trials that couldn't be made again, files, short storage and the use of two tabs. `undo.tests` compares Undo and Redo with what was on the screen, in drawn sessions with two tabs and reloads. Changing the day replaces the whole search, so no proof covers getting the old versions back, or keeping them when a name or the box changes. That the round outlasts a crash, and Undo a restart of the browser itself, has only been tried by hand.
+- That a saved round comes back as it was, the count of trials that couldn't be made again, files, damaged or short storage and the use of two tabs. `undo.tests` compares Undo and Redo with what was on the screen, in drawn sessions with two tabs and reloads. Changing the day replaces the whole search, so no proof covers getting the old versions back, or keeping them when a name or the box changes. That the round outlasts a crash, and Undo a restart of the browser itself, has only been tried by hand.
 - That scrolling, zooming and stepping through trials never change the day. `touch.tests` draws gestures of one and two fingers on an emulated phone, and `marker_keys.tests` presses the arrows after each way of pointing at a marker. That a pinch really zooms has only been tried by hand, also emulated.
 - Dragging, the keys, that the forms accept what's valid, and that *Your day* saves what was typed. So is refusing a name that differs from another only in case.
 - That the page as a whole keeps names and corners apart, *Your day* included, and never shows a step past the last. Those are two `tested claim`s in `planner.stet`, which the page tests check after every event.
@@ -106,7 +106,7 @@ Speed has only been measured by hand. In Chromium, on 45 days of 30 restaurants,
 
 ## What's checked as it runs
 
-The range of each number, that no period or day ends before it starts, the limit of 30 restaurants, and that names and corners are apart are checked whenever a round is read from a file or from the browser's storage. A file that fails is refused. If the stored round fails, she's told and gets the sample, and the next save sets its text aside under the key `round.unread`. The rounds kept for Undo, under the key `undo`, get the same checks, and if one fails they're all dropped.
+The range of each number, that no period or day ends before it starts, the limit of 30 restaurants, and that names and corners are apart are checked whenever a round is read from a file or from the browser's storage. A file that fails is refused. If the stored round fails, she gets the sample, even if the browser still holds a round from an early release, which only opens when there's no later one. She's told so for as long as the sample shows and nothing has been saved, and the next save sets the damaged text aside under the key `round.unread`. The rounds kept for Undo, under the key `undo`, get the same checks, and if one fails they're all dropped.
 
 ## The code
 

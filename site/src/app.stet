@@ -28,7 +28,7 @@ view Screen() {
       <Toolbar/>
     </header>
     <main>
-      if planner.is_unreadable {
+      if planner.has_sample_instead {
         <p class="alert danger" role="alert">
           "The round that this browser had kept couldn't be read, so this is the sample."
         </p>

@@ -10,28 +10,35 @@ import ./sample { sample_day }
 import ./saved { Saved }
 import ./shared_undo
 
-// Earlier releases kept the round here. It stands in until the first save.
+// Earlier releases kept the round here.
 live earlier = storage.slot("round", Saved { day: sample_day }, from_text: saved.from_storage)
 
 // A browser that's killed can lose a minute of saves from any other area.
 live stored = storage.slot(
   "round",
-  @earlier.value,
+  Saved { day: sample_day },
   area: :unsent,
   from_text: saved.from_storage,
   on.outside_change: follow_other_tab(),
 )
 
-pub var log = @stored.value.replay()
-var step: Size = @stored.value.step_in(@log)
+// An earlier release's round only stands in until the first save, and never for a damaged one.
+live has_saved = @stored.found is not none or @stored.is_unreadable
+live kept_round = if @has_saved { @stored.value } else { @earlier.value }
+live is_unreadable = if @has_saved { @stored.is_unreadable } else { @earlier.is_unreadable }
+
+pub var log = @kept_round.replay()
+var step: Size = @kept_round.step_in(@log)
 pub var is_playing = false
 
 // How many trials Play passed over on its way to this step.
 pub var passed_over = 0
 
-pub live is_unreadable = @stored.is_unreadable or (@stored.found is none and @earlier.is_unreadable)
 pub live today = @log.day
 pub live shown = Frame(@log, @step)
+
+// What's kept stays unreadable if a save fails, though she has gone on to a day of her own.
+pub live has_sample_instead = @is_unreadable and @today == sample_day
 
 // She's past the last trial. The search has finished, unless this is an earlier release's result
 // and a trade is now possible.
@@ -96,8 +103,15 @@ pub fn redo_change() {
 // This doesn't save, or the two tabs would echo each other.
 fn follow_other_tab() {
   // If that tab had no room to store its Undo, this one's would skip its change.
-  if @stored.value.day != @today { shared_undo.load() }
-  restore(@stored.value)
+  if @kept_round.day != @today { shared_undo.load() }
+  restore(@kept_round)
+}
+
+// The slot reports no change if it held nothing before, as while an earlier release's round shows.
+task follow_damage {
+  run while @stored.is_unreadable
+
+  follow_other_tab()
 }
 
 // A frozen tab misses what others save, and its next step would then write over that.
@@ -121,7 +135,7 @@ fn restore(round: Saved) {
   tell_if_cut_short(round)
 }
 
-task check_kept_round { tell_if_cut_short(@stored.value) }
+task check_kept_round { tell_if_cut_short(@kept_round) }
 
 // The notice stays until it's dismissed, since she may not be looking at the tab when it opens.
 fn tell_if_cut_short(round: Saved) {
