@@ -54,7 +54,7 @@ In more detail, and where SPEC.md is silent:
 - Tabs share one round and one Undo, which takes back the latest change, whichever tab made it. A form isn't saved if another tab has changed what it shows. *Remove* refuses in the same way if another tab has changed or removed that restaurant, and its form stays open.
 - Rounds, files and Undo from before there were trades open with nothing due, and with the same trials and versions. One that was saved at its result opens on that version, ready to print. If a trade is now possible, the page says so, and she can play on to it.
 - A file or a kept round whose trials can't all be made again opens as far as it goes, and she's told how many couldn't be.
-- On the map, a swipe scrolls and a pinch zooms, wherever they start. A finger picks up a restaurant or the office only by resting on it first, for as long as on a row of the timeline, and a ring then shows round it. A second finger anywhere on the page cancels the drag, and nothing is picked up until both have lifted. A finger that lifts without sliding has tapped, however long it rested.
+- On the map, a swipe scrolls and a pinch zooms, wherever they start. A finger picks up a restaurant or the office only by resting on it first, for as long as on a row of the timeline, and a ring then shows round it. A second finger anywhere on the page cancels the drag, and nothing is picked up until both have lifted. A finger that lifts without sliding has tapped, however long it rested. Off the map, a row's grip and the slider of trials take a finger at once, and neither changes the day.
 - The arrow keys move a marker only when she has reached it by keyboard, and it then has arrows round it. A click, a tap or a drag on the map leaves no marker with the keys, however its form is closed, and nor does adding or removing a restaurant. An arrow with Shift, Alt, Ctrl or Command never moves one.
 - No name on the map covers another name or a marker. Where there's no room, it's shortened or left off, and pointing at its marker shows it whole.
 - A round has up to 30 restaurants, each with its own name and its own corner of a 24 by 18 grid.
