@@ -79,10 +79,9 @@ pub fn Draft.applied_to(self, take day: Day) -> Day {
 pub fn removed_from(day: Day, seen: Restaurant) -> Day {
   claim succeeds == day.restaurants.has(seen)
   claim if succeeds {
-    result == Day { ..day, restaurants: result.restaurants }
-      and every other: Restaurant {
-        result.restaurants.has(other) == (day.restaurants.has(other) and other != seen)
-      }
+    result == Day { ..day, restaurants: result.restaurants } and every other: Restaurant {
+      result.restaurants.has(other) == (day.restaurants.has(other) and other != seen)
+    }
   }
 
   if not day.restaurants.has(seen) { refuse_stale(seen.name) }
