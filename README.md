@@ -1,6 +1,6 @@
 # Untangling an Inspection Round
 
-A page that plans a grease trap inspector's day one move at a time, and shows why shorter orders fail when kitchens can only receive her at certain hours. It runs in the browser, with no server. It's written in Stet, whose pages are experimental, and has only been tried in Chromium.
+A page that plans a grease trap inspector's day one move at a time, and shows why shorter orders fail when kitchens can only receive her at certain hours. It runs in the browser, with no server. It's written in Stet.
 
     stet run --watch    # serves the page, and prints its address
     stet test           # runs the tests, some of them in Chromium
@@ -18,8 +18,10 @@ The round is kept in the browser, with Undo and Redo, and can be downloaded as a
 
 ## The rules
 
+These eight must always hold.
+
 1. Every restaurant appears exactly once, on the route or in the unplaced list.
-2. No accepted route starts a visit outside its permitted hours.
+2. No accepted route starts a visit outside its permitted hours, even for a due restaurant.
 3. An improving move is kept only if it strictly reduces the whole minutes of driving.
 4. Restaurants that aren't due never cost her a due stop. Left to itself, the search ends with at least as many due stops as it would without them, and no version has fewer than the one that it came from.
 5. The search never ends while a trade would count.
@@ -27,37 +29,80 @@ The round is kept in the browser, with Undo and Redo, and can be downloaded as a
 7. She never leaves before her earliest time, and her waiting falls by just the minutes that she leaves later.
 8. The screen and the printout give the same times for a version.
 
-In more detail, and where SPEC.md is silent:
+The rest say what the page does where SPEC.md is silent.
 
-- The hours limit when a visit *starts*, and include their last minute. A visit may run on past them. If she's early, she waits, and waiting isn't driving. A kitchen can have several periods, none of which crosses midnight.
-- A round starts and ends at her office. She leaves at the time that she entered, and a route that gets her back late is rejected too.
-- With *Leave later to cut waiting* ticked, that time is the earliest that she can leave. For each version she leaves at the last minute that keeps every kitchen's hours and gets her back at the same minute. That cuts the waiting at any stop, and may move a visit to a later period of its kitchen's. Each visit still starts as soon as it may once she's there.
-- The timeline, the figures and the printout give the times that follow from that. A rejected trial is drawn and explained from her earliest time, even one that keeps the hours. With or without the box, the screen says when she leaves for the route that's showing, unless it's empty.
-- The printout says that an unplaced stop "would still fit" only if it does when she leaves at the printed time. If it fits only by leaving sooner, it gives the last minute at which she could leave and fit it in somewhere, keeping all the hours. Either may get her back later than the version does.
-- The box is unticked at first, in the sample, and in rounds, files and Undo from earlier releases. It's kept with the round and in its file, and *New round* keeps it along with her hours.
-- Each drive is a straight line, rounded up to a whole minute.
-- The search inserts stops until no more fit, and then tries reversals, and then moves of one visit. Within each kind it goes from the least driving up, and keeps the first that works. It makes no trial of a reordering that isn't shorter. When nothing more can be saved, it tries the unplaced restaurants again.
-- While the route is empty or holds only due restaurants, the search plans the due ones as if the others weren't there, trades included. Only when nothing more helps does it try inserting the others, and it doesn't repeat the reorderings that it has just rejected. On any route, insertions of due restaurants come before the others'.
-- Where the search would end, it looks for a *trade*, which takes one visit off the route and puts one or two restaurants on, anywhere. The visit taken off may be one of the two, and the other stops keep their order. A trade counts if it keeps all the hours, and gains a due stop, or keeps as many and gains a stop. The search makes the one that gives the best route, and on a tie the one whose restaurant was entered earlier where the routes first differ. That's one trial and one version, and the search goes on as after an insertion. Trades that don't count make no trials, and she can't make a trade herself.
-- A visit that a trade leaves out goes to the top of the unplaced list, as one that she leaves out does.
-- The result is a route that no single move improves, and on which no trade counts. A better one may still exist.
-- A route with more due stops beats one with fewer. Next comes more stops, and then less driving, even if she has swapped one restaurant for a nearer one. A trial's sentence speaks of due stops whenever it keeps the hours and has more or fewer of them than the version that it had to beat. Being due never bends anyone's hours.
-- Due restaurants are marked on the map, the timeline, the table and the printout. The result names each one that's left out. The printout lists those first among the unplaced stops, and if any restaurant is due, says at its top how many are left out.
-- When any restaurant is due, each version in the list says how many due stops it has, even if that's none.
-- Her own trials are judged as the search's are. She can build on a rejected one, and the outcome still has to beat the version that she began from. If it's kept, the search goes on from there, and the other versions stay.
-- After three rejected insertions of the search's in a row, *Play* goes straight to the next trial that isn't one, or to the result, and says how many it passed over. They're still made, counted and charted, and stepping by hand shows each.
-- What's printed is always an accepted version. While a rejected trial is showing, it's the version that the trial failed to beat.
-- Changing a name, or ticking or clearing *Leave later to cut waiting*, keeps every trial and version, and the step that she's looking at. Changing anything else in the day starts the search again. If that drops a version that a trial of hers made, she's told so, and that Undo brings it back.
-- Undo takes back an edit, *New round*, *Load the sample* or *Open a file*. It brings back the day, its versions, her own trials and the step that she was looking at. Redo gives back all that Undo took, trials made since included, until she makes a new change. A trial isn't a change. A new change ends Redo without a warning, even if a version of her own was waiting there, since she put that round aside herself.
-- Undo and Redo each reach 40 changes after a reload or closing the browser. While she stays in one tab, they reach 1,000. A downloaded file holds only the current round.
-- Keeping the round comes first. If what's kept for Undo is damaged, Undo starts empty, and the round opens as usual. If storage is short, Undo gives up its room, oldest changes first, and she's told that a reload will lose them.
-- Tabs share one round and one Undo, which takes back the latest change, whichever tab made it. A form isn't saved if another tab has changed what it shows. *Remove* refuses in the same way if another tab has changed or removed that restaurant, and its form stays open.
-- Rounds, files and Undo from before there were trades open with nothing due, and with the same trials and versions. One that was saved at its result opens on that version, ready to print. If a trade is now possible, the page says so, and she can play on to it.
-- A file or a kept round whose trials can't all be made again opens as far as it goes, and she's told how many couldn't be.
-- On the map, a swipe scrolls and a pinch zooms, wherever they start. A finger picks up a restaurant or the office only by resting on it first, for as long as on a row of the timeline, and a ring then shows round it. A second finger anywhere on the page cancels the drag, and nothing is picked up until both have lifted. A finger that lifts without sliding has tapped, however long it rested. Off the map, a row's grip and the slider of trials take a finger at once, and neither changes the day.
-- The arrow keys move a marker only when she has reached it by keyboard, and it then has arrows round it. A click, a tap or a drag on the map leaves no marker with the keys, however its form is closed, and nor does adding or removing a restaurant. An arrow with Shift, Alt, Ctrl or Command never moves one.
-- No name on the map covers another name or a marker. Where there's no room, it's shortened or left off, and pointing at its marker shows it whole.
+### The day
+
 - A round has up to 30 restaurants, each with its own name and its own corner of a 24 by 18 grid.
+- She starts and ends at her office. She leaves at the time that she entered, and a route that gets her back late is rejected.
+- Each drive is a straight line, rounded up to a whole minute. If she's early, she waits, and waiting isn't driving.
+- A kitchen can have several periods, none of which crosses midnight. They limit when a visit *starts*, and include their last minute.
+
+### The search
+
+- A route with more due stops beats one with fewer. Next comes more stops, and then less driving, even if the restaurants differ.
+- The search inserts stops until no more fit, due ones first. It then tries reversals, then moves of one visit, and then the unplaced restaurants again. Within each kind it goes from the least driving up, and keeps the first that works. It makes no trial of a reordering that isn't shorter.
+- While the route is empty or holds only due restaurants, it plans the due ones as if the others weren't there, trades included. Only then does it try the others, without repeating the reorderings that it has just rejected.
+- Where it would end, it looks for a trade. The restaurants can go on anywhere, one of them may be the visit taken off, and the other stops keep their order. A trade *counts* if it keeps all the hours, and gains a due stop, or keeps as many and gains a stop. One that doesn't count makes no trial.
+- It makes the trade that gives the best route. A tie goes to the route whose restaurant was entered earlier where they first differ. That's one trial and one version, and the search goes on as after an insertion.
+- Her own trials are judged as the search's are, but she can't make a trade. She can build on a rejected trial, and still has to beat the version that she began from. If hers is kept, the search goes on from there, and the other versions stay.
+- A visit that she or a trade leaves out goes to the top of the unplaced list.
+
+### Leaving later
+
+- With *Leave later to cut waiting* ticked, the time that she entered is her earliest. For each version she leaves at the last minute that keeps every kitchen's hours and gets her back at the same minute. Each visit starts as soon as it may once she's there, which can be in a later period of its kitchen's.
+- A rejected trial is drawn and explained from her earliest time, even one that keeps the hours.
+- The box is unticked at first, and in the sample. It's kept with the round and in its file, and *New round* keeps it along with her hours.
+
+### The screen
+
+- The screen says when she leaves for the route that's showing, unless that's empty.
+- After three rejected insertions of the search's in a row, *Play* goes to the next trial that isn't one, or to the result, and says how many it passed over. They're still made, counted and charted, and stepping by hand shows each.
+- Due restaurants are marked on the map, the timeline, the table and the printout, and the result names each one that's left out. If any restaurant is due, each version in the list says how many due stops it has, even none.
+- A trial's sentence speaks of due stops whenever it keeps the hours and has more or fewer of them than the version that it had to beat.
+
+### The map
+
+- A drop lands where the drag last showed it. Over a taken corner, that's the last free one on the way, and outside the grid it's on the edge.
+- A swipe scrolls and a pinch zooms, wherever on the map they start. A finger picks up a marker only by resting on it, for as long as on a row of the timeline, and a ring then shows round it. A finger that lifts without sliding has tapped, however long it rested.
+- A second finger anywhere on the page cancels the drag, and nothing is picked up until both have lifted.
+- The arrow keys move a marker only when she has reached it by keyboard, and it then has arrows round it. They never do with Shift, Alt, Ctrl or Command. No marker has the keys after a click, a tap or a drag, however its form is closed, or after she adds or removes a restaurant.
+- No name covers another name or a marker. Where there's no room, it's shortened or left off, and pointing at its marker shows it whole.
+
+### The printout
+
+- It's always an accepted version. While a rejected trial is showing, it's the version that the trial failed to beat.
+- It lists the due restaurants first among the unplaced stops. If any restaurant is due, it says at its top how many are left out.
+- It says that an unplaced stop "would still fit" only if it does when she leaves at the printed time. If the stop fits only by leaving sooner, it gives the last minute at which she could leave and keep all the hours. Either may get her back later than the version does.
+
+### Changes and Undo
+
+- Changing a name, or the box *Leave later to cut waiting*, keeps every trial and version, and the step that she's looking at. Any other change to the day starts the search again. If that drops a version of her own, she's told so, and that Undo brings it back.
+- Undo takes back an edit, *New round*, *Load the sample* or *Open a file*. It brings back the day, its versions, her own trials and the step that she was looking at.
+- Redo gives back all that Undo took, trials made since included. A new change ends Redo without a warning, even if a version of her own was waiting there. A trial isn't a change.
+- Undo and Redo each reach 1,000 changes while she stays in one tab, and 40 after a reload or closing the browser.
+- Tabs share one round and one Undo, which takes back the latest change, whichever tab made it. *Save* refuses if another tab has changed what the form shows, and *Remove* if it has changed or removed that restaurant. The form stays open.
+
+### Storage and files
+
+- Every round that's read is checked: the range of each number, that no period or day ends before it starts, the limit of 30, and that names and corners are apart. A file's restaurants also have to pass the form's checks. A file that fails is refused.
+- If the stored round fails, she gets the sample, and is told so for as long as it shows and nothing has been saved. The next save sets the damaged text aside under the key `round.unread`.
+- Keeping the round comes before keeping Undo. If any round under the key `undo` is damaged, Undo starts empty. If storage is short, Undo gives up its room, oldest changes first, and she's told that a reload will lose them.
+- A round whose trials can't all be made again opens as far as it goes, and she's told how many couldn't be.
+- A downloaded file holds only the current round.
+
+### Earlier releases
+
+- Their rounds, files and Undo open with the same trials and versions. If they're from before either box, nothing is due, and she doesn't leave later.
+- A round that was saved at its result before there were trades opens on that version, ready to print. If a trade is now possible, the page says so, and she can play on to it.
+- The earliest releases stored the round in another place. That round only opens when there's no later one, even a damaged one.
+
+## Limits to know
+
+- **The result may not be the best route.** It's one that no single move improves, and on which no trade counts. The search can leave out a restaurant, even a due one, when another order would fit them all.
+- **Leaving later can leave no minute to spare.** She may be sent to reach a kitchen in its last permitted minute, so that any delay loses the visit.
+- **Off the map, two controls take a finger at once:** a row's grip and the slider of trials. Neither changes the day.
+- **Stet's pages are experimental,** and this one has only been tried in Chromium.
 
 ## What's proved
 
@@ -73,7 +118,7 @@ These hold for any day and any series of moves, hers included. They cover what t
 - **The screen and the printout are given the same times for a version (rule 8).** A rejected trial is timed from her earliest time (`frame.stet`).
 - **No good trial is turned down.** An improvement is kept if any choice of start times would keep all the hours on it, and a rejected trial's verdict is true of it (`verdict.stet`).
 - **The record is true.** A trial's order is what its move made, and its driving and verdict are that order's. After the empty route, the versions are just the trials that were kept. No step of the search and no move of hers loses or alters a version or a trial (`search.stet`).
-- **The search misses no single move that would help.** It tries moves in the order given above, and passes over none that would be kept. So each stop that it inserts adds the least driving of any that fits, taking the due ones first. It always ends, and only when no single move improves its newest version (`agenda.stet`, `search.stet`). That needn't be the best route: it can leave out a restaurant, even a due one, when another order would fit them all.
+- **The search misses no single move that would help.** It tries moves in the order given above, and passes over none that would be kept. So each stop that it inserts adds the least driving of any that fits, taking the due ones first. It always ends, and only when no single move improves its newest version (`agenda.stet`, `search.stet`).
 - **Her own trial is judged against the right version:** the one that she's looking at, or the one that a rejected trial on the screen failed to beat. No version beats the one that's picked for the star (`search.stet`).
 - **The reason picked for an unplaced stop is true if she leaves at the time that it's given:** it would still fit, or it has no place on the route, or it fails even as the only stop. Those last two are true from her earliest time too. Or else it names a sooner time to leave by, and the stop then fits if she leaves at any minute from her earliest to that one, and at none after. That the printout gives it the printed time is only tested. The printout's list has each unplaced stop once, with the due ones first (`unplaced.stet`, `departure.stet`).
 - **Names and corners stay apart** when a restaurant is saved or a place is moved on the map, and no other restaurant changes. The checks on a file and on the stored round pass none in which two restaurants share a name or a corner (`draft.stet`, `day.stet`, `saved.stet`).
@@ -103,10 +148,6 @@ One claim is about the page itself, and rests on Stet's experimental model of pa
 The search, its trades included, the time that she leaves and the reasons for unplaced stops are also compared with the plain model on generated days, in case a claim shares a mistake with the code.
 
 Speed has only been measured by hand. In Chromium, on 45 days of 30 restaurants, some drawn to need many trades, *Skip to result* took at most 0.4 seconds and a reload 0.5. On one day of 30, ticking *Leave later to cut waiting* at the result took about 0.3 seconds, which is no more than changing a name.
-
-## What's checked as it runs
-
-The range of each number, that no period or day ends before it starts, the limit of 30 restaurants, and that names and corners are apart are checked whenever a round is read from a file or from the browser's storage. A file that fails is refused. If the stored round fails, she gets the sample, even if the browser still holds a round from an early release, which only opens when there's no later one. She's told so for as long as the sample shows and nothing has been saved, and the next save sets the damaged text aside under the key `round.unread`. The rounds kept for Undo, under the key `undo`, get the same checks, and if one fails they're all dropped.
 
 ## The code
 
