@@ -1,5 +1,6 @@
 import test_tabs { css, open_tab }
-import ./helpers { rectangle }
+import ./day { Day }
+import ./helpers { at, kitchen, rectangle }
 import ./page_helpers { detail, figures, headline, move_row, open_day, route, step }
 
 with test_tabs
@@ -68,4 +69,21 @@ test "the figures say when she leaves, unless the route that's showing is empty"
   move_row(tab, "Bakery", ["right"])
   expect headline(tab) == "Rejected Your trial: Leave out Bakery"
   expect figures(tab)[3..] == ["–", "–"]
+}
+
+test "a return after midnight is marked as the next day's" {
+  bakery = kitchen("Bakery", 5, 2, hours: "23:00-23:30", visit_minutes: 60)
+  tab = open_day(Day {
+    ..rectangle(),
+    leaves_at: at("23:00"),
+    back_by: at("23:59"),
+    restaurants: [bakery],
+  })
+
+  step(tab, 1)
+  expect headline(tab) == "Rejected Drive to Bakery and back"
+  expect detail(tab)
+    == "This would add 12 min of driving, but you'd be back at 00:12 +1d, 13 min after your day ends."
+  tab.click("Skip to result")
+  expect headline(tab) == "Result No visit fits in your day"
 }

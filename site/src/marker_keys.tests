@@ -1,6 +1,7 @@
 // Whether an arrow key goes to a marker on the map, or steps through the trials.
 import test_tabs { BrowserTab, css, role, wait }
 import ./app
+import ./day { Spot }
 import ./helpers { noon_day }
 import ./map_layout { x_of, y_of }
 import ./page_helpers { entry, headline, kept_day, open_day }
@@ -68,6 +69,17 @@ test "it keeps the keys, and shows that, when a form that she opened by keyboard
   expect tab.bounding_box(css(".arrows")).overlaps(tab.bounding_box("Diner, 5 east and 6 north"))
   tab.press("up")
   expect entry(tab, "Diner").ends_with("30 5 7")
+}
+
+test "an arrow that points off the grid changes nothing" {
+  var day = noon_day()
+  day.restaurants[0].spot = Spot { east: 0, north: 0 }
+  tab = open_day(day)
+  tab.click("Skip to result")
+  tab_to(tab, "Bakery, 0 east and 0 north")
+  for arrow in ["left", "down"] { tab.press(arrow) }
+  expect headline(tab) == "Result Version 3 makes 3 stops in 35 min of driving"
+  expect kept_day(tab) == day and tab.is_disabled("Undo")
 }
 
 test "the list of shortcuts says how the keys move a marker" {

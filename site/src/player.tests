@@ -1,5 +1,7 @@
 import test_tabs { css, open_tab, wait }
-import ./page_helpers { detail, figures, headline, route, step }
+import ./day { Period }
+import ./helpers { at, noon_day }
+import ./page_helpers { detail, figures, headline, move_row, open_day, route, step }
 
 with test_tabs
 
@@ -90,6 +92,26 @@ test "she steps back to a version, and the later ones are still there" {
     and tab.count(css(".versions li:last-child .best")) == 1
   tab.click("Next kept move")
   expect figures(tab)[0] == "151 min"
+}
+
+test "of two versions that are as good, the later has the star and is the result" {
+  var day = noon_day()
+  for edit restaurant in day.restaurants {
+    restaurant.hours = [Period { from: at("08:00"), until: at("16:00") }]
+  }
+
+  tab = open_day(day)
+  starred = css(".versions button:has(.best) > *")
+  tab.click("Skip to result")
+  expect route(tab) == ["Cafe", "Grill", "Bakery"]
+  expect tab.texts(starred) == ["v3 · 3 stops", "28 min"]
+  tab.click("Version 2: 2 stops, 24 min of driving")
+  move_row(tab, "Cafe", ["left"])
+  expect route(tab) == ["Cafe", "Grill", "Bakery"]
+  expect tab.texts(starred) == ["v4 · 3 stops", "28 min"]
+  tab.click("Skip to result")
+  expect headline(tab) == "Result Version 4 makes 3 stops in 28 min of driving"
+  expect detail(tab).ends_with("Every restaurant is on the route.")
 }
 
 test "the next kept move passes over trials that fail" {

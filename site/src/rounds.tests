@@ -1,8 +1,9 @@
 import test_tabs { BrowserTab, css, open_blank_tab, open_tab, wait }
-import ./helpers { kitchen, small_day }
+import ./day { Restaurant }
+import ./helpers { kitchen, noon_day, small_day }
 import ./page_helpers {
-  choose_file, detail, fill_in, route, figures, headline, leave_later, make_her_version, notices,
-  open_day, open_kept, shows_her_version, unplaced,
+  choose_file, detail, fill_in, route, figures, headline, kept_day, leave_later, make_her_version,
+  notices, open_day, open_kept, shows_her_version, unplaced,
 }
 import ./saved { OwnTrial }
 
@@ -67,6 +68,28 @@ test "a file that isn't a proper round is turned down" {
   choose_file(tab, "twins.json", json.encode(twins))
   expect tab.has_text(css(".toast"), "Cafe is already on this round.")
   expect unplaced(tab).size == 12
+}
+
+test "a file whose restaurant wouldn't get through the form is turned down, with the reason" {
+  tab = open_day(noon_day())
+  cafe = noon_day().restaurants[2]
+  (edited, reason) = each(
+    (
+      Restaurant { ..cafe, name: "grill" },
+      "grill is already on this round. Add its street to tell the two apart.",
+    ),
+    (Restaurant { ..cafe, hours: [] }, "Say when the kitchen can receive you."),
+    (
+      Restaurant { ..cafe, spot: noon_day().office },
+      "The office is on that corner. Use the next one.",
+    ),
+  )
+  var day = noon_day()
+  day.restaurants[2] = edited
+  choose_file(tab, "edited.json", json.encode(Saved { day }))
+  expect notices(tab) == ["That file wasn't opened. {reason}"]
+  expect kept_day(tab) == noon_day() and unplaced(tab) == ["Bakery", "Grill", "Cafe"]
+  expect tab.is_disabled("Undo")
 }
 
 // The small day's three trials, one of hers that's impossible, and one more.
@@ -174,6 +197,16 @@ test "however an earlier release's result comes in, it opens on its version" {
   expect shows_earlier_result(tab)
   tab.click("Next trial")
   expect headline(tab) == morning_trade and route(tab) == ["Cafe", "Bakery", "Grill"]
+}
+
+test "an earlier release's result is ready to print, and Play becomes Replay only at the new one" {
+  tab = open_kept(earlier_morning())
+  expect shows_earlier_result(tab) and tab.texts(css(".play")) == ["Play"]
+  expect tab.texts(css(".primary")) == ["Print version 2", "Play"]
+  tab.click("Skip to result")
+  expect headline(tab) == "Result Version 3 makes 3 stops in 52 min of driving"
+  expect tab.texts(css(".tally b")) == ["10 trials"] and tab.texts(css(".play")) == ["Replay"]
+  expect tab.texts(css(".primary")) == ["Print version 3"]
 }
 
 test "no way forward from an earlier release's result misses the trade" {

@@ -1,5 +1,5 @@
 import test_tabs { BrowserTab, css, open_tab, role, wait }
-import ./helpers { rectangle }
+import ./helpers { noon_day, rectangle }
 import ./page_helpers { entry, figures, headline, open_day, step }
 
 with test_tabs
@@ -54,6 +54,17 @@ test "a restaurant that's dropped on another stays at the last free corner" {
   tab.pointer_up()
   expect entry(tab, "Noodle Bar").ends_with("30 12 4") and tab.count(role(:dialog)) == 0
   expect headline(tab).starts_with("Result")
+}
+
+test "a restaurant that's dropped above the grid lands on its edge" {
+  tab = open_day(noon_day())
+  tab.click("Skip to result")
+  point(tab, 5, 6)
+  tab.pointer_down()
+  point(tab, 5, 19)
+  tab.pointer_up()
+  expect entry(tab, "Grill").ends_with("30 5 18")
+  expect headline(tab).starts_with("Result") and figures(tab)[0] == "71 min"
 }
 
 test "a drag that's canceled, or brought back, changes nothing" {

@@ -4,7 +4,7 @@ import random
 import test_tabs { BrowserTab, css, open_tab, role, wait }
 import ./app
 import ./day { Day }
-import ./helpers { small_day, with_her_own_version }
+import ./helpers { noon_day, small_day, with_her_own_version }
 import ./page_helpers {
   choose_file, entry, fill_in, headline, leave_later, make_her_version, open_day, open_kept,
   reverse_stretch, route, shows_her_version, step, unplaced,
@@ -110,17 +110,16 @@ test "Undo and Redo bring back just what she had, whatever she does in two tabs"
   }
 }
 
-test "her last twenty changes outlast a reload, and a page that stays open has more" {
+test "her last forty changes outlast a reload, and a page that stays open has more" {
   set_time_limit(120s)
-  tab = open_day(small_day())
-  for minutes in 11..=55 { fill_in(tab, "Edit Grill", "Visit (minutes)", "{minutes}") }
+  tab = open_day(noon_day())
+  for minutes in 31..=75 { fill_in(tab, "Edit Grill", "Visit (minutes)", "{minutes}") }
   reloads = each(false, true)
-  presses = if reloads { 20 } else { 45 }
-  for button in ["Undo", "Redo"] {
+  presses = if reloads { 40 } else { 45 }
+  for (button, minutes) in [("Undo", 75 - presses), ("Redo", 75)] {
     if reloads { tab.reload() }
     for _ in 0..presses { tab.click(button) }
-    minutes = if button == "Undo" { 55 - presses } else { 55 }
-    expect entry(tab, "Grill") == "Grill 08:00–16:00 {minutes} 5 6"
+    expect entry(tab, "Grill") == "Grill 12:00–15:00 {minutes} 5 6" and tab.is_disabled(button)
   }
 }
 
