@@ -4,7 +4,7 @@ import ./narration { Story }
 import ./planner
 
 pub view Banner() {
-  live story = Story(planner.log, planner.shown)
+  live story = Story(planner.search, planner.shown)
   live timetable = planner.shown.timetable
 
   // With no stops, she never leaves the office.

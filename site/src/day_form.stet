@@ -1,5 +1,6 @@
 // The dialog for her own hours, her speed and her office.
 import widgets/dialog
+import ./changes
 import ./clock
 import ./day { Day, East, North, Pace, Spot }
 import ./draft { refuse, refuse_stale }
@@ -48,7 +49,7 @@ view Form() {
       refuse("A restaurant is on that corner. Use the next one.")
     }
 
-    planner.change_day(Day {
+    changes.change_day(Day {
       ..planner.today,
       office,
       leaves_at,

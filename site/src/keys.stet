@@ -1,6 +1,7 @@
 // The keyboard's shortcuts.
 import widgets/dialog
 import widgets/shortcuts { Command }
+import ./changes
 import ./planner
 
 type Action = play | back | forward | next_version | result | undo | redo | help
@@ -27,8 +28,8 @@ pub fn press(event: KeyEvent) {
     :forward => planner.step_forward()
     :next_version => planner.skip_to_next_version()
     :result => planner.skip_to_result()
-    :undo => planner.undo_change()
-    :redo => planner.redo_change()
+    :undo => changes.undo()
+    :redo => changes.redo()
     :help => @shows_help = true
   }
 }

@@ -1,5 +1,6 @@
 import json
 import test_tabs { BrowserTab, css, open_blank_tab, open_tab, role, wait }
+import ./day { Day }
 import ./helpers { kitchen, long_day, noon_day, rectangle, small_day, with_her_own_version }
 import ./page_helpers {
   change_field, entry, fill_in, headline, kept_day, leave_later, make_her_version, notices,
@@ -358,12 +359,12 @@ test "she's told when an edit drops a version of her own" {
 
 // The rectangle's finished search, with trials of hers that were kept and one that wasn't.
 fn with_own_trials(kept: Int, step: Size) -> Saved {
-  var search = Search(rectangle())
-  search.finish()
-  _ = search.try_own(3, :leave_out(0))
-  for at in 0..kept { _ = search.try_own(1, :insert(2, at)) }
-  search.finish()
-  Saved(search, step)
+  var tried = Search(rectangle())
+  tried.finish()
+  _ = tried.try_own(3, :leave_out(0))
+  for at in 0..kept { _ = tried.try_own(1, :insert(2, at)) }
+  tried.finish()
+  Saved(tried, step)
 }
 
 // Every way to change the day: each field of the forms, the map's keys and drag, and both Removes.

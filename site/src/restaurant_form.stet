@@ -1,6 +1,7 @@
 // The dialog in which a restaurant is added or changed.
 import icons { Icon }
 import widgets/dialog
+import ./changes
 import ./day { Restaurant, Spot }
 import ./draft { Draft, PeriodDraft }
 import ./planner
@@ -35,12 +36,12 @@ view Form(first: Draft) {
       return
     }
 
-    planner.change_day(day)
+    changes.change_day(day)
     @opened = none
   }
 
   fn remove(seen: Restaurant) {
-    planner.remove_restaurant(seen) catch refusal {
+    changes.remove_restaurant(seen) catch refusal {
       @problem = refusal.message
       return
     }

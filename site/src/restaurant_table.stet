@@ -3,6 +3,7 @@ import fields
 import icons { Icon }
 import extra/data_table { Query, column }
 import widgets/toasts
+import ./changes
 import ./day { Restaurant, max_restaurants }
 import ./due_tag { DueTag }
 import ./planner
@@ -73,7 +74,7 @@ fn entry_at(position: Size) -> Entry {
 }
 
 fn remove(seen: Restaurant) {
-  planner.remove_restaurant(seen) catch _ {
+  changes.remove_restaurant(seen) catch _ {
     toasts.show("{seen.name} has been changed in another tab. Look at it again.", kind: :warning)
   }
 }

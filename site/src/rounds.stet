@@ -4,6 +4,7 @@ import icons { Icon }
 import json
 import uploads
 import widgets/toasts
+import ./changes
 import ./day { Day }
 import ./draft { refuse }
 import ./planner
@@ -44,12 +45,12 @@ pub view FileButtons() {
 }
 
 fn switch_to(round: Saved, news: Str) {
-  planner.replace_round(round)
+  changes.replace_round(round)
   toasts.show("{news} Undo brings back the round that you had.")
 }
 
 fn download() {
-  text = json.encode(Saved(planner.log, planner.shown.step))
+  text = json.encode(planner.round())
   Files.download(File([text], "inspection-round.json"))
 }
 

@@ -1,6 +1,7 @@
 // The map, on which she places restaurants and drags them about.
 import browser
 import extra/sortable/dragging
+import ./changes
 import ./day { Day, Place, Spot }
 import ./day_form
 import ./map_drawing { Drawing }
@@ -70,7 +71,7 @@ pub view RouteMap() {
     held = @drag else return
     if held.pointer != event.id { return }
     @drag = none
-    if held.day == planner.today { planner.change_day(held.preview) }
+    if held.day == planner.today { changes.change_day(held.preview) }
   }
 
   fn click(event: PointerEvent) {
@@ -136,7 +137,7 @@ pub view MapLegend() {
 view Handle(name: Str, place: Place, spot: Spot, is_due: Bool = false) {
   fn nudge(east: Int, north: Int) {
     corner = Spot.clamped(spot.east + east, spot.north + north)
-    planner.change_day(planner.today.moving(place, corner) else return)
+    changes.change_day(planner.today.moving(place, corner) else return)
   }
 
   <circle

@@ -13,7 +13,7 @@ import ./planner
 import ./unplaced
 
 live number = planner.shown.version
-live printed = frame.of_version(planner.log, @number)
+live printed = frame.of_version(planner.search, @number)
 
 pub view PrintButton() {
   <button

@@ -1,5 +1,6 @@
 // The buttons at the top of the page.
 import icons { Icon }
+import ./changes
 import ./day_form
 import ./planner
 import ./restaurant_form
@@ -19,7 +20,7 @@ pub view Toolbar() {
       aria-label="Undo"
       data-tip="Undo a change to the day"
       disabled={not shared_undo.can_undo}
-      on.click={planner.undo_change()}
+      on.click={changes.undo()}
     >
       <Icon name={icons.undo_2}/>
     </button>
@@ -28,7 +29,7 @@ pub view Toolbar() {
       aria-label="Redo"
       data-tip="Redo"
       disabled={not shared_undo.can_redo}
-      on.click={planner.redo_change()}
+      on.click={changes.redo()}
     >
       <Icon name={icons.redo_2}/>
     </button>

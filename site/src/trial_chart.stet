@@ -7,8 +7,8 @@ const fewest_slots = 54
 
 pub view TrialChart() {
   live slots = max(planner.last_step + 1, fewest_slots)
-  live tallest = max(planner.log.trials.map(trial => trial.driving).max() else 0, 1)
-  live kept = planner.log.newest()
+  live tallest = max(planner.search.trials.map(trial => trial.driving).max() else 0, 1)
+  live kept = planner.search.newest()
 
   <div class="trials">
     <div class="chart">
@@ -17,11 +17,11 @@ pub view TrialChart() {
         if planner.last_step > 0 {
           <rect class="cursor" x={planner.shown.step} width="1" height={@tallest}/>
         }
-        <path class="rejected" d={bars(planner.log, are_kept: false)}/>
-        <path class="kept" d={bars(planner.log, are_kept: true)}/>
-        <path class="standing" d={standing_line(planner.log)}/>
+        <path class="rejected" d={bars(planner.search, are_kept: false)}/>
+        <path class="kept" d={bars(planner.search, are_kept: true)}/>
+        <path class="standing" d={standing_line(planner.search)}/>
       </svg>
-      if planner.log.trials.is_empty() {
+      if planner.search.trials.is_empty() {
         <p>"Each trial will leave a bar here, as tall as its driving."</p>
       } else {
         <input
@@ -38,13 +38,13 @@ pub view TrialChart() {
     <p class="tally">
       <b>
         if planner.shown.trial is none {
-          {planner.log.trials.size.with_noun("trial", "trials")}
+          {planner.search.trials.size.with_noun("trial", "trials")}
         } else {
           "Trial {planner.shown.step.with_commas()}"
         }
       </b>
       <span class="kept">"{@kept} kept"</span>
-      <span class="rejected">"{(planner.log.trials.size - @kept).with_commas()} rejected"</span>
+      <span class="rejected">"{(planner.search.trials.size - @kept).with_commas()} rejected"</span>
     </p>
   </div>
 }

@@ -11,13 +11,13 @@ pub view VersionList() {
       <small>"Step back to any"</small>
     </header>
     <ol class="versions">
-      for number in 0..planner.log.versions.size { <li><VersionButton number={number}/></li> }
+      for number in 0..planner.search.versions.size { <li><VersionButton number={number}/></li> }
     </ol>
   </section>
 }
 
 view VersionButton(number: Size) {
-  version = planner.log.versions.get(number) else return
+  version = planner.search.versions.get(number) else return
   stops = version.order.route.size.with_noun("stop", "stops")
   due = planner.today.count_due(version.order.route).with_noun("due stop", "due stops")
   tally = if planner.today.has_any_due() { "{stops}, {due}" } else { stops }
@@ -26,14 +26,14 @@ view VersionButton(number: Size) {
     class="plain"
     aria-label="Version {number}: {tally}, {version.driving} min of driving"
     aria-pressed={planner.shown.version == number}
-    data-tip={origin(planner.log, number)}
+    data-tip={origin(planner.search, number)}
     on.click={planner.go_to(version.step)}
   >
     <small>"v{number} · {stops}"</small>
     if planner.today.has_any_due() { <small>{due}</small> }
     <b>
       "{version.driving} min"
-      if number > 0 and number == planner.log.best() {
+      if number > 0 and number == planner.search.best() {
         <span class="best" role="img" aria-label="Best so far"><Icon name={icons.star}/></span>
       }
     </b>
