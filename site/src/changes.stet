@@ -17,7 +17,7 @@ pub fn change_day(day: Day) {
     return replace_round(Saved { ..planner.round(), day })
   }
 
-  wants_result = planner.is_at_result
+  wants_result = planner.stage.is_past_trials
   notices.tell_of_dropped(planner.search.own_versions())
   replace_round(Saved { day })
   if wants_result { planner.skip_to_result() }

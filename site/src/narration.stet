@@ -4,13 +4,15 @@ import ./day { Day }
 import ./frame { Frame }
 import ./order { Trade }
 import ./search { Search, Trial }
+import ./steps { Stage, stage_at }
 
 pub type Tone = plain | kept | rejected
 pub data Story { tone: Tone = :plain, badge: Text, title: Text, detail: Text }
 
 pub fn Story.new(search: Search, frame: Frame) -> Story {
-  if frame.step == 0 { return opening(search.day) }
-  trial = frame.trial else return ending(search)
+  stage = stage_at(search, frame.step)
+  if stage.is_past_trials { return ending(search, stage) }
+  trial = frame.trial else return opening(search.day)
   move = describe_move(search, trial)
   Story {
     tone: if frame.is_rejected() { :rejected } else { :kept },
@@ -36,7 +38,7 @@ fn opening(day: Day) -> Story {
   }
 }
 
-fn ending(search: Search) -> Story {
+fn ending(search: Search, stage: Stage) -> Story {
   version = search.versions[search.newest()]
   missed = name_due(search.day, version.order.unplaced)
   if version.order.route.is_empty() {
@@ -57,7 +59,7 @@ fn ending(search: Search) -> Story {
   // This can happen once she has branched off from an earlier version.
   better = if search.best() == search.newest() { "" } else { " Version {search.best()} is better." }
   title = "Version {search.newest()} makes {stops} in {version.driving} min of driving"
-  if not search.is_finished() {
+  if stage == :saved_result {
     return Story {
       badge: "Saved result",
       title,

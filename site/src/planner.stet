@@ -8,9 +8,10 @@ import ./order { Move }
 import ./playback
 import ./sample { sample_day }
 import ./saved { Saved }
+import ./steps
 
 pub var search = kept_round.latest.replay()
-var step: Size = kept_round.latest.step_in(@search)
+var step: Size = steps.reopened(@search, kept_round.latest.step)
 pub var is_playing = false
 
 // How many trials Play passed over on its way to this step.
@@ -18,23 +19,14 @@ pub var passed_over = 0
 
 pub live today = @search.day
 pub live shown = Frame(@search, @step)
+pub live stage = steps.stage_at(@search, @step)
+pub live last_in_reach = steps.last_in_reach(@search, @step)
 
 // What's kept stays unreadable if a save fails, though she has gone on to a day of her own.
 pub live has_sample_instead = kept_round.is_unreadable and @today == sample_day
 
-// She's past the last trial. The search has finished, unless this is an earlier release's result
-// and a trade is now possible.
-pub live is_at_result = @step > @search.trials.size
-pub live last_step = if @is_at_result { @search.trials.size + 1 } else { @search.last_step() }
-pub live is_at_end = @search.is_finished() and @step == @last_step
-
-// The step that going forward starts from. A trade takes the step of the result that it follows.
-live last_seen = min(@step, @search.trials.size)
-
 // The page tests check these after every event.
-tested claim @step <= @search.last_step()
-  or (@step == @last_step and @search.has_no_single_move_left() and not @search.is_finished())
-
+tested claim steps.can_show(@search, @step)
 tested claim can_be_told_apart(@today)
 
 // The open round, in the form in which it's saved.
@@ -45,7 +37,7 @@ pub fn open(other: Saved) {
   pause()
   @passed_over = 0
   @search = other.replay()
-  @step = other.step_in(@search)
+  @step = steps.reopened(@search, other.step)
   tell_if_cut_short(other)
 }
 
@@ -61,30 +53,30 @@ pub fn pause() { @is_playing = false }
 pub fn go_to(wanted: Int) {
   pause()
   @passed_over = 0
-  @step = wanted.clamp(0, @last_step)
+  @step = wanted.clamp(0, @last_in_reach)
   kept_round.save(round())
 }
 
 pub fn step_back() { go_to(@step - 1) }
 
 pub fn step_forward() {
-  from = @last_seen
+  from = steps.trials_up_to(@search, @step)
   if from == @search.trials.size { @search.try_next() }
   go_to(from + 1)
 }
 
 pub fn skip_to_next_version() {
-  from = @last_seen
+  from = steps.trials_up_to(@search, @step)
   while not @search.is_finished() and @search.versions[@search.newest()].step <= from {
     @search.try_next()
   }
 
-  go_to(@search.versions.first_where(version => version.step > from)?.step else @last_step)
+  go_to(@search.versions.first_where(version => version.step > from)?.step else @last_in_reach)
 }
 
 pub fn skip_to_result() {
   @search.finish()
-  go_to(@last_step)
+  go_to(@last_in_reach)
 }
 
 pub fn try_own(move: Move) {
@@ -93,7 +85,7 @@ pub fn try_own(move: Move) {
 
 pub fn play_or_pause() {
   if @is_playing { return pause() }
-  if @is_at_end { go_to(0) }
+  if @stage.is_end { go_to(0) }
   play_step()
 }
 
@@ -104,9 +96,9 @@ pub fn play_on() {
 }
 
 fn play_step() {
-  from = @last_seen
+  from = steps.trials_up_to(@search, @step)
   next = playback.next_step(edit @search, from)
   go_to(next)
   @passed_over = next - from - 1
-  @is_playing = not @is_at_end
+  @is_playing = not @stage.is_end
 }

@@ -1,10 +1,11 @@
 import ./model { likely_day }
 import ./sample { sample_day }
+import ./steps { stage_at }
 
 // The steps that Play shows, from this one to the result.
 fn played(edit search: Search, from: Size) -> List<Size> {
   var shown = List<Size>(), step = from
-  while step < search.last_step() or not search.is_finished() {
+  while not stage_at(search, step).is_end {
     step = next_step(edit search, step)
     shown.push(step)
   }
@@ -26,7 +27,7 @@ test "Play makes the same trials as the search does, and shows all but long runs
     if run <= 3 { expected.push(earlier + 1) }
   }
 
-  expected.push(whole.last_step())
+  expected.push(whole.trials.size + 1)
   expect played(edit search, 0) == expected and search == whole
   expect played(edit search, 0) == expected and search == whole  // This is a replay.
 }

@@ -54,13 +54,13 @@ pub view Player() {
 view PlayButton() {
   <button
     class="play"
-    class.primary={not planner.is_at_end}
+    class.primary={not planner.stage.is_end}
     disabled={planner.today.restaurants.is_empty()}
     on.click={planner.play_or_pause()}
   >
     if planner.is_playing {
       <Icon name={icons.pause}/>"Pause"
-    } else if planner.is_at_end and planner.last_step > 0 {
+    } else if planner.stage == :final_result {
       <Icon name={icons.rotate_ccw}/>"Replay"
     } else {
       <Icon name={icons.play}/>"Play"
@@ -69,7 +69,13 @@ view PlayButton() {
 }
 
 view Forward(label: Literal, children: view(), ...button) {
-  <button class="icon ghost" aria-label={label} data-tip={label} disabled={planner.is_at_end} ...>
+  <button
+    class="icon ghost"
+    aria-label={label}
+    data-tip={label}
+    disabled={planner.stage.is_end}
+    ...
+  >
     children()
   </button>
 }

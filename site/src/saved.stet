@@ -53,20 +53,3 @@ pub fn Saved.replay(self) -> Search {
 
   search
 }
-
-// The step to show once the round has been replayed. One that an earlier release saved at its
-// result is still past its last trial, even if the search can now go on with a trade.
-pub fn Saved.step_in(self, search: Search) -> Size {
-  claim result <= search.trials.size + 1
-  claim if @step <= search.last_step() { result == @step }
-  claim if @step > search.trials.size and search.has_no_single_move_left() {
-    search.version_at(result) == search.newest() and search.trial_at(result) is none
-  }
-
-  is_at_result = @step > search.trials.size and search.has_no_single_move_left()
-  if is_at_result and not search.trials.is_empty() {
-    search.trials.size + 1
-  } else {
-    min(@step, search.last_step())
-  }
-}

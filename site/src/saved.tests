@@ -1,5 +1,6 @@
 import ./helpers { rectangle }
 import ./model { likely_day }
+import ./steps
 
 type Few = Int where 0 <= it <= 3
 type Action = next | insert(Few, Few) | reverse(Few, Few) | relocate(Few, Few) | leave_out(Few)
@@ -7,7 +8,7 @@ type Action = next | insert(Few, Few) | reverse(Few, Few) | relocate(Few, Few) |
 test "any search comes back as it was" (actions: List<(Action, Few)>) {
   var search = Search(rectangle(cafe: "08:00-08:39"))
   for (action, steps_back) in actions {
-    step = max(search.last_step() - steps_back, 0)
+    step = max(steps.last_in_reach(search, 0) - steps_back, 0)
     match action {
       :next => search.try_next()
       :insert(restaurant, at) => _ = search.try_own(step, :insert(restaurant, at))
@@ -77,7 +78,7 @@ test "a round from before there were trades has the same trials, and opens on it
     }
 
     expect (search.trials.size, search.newest(), sum) == (trials, version, checksum)
-    expect round.step_in(search) == trials + 1
+    expect steps.reopened(search, round.step) == trials + 1
     if not search.is_finished() { can_go_on += 1 }
   }
 

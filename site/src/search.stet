@@ -155,7 +155,7 @@ pub fn Search.is_finished(self) -> Bool {
   @waiting.is_empty() and @trade is none
 }
 
-// Earlier releases made no trades, so this is where their search ended.
+// A trade may still be left.
 pub fn Search.has_no_single_move_left(self) -> Bool {
   claim if result {
     every move: Move { not would_keep(@day, @versions[@newest()].order, move) }
@@ -196,12 +196,7 @@ pub fn Search.own_versions(self) -> Int {
   @trials.count(trial => trial.verdict == :kept and trial.own_from is not none)
 }
 
-// Step 0 is the empty route, each trial is a step, and a finished search has one more for its
-// result.
-pub fn Search.last_step(self) -> Size {
-  if @is_finished() and not @trials.is_empty() { @trials.size + 1 } else { @trials.size }
-}
-
+// steps.stet says what each step means.
 pub fn Search.trial_at(self, step: Size) -> read Trial? {
   if step == 0 { none } else { @trials.get(step - 1) }
 }

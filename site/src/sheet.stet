@@ -17,7 +17,7 @@ live printed = frame.of_version(planner.search, @number)
 
 pub view PrintButton() {
   <button
-    class.primary={planner.is_at_result or planner.is_at_end}
+    class.primary={planner.stage.invites_printing}
     disabled={planner.today.restaurants.is_empty()}
     on.click={print()}
   >

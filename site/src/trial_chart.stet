@@ -6,7 +6,7 @@ import ./search { Search }
 const fewest_slots = 54
 
 pub view TrialChart() {
-  live slots = max(planner.last_step + 1, fewest_slots)
+  live slots = max(planner.last_in_reach + 1, fewest_slots)
   live tallest = max(planner.search.trials.map(trial => trial.driving).max() else 0, 1)
   live kept = planner.search.newest()
 
@@ -14,7 +14,7 @@ pub view TrialChart() {
     <div class="chart">
       // The picture is upside down, so that a bar's height is its minutes.
       <svg viewBox="0 0 {@slots} {@tallest}" preserveAspectRatio="none" aria-hidden="true">
-        if planner.last_step > 0 {
+        if planner.last_in_reach > 0 {
           <rect class="cursor" x={planner.shown.step} width="1" height={@tallest}/>
         }
         <path class="rejected" d={bars(planner.search, are_kept: false)}/>
@@ -28,9 +28,9 @@ pub view TrialChart() {
           type="range"
           aria-label="Trial"
           min="0"
-          max={planner.last_step}
+          max={planner.last_in_reach}
           value={planner.shown.step}
-          style.width="{F64(planner.last_step + 1) * 100.0 / F64(@slots)}%"
+          style.width="{F64(planner.last_in_reach + 1) * 100.0 / F64(@slots)}%"
           on.input={planner.go_to(value)}
         />
       }
