@@ -46,12 +46,6 @@
 
 .boards { display: grid; grid-template-columns: minmax(0, 44fr) minmax(0, 56fr); gap: 0.6rem; }
 
-/* It only has the focus to keep that from the markers. */
-#map { outline: none; }
-
-/* With many restaurants the timeline is the taller, and the map stays in view beside it. */
-.beside { position: sticky; top: 5rem; }
-
 /* A marker's name would otherwise stop her from pointing at the markers under it. */
 .app:has(.map:hover) .floating-panel:has([role="tooltip"]) { pointer-events: none; }
 

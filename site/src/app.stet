@@ -7,7 +7,7 @@ import ./planner
 import ./player { Player }
 import ./restaurant_form { RestaurantDialog }
 import ./restaurant_table { RestaurantTable }
-import ./route_map { MapLegend, RouteMap }
+import ./route_map { MapPanel }
 import ./shared_undo
 import ./sheet { Sheet }
 import ./timeline { Legend, Timeline }
@@ -54,18 +54,7 @@ view Screen() {
 
 view Boards() {
   <div class="boards">
-    <section id="map" class="panel" aria-label="Map" tabindex="-1">
-      <div class="beside">
-        <header>
-          <h2>"Map"</h2>
-          <small>
-            "Click to add a restaurant. Drag one to move it. With a finger, rest on it first."
-          </small>
-        </header>
-        <RouteMap/>
-        <MapLegend/>
-      </div>
-    </section>
+    <MapPanel/>
     <section class="panel">
       <header><h2>"Arrivals and permitted hours"</h2><Legend/></header>
       if planner.today.restaurants.is_empty() {

@@ -1,3 +1,9 @@
+/* It only has the focus to keep that from the markers. */
+.panel { outline: none; }
+
+/* With many restaurants the timeline is the taller, and the map stays in view beside it. */
+.beside { position: sticky; top: 5rem; }
+
 .map { display: block; width: 100%; cursor: crosshair; user-select: none; }
 .plus { stroke: var(--office); stroke-width: 3; stroke-linecap: round; }
 

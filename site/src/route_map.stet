@@ -1,114 +1,70 @@
-// The map, on which she places restaurants and drags them about.
+// The map, on which she places restaurants and moves them about.
 import browser
-import extra/sortable/dragging
 import ./changes
-import ./day { Day, Place, Spot }
+import ./day { Place, Spot }
 import ./day_form
 import ./map_drawing { Drawing }
+import ./map_gestures { map_gestures }
 import ./map_layout { height, width, x_of, y_of }
 import ./planner
 import ./restaurant_form
 
-// `day` is the day as it was at the press, and `preview` is what a drop would make of it.
-data Drag { pointer: Int, by_finger: Bool, start: (F64, F64), place: Place, day: Day, preview: Day }
+const panel_id = "map"
 
-pub view RouteMap() {
-  var drag: Drag? = none
-  var empty_corner: Spot? = none
+// The panel can take the focus only so that `focus_panel` can give it that.
+pub view MapPanel() {
+  <section id={panel_id} class="panel" aria-label="Map" tabindex="-1">
+    <div class="beside">
+      <header>
+        <h2>"Map"</h2>
+        <small>
+          "Click to add a restaurant. Drag one to move it. With a finger, rest on it first."
+        </small>
+      </header>
+      <RouteMap/>
+      <MapLegend/>
+    </div>
+  </section>
+}
 
-  // The browser ends a drag with a click, which mustn't open a form.
-  var has_dragged = false
+// A marker that has the focus takes the arrow keys, so a press gives the focus to the map's
+// panel, and a form then returns it there. The map stops a mousedown from focusing a marker, but a
+// long press can do that without one, just before its contextmenu.
+fn focus_panel() {
+  panel = document.get_element_by_id(panel_id)?.as<HTMLElement>() else panic("The map has a panel.")
+  panel.focus(prevent_scroll: true)
+}
 
-  // A finger has to rest before it picks anything up, since one that moves at once is scrolling.
-  live resting = dragging.drag<Drag>(on.lift: pick_up(value))
-
-  task cancel_on_escape {
-    run while @drag is not none
-
-    await Window.wait_for_key("Escape")
-    @drag = none
-  }
-
-  fn press(event: PointerEvent) {
-    focus_map()
-    if @drag is not none or event.button != 0 or is_second_finger(event) { return }
-    @has_dragged = false
-    place = place_under(event) else return
-    start = (event.client_x, event.client_y)
-    day = planner.today
-    pressed = Drag { pointer: event.id, by_finger: event.touch, start, place, day, preview: day }
-    if event.touch { @resting.begin(pressed, event.handle) } else { pick_up(pressed) }
-  }
-
-  fn pick_up(pressed: Drag) {
-    @resting.stop()
-    planner.pause()
-    @drag = pressed
-  }
-
-  // Two fingers are a pinch, wherever on the page the second one lands.
-  fn watch_for_pinches() {
-    window.on_pointerdown(event => {
-      if event.is_primary { return }
-      @resting.stop()
-      if @drag is some(held) and held.by_finger { @drag = none }
-    }, capture: true)
-  }
-
-  fn follow(event: PointerEvent) {
-    corner = corner_under(event)
-    is_free = @drag is none and not event.touch and place_under(event) is none
-    @empty_corner = if is_free { corner } else { none }
-    held = @drag else return
-    if held.pointer != event.id { return }
-    if is_more_than_a_slip(held.start, event) { @has_dragged = true }
-    if @has_dragged {
-      @drag = Drag { ..held, preview: held.day.moving(held.place, corner) else return }
-    }
-  }
-
-  fn release(event: PointerEvent) {
-    held = @drag else return
-    if held.pointer != event.id { return }
-    @drag = none
-    if held.day == planner.today { changes.change_day(held.preview) }
-  }
-
-  fn click(event: PointerEvent) {
-    if @has_dragged { return }
-    match place_under(event) {
-      some(place) => open_form(place)
-      none => restaurant_form.open_new(corner_under(event))
-    }
-  }
+view RouteMap() {
+  live gestures =
+    map_gestures(on.click_place: open_form(value), on.click_corner: restaurant_form.open_new(value))
 
   <svg
     class="map"
-    class.dragging={@drag is not none}
+    class.dragging={@gestures.is_dragging}
     viewBox="0 0 {width} {height}"
     role="presentation"
-    on.mount={watch_for_pinches()}
-    on.pointerdown={press(event)}
-    on.mousedown={event.prevent_default()}
-    on.contextmenu={focus_map()}
-    on.pointermove={follow(event)}
-    on.pointerup={release(event)}
-    on.pointercancel={@drag = none}
-    on.pointerleave={@empty_corner = none}
-    on.touchmove={if @drag is not none { event.prevent_default() }}
-    on.click={click(event)}
-  >
-    drawn = if @drag is some(held) and held.day == planner.today {
-      held.preview
-    } else {
-      planner.today
+    on.mount={@gestures.watch_for_pinches()}
+    on.pointerdown={
+      focus_panel()
+      @gestures.press(event)
     }
-    if @drag is some(held) and held.by_finger and held.day == planner.today {
+    on.mousedown={event.prevent_default()}
+    on.contextmenu={focus_panel()}
+    on.pointermove={@gestures.follow(event)}
+    on.pointerup={@gestures.release(event)}
+    on.pointercancel={@gestures.cancel()}
+    on.pointerleave={@gestures.leave()}
+    on.touchmove={if @gestures.is_dragging { event.prevent_default() }}
+    on.click={@gestures.click(event)}
+  >
+    drawn = @gestures.droppable?.preview else planner.today
+    if @gestures.droppable is some(held) and held.by_finger {
       spot = drawn.spot_of(held.place)
       <circle class="picked-up" cx={x_of(spot.east)} cy={y_of(spot.north)} r="56"/>
     }
     <Drawing day={drawn} frame={planner.shown}/>
-    if @empty_corner is some(corner) {
+    if @gestures.empty_corner is some(corner) {
       <path class="plus" d="M{x_of(corner.east) - 7} {y_of(corner.north)}h14m-7 -7v14"/>
     }
     <Handle name="Office" place={:office} spot={drawn.office}/>
@@ -124,7 +80,7 @@ pub view RouteMap() {
   </svg>
 }
 
-pub view MapLegend() {
+view MapLegend() {
   <div class="legend" aria-hidden="true">
     <span><i class="same"></i>"Route"</span>
     <span><i class="new" class.failed={planner.shown.is_rejected()}></i>"Added by the trial"</span>
@@ -171,39 +127,9 @@ view Handle(name: Str, place: Place, spot: Spot, is_due: Bool = false) {
   />
 }
 
-// A marker that has the focus takes the arrow keys, so a press gives the focus to the map's
-// panel, and a form then returns it there. The map stops a mousedown from focusing a marker, but a
-// long press can do that without one, just before its contextmenu.
-fn focus_map() {
-  panel = document.get_element_by_id("map")?.as<HTMLElement>() else panic("The map has a panel.")
-  panel.focus(prevent_scroll: true)
-}
-
 fn open_form(place: Place) {
   match place {
     :office => day_form.open()
     :restaurant(position) => restaurant_form.open(position)
   }
-}
-
-fn is_second_finger(event: PointerEvent) -> Bool {
-  event.touch and event_of(event.handle)?.as<browser.PointerEvent>()?.is_primary == false
-}
-
-// A click or a tap seldom ends on the pixel where it began.
-fn is_more_than_a_slip(start: (F64, F64), event: PointerEvent) -> Bool {
-  pixels = (event.client_x - start.0).hypot(event.client_y - start.1)
-  pixels > if event.touch { 10.0 } else { 5.0 }
-}
-
-fn point_of(event: PointerEvent) -> map_layout.Point {
-  scale = F64(width) / event.width
-  map_layout.Point { x: event.x * scale, y: event.y * scale }
-}
-
-fn corner_under(event: PointerEvent) -> Spot { point_of(event).nearest_corner() }
-
-// A finger covers more than a block of a phone's map, so it reaches further than a mouse.
-fn place_under(event: PointerEvent) -> Place? {
-  point_of(event).nearest_place(planner.today, reach: if event.touch { 30.0 } else { 17.0 })
 }
