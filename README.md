@@ -121,9 +121,9 @@ These hold for any day and any series of moves, hers included. They cover what t
 - **The search misses no single move that would help.** It tries moves in the order given above, and passes over none that would be kept. So each stop that it inserts adds the least driving of any that fits, taking the due ones first. It always ends, and only when no single move improves its newest version (`agenda.stet`, `search.stet`).
 - **Her own trial is judged against the right version:** the one that she's looking at, or the one that a rejected trial on the screen failed to beat. No version beats the one that's picked for the star (`search.stet`).
 - **The reason picked for an unplaced stop is true if she leaves at the time that it's given:** it would still fit, or it has no place on the route, or it fails even as the only stop. Those last two are true from her earliest time too. Or else it names a sooner time to leave by, and the stop then fits if she leaves at any minute from her earliest to that one, and at none after. That the printout gives it the printed time is only tested. The printout's list has each unplaced stop once, with the due ones first (`unplaced.stet`, `departure.stet`).
-- **Names and corners stay apart** when a restaurant is saved or a place is moved on the map, and no other restaurant changes. The checks on a file and on the stored round pass none in which two restaurants share a name or a corner (`draft.stet`, `day.stet`, `saved.stet`).
+- **Names and corners stay apart** when a restaurant is saved or a place is moved on the map, and no other restaurant changes. The checks on a file and on the stored round pass none in which two restaurants share a name or a corner (`draft.stet`, `day.stet`, `reading.stet`).
 - **A restaurant is saved as it was typed,** if the form accepts it, and replaces none but the one that the form showed her. Reading a time such as 09:30 is only tested (`draft.stet`).
-- **A removal takes the restaurant that she saw, and no other,** and is refused just when the day no longer has that one as she saw it. What she's then told is only tested (`draft.stet`).
+- **A removal takes the restaurant that she saw, and no other,** and is refused just when the day no longer has that one as she saw it. What she's then told is only tested (`day.stet`).
 - **Undo and Redo pick the right round.** Undo hands back the round that the latest change replaced, and Redo the one that Undo took, with every other round left in its place. A new change drops all that was waiting for Redo, versions of her own included. Of the rounds for Undo it drops only the oldest, once there are 1,000. Storing and sharing those rounds, and rebuilding one, are only tested (`history.stet`).
 - **Whether she has a version of her own** is worked out truly. Telling her that it was dropped is only tested (`search.stet`).
 - **Play passes over just the fourth and later** of the search's rejected insertions in a row, and so never a version, a trade, a reordering or a trial of hers (`playback.stet`).

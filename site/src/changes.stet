@@ -1,10 +1,10 @@
 // Every change to the round that Undo can take back, and Undo and Redo themselves. Each catches up
 // with the other tabs before it changes anything, so its callers needn't.
 import ./day { Day, Restaurant }
-import ./draft { removed_from }
 import ./kept_round
 import ./notices
 import ./planner
+import ./refusal { refuse_stale }
 import ./saved { Saved }
 import ./shared_undo
 
@@ -23,9 +23,10 @@ pub fn change_day(day: Day) {
   if wants_result { planner.skip_to_result() }
 }
 
+// It's refused if another tab has changed or removed the restaurant since she saw it.
 pub fn remove_restaurant(seen: Restaurant) {
   kept_round.catch_up()
-  change_day(removed_from(planner.today, seen))
+  change_day(planner.today.without(seen) else refuse_stale(seen.name))
   notices.tell_of_removal(seen.name)
 }
 

@@ -148,6 +148,13 @@ pub fn Day.has_separate_corners(self) -> Bool {
   }
 }
 
+// Each restaurant has its own name and its own corner.
+pub fn can_be_told_apart(day: Day) -> Bool {
+  day.has_separate_corners() and every later, restaurant in day.restaurants {
+    every earlier in 0..later { day.restaurants[earlier].name != restaurant.name }
+  }
+}
+
 pub fn Day.place_at(self, spot: Spot) -> Place? {
   if spot == @office { return :office }
   :restaurant(try @restaurants.find_where(restaurant => restaurant.spot == spot))
@@ -187,6 +194,19 @@ pub fn Day.moving(self, place: Place, to: Spot) -> Day? {
   }
 
   moved
+}
+
+// The day without this restaurant, or none if it has none that's just the same.
+pub fn Day.without(self, seen: Restaurant) -> Day? {
+  claim (result is not none) == @restaurants.has(seen)
+  claim if result is some(after) {
+    after == Day { ..self, restaurants: after.restaurants } and every other: Restaurant {
+      after.restaurants.has(other) == (@restaurants.has(other) and other != seen)
+    }
+  }
+
+  if not @restaurants.has(seen) { return none }
+  Day { ..self, restaurants: @restaurants.filter(other => other != seen) }
 }
 
 // All that a search depends on, which is neither the names nor whether she leaves later.

@@ -3,8 +3,8 @@ import widgets/dialog
 import ./changes
 import ./clock
 import ./day { Day, East, North, Pace, Spot }
-import ./draft { refuse, refuse_stale }
 import ./planner
+import ./refusal { refuse, refuse_stale }
 
 var is_open = false
 

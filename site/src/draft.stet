@@ -1,9 +1,10 @@
 // A restaurant as it's being typed, and the checks that it has to pass to join the day.
 import unicode
 import ./clock
-import ./day { Day, East, North, Period, Restaurant, Spot, VisitLength, max_restaurants }
-
-pub data Problem { message: Text }
+import ./day {
+  Day, East, North, Period, Restaurant, Spot, VisitLength, can_be_told_apart, max_restaurants,
+}
+import ./refusal { refuse, refuse_stale }
 
 pub data PeriodDraft { from: Text = "", until: Text = "" }
 
@@ -75,19 +76,6 @@ pub fn Draft.applied_to(self, take day: Day) -> Day {
   day
 }
 
-// The day without the restaurant that she saw, unless another tab has changed it since.
-pub fn removed_from(day: Day, seen: Restaurant) -> Day {
-  claim succeeds == day.restaurants.has(seen)
-  claim if succeeds {
-    result == Day { ..day, restaurants: result.restaurants } and every other: Restaurant {
-      result.restaurants.has(other) == (day.restaurants.has(other) and other != seen)
-    }
-  }
-
-  if not day.restaurants.has(seen) { refuse_stale(seen.name) }
-  Day { ..day, restaurants: day.restaurants.filter(other => other != seen) }
-}
-
 spec fn is_as_typed(draft: Draft, restaurant: Restaurant) -> Bool {
   restaurant.name == unicode.trim(draft.name)
     and draft.east == restaurant.spot.east
@@ -108,30 +96,6 @@ spec fn are_same_hours(typed: [PeriodDraft], hours: [Period]) -> Bool {
 
 spec fn reads_as(entry: PeriodDraft, period: Period) -> Bool {
   clock.parse(entry.from) == period.from and clock.parse(entry.until) == period.until
-}
-
-// Each restaurant has its own name and its own corner.
-pub fn can_be_told_apart(day: Day) -> Bool {
-  day.has_separate_corners() and every later, restaurant in day.restaurants {
-    every earlier in 0..later { day.restaurants[earlier].name != restaurant.name }
-  }
-}
-
-// Fails unless each of a day's restaurants would get through the form.
-pub fn check_restaurants(day: Day) {
-  claim if succeeds { can_be_told_apart(day) }
-
-  var checked = Day { ..day, restaurants: [] }
-  for done, restaurant in day.restaurants {
-    invariant can_be_told_apart(checked) and checked.office == day.office
-    invariant checked.restaurants.size == done
-    invariant every i, entered in checked.restaurants {
-      entered.spot == day.restaurants[i].spot
-        and entered.name == unicode.trim(day.restaurants[i].name)
-    }
-
-    checked = Draft { ..Draft.from_restaurant(restaurant), replaces: none }.applied_to(checked)
-  }
 }
 
 fn Draft.checked_name(self, others: [Restaurant]) -> Text {
@@ -175,11 +139,4 @@ fn Draft.checked_hours(self) -> List<Period> {
   }
 
   hours.sorted_by(period => period.from)
-}
-
-pub fn refuse(message: Str) -> never { fail Problem { message } }
-
-// Saving a form that's out of date would silently take back the other tab's change.
-pub fn refuse_stale(what: Str) -> never {
-  refuse("{what} has been changed in another tab. Cancel, and look at it again.")
 }

@@ -1,4 +1,7 @@
+import json
 import ./helpers { kitchen, rectangle }
+import ./reading
+import ./saved { Saved }
 
 fn diner() -> Draft { Draft { name: "Diner", east: 9, north: 4 } }
 
@@ -6,21 +9,21 @@ fn with_hours(from: Str, until: Str) -> Draft {
   Draft { ..diner(), hours: [PeriodDraft { from, until }] }
 }
 
-fn refusal(draft: Draft) -> Text? {
+fn reason_refused(draft: Draft) -> Text? {
   _ = draft.applied_to(rectangle()) catch problem { return problem.message }
   none
 }
 
 test "a restaurant needs a corner that isn't the office's, and some hours" {
-  expect refusal(Draft { ..diner(), east: 2, north: 2 })
+  expect reason_refused(Draft { ..diner(), east: 2, north: 2 })
     == "The office is on that corner. Use the next one."
-  expect refusal(Draft { ..diner(), north: none }) == "Say where it is on the grid."
-  expect refusal(Draft { ..diner(), hours: [] }) == "Say when the kitchen can receive you."
-  expect refusal(with_hours("", "10:00")) == "Fill in both ends of each period."
+  expect reason_refused(Draft { ..diner(), north: none }) == "Say where it is on the grid."
+  expect reason_refused(Draft { ..diner(), hours: [] }) == "Say when the kitchen can receive you."
+  expect reason_refused(with_hours("", "10:00")) == "Fill in both ends of each period."
 }
 
 test "the advice on hours that cross midnight keeps their morning" {
-  advice = refusal(with_hours("22:00", "10:00")) else ""
+  advice = reason_refused(with_hours("22:00", "10:00")) else ""
   expect advice.ends_with("end it at 23:59, and add another from 00:00.")
 }
 
@@ -35,5 +38,5 @@ test "the thirtieth restaurant goes in, and can still be changed" {
   full = diner().applied_to(Day { restaurants: others })
   renamed = Draft { ..diner(), replaces: full.restaurants[29], name: "Deli" }.applied_to(full)
   expect renamed.restaurants.size == 30 and renamed.restaurants[29].name == "Deli"
-  expect check_restaurants(full) succeeds
+  expect reading.from_file(json.encode(Saved { day: full })).day == full
 }

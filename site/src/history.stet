@@ -1,6 +1,6 @@
 // The rounds that Undo and Redo bring back.
 import json { Json }
-import ./draft { can_be_told_apart }
+import ./day { can_be_told_apart }
 import ./saved { Saved }
 
 const most_changes = 1000

@@ -1,19 +1,20 @@
 // Keeps the round in the browser, where every tab shares it, and has this tab follow the others.
 import storage
 import ./planner
+import ./reading
 import ./sample { sample_day }
 import ./saved { Saved }
 import ./shared_undo
 
 // The earliest releases kept the round here.
-live earlier = storage.slot("round", Saved { day: sample_day }, from_text: saved.from_storage)
+live earlier = storage.slot("round", Saved { day: sample_day }, from_text: reading.from_storage)
 
 // A browser that's killed can lose a minute of saves from any other area.
 live stored = storage.slot(
   "round",
   Saved { day: sample_day },
   area: :unsent,
-  from_text: saved.from_storage,
+  from_text: reading.from_storage,
   on.outside_change: follow_other_tab(),
 )
 

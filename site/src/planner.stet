@@ -1,6 +1,6 @@
 // The round that's open: its search so far, and the step of it that she's looking at. She moves
 // through it by hand or by Play, and each move is saved.
-import ./draft { can_be_told_apart }
+import ./day { can_be_told_apart }
 import ./frame { Frame }
 import ./kept_round
 import ./notices

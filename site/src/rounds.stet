@@ -6,8 +6,8 @@ import uploads
 import widgets/toasts
 import ./changes
 import ./day { Day }
-import ./draft { refuse }
 import ./planner
+import ./reading
 import ./sample { sample_day }
 import ./saved { Saved }
 
@@ -58,15 +58,9 @@ action open_file(file: File) {
   queue if running
 
   text = await Files.read_text(file)
-  round = read_round(text else "") catch refusal {
+  round = reading.from_file(text else "") catch refusal {
     return toasts.show("That file wasn't opened. {refusal.message}", kind: :error)
   }
 
   switch_to(round, "The file is open.")
-}
-
-fn read_round(text: Str) -> Saved {
-  round = json.try_decode<Saved>(text) else refuse("It isn't a round from this page.")
-  draft.check_restaurants(round.day)
-  round
 }

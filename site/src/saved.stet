@@ -2,7 +2,6 @@
 // so it's run again, and each version has to pass the same checks as it did the first time.
 import json { Json }
 import ./day { Day }
-import ./draft { can_be_told_apart }
 import ./order { Move }
 import ./search { Search }
 
@@ -18,14 +17,6 @@ pub fn Saved.new(search: Search, step: Size) -> Saved {
   }
 
   Saved { day: search.day, trials: search.trials.size, own, step }
-}
-
-// The round in the browser's storage, or none if it's damaged.
-pub fn from_storage(text: Str) -> Saved? {
-  claim if result is some(round) { can_be_told_apart(round.day) }
-
-  round = try json.try_decode<Saved>(text)
-  if can_be_told_apart(round.day) { round } else { none }
 }
 
 // A round that was edited by hand may list a trial of hers past its count, or two in one place.

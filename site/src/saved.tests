@@ -1,5 +1,6 @@
 import ./helpers { rectangle }
 import ./model { likely_day }
+import ./reading
 import ./steps
 
 type Few = Int where 0 <= it <= 3
@@ -47,7 +48,7 @@ test "a round that the first release saved has the routes that it had then" {
 }
 
 fn routes_tried(text: Str) -> List<List<Size>> {
-  round = from_storage(text) else return []
+  round = reading.from_storage(text) else return []
   round.replay().trials.map(trial => trial.order.route)
 }
 
