@@ -121,7 +121,7 @@ These hold for any day and any series of moves, hers included. They cover what t
 - **The search misses no single move that would help.** It tries moves in the order given above, and passes over none that would be kept. So each stop that it inserts adds the least driving of any that fits, taking the due ones first. It always ends, and only when no single move improves its newest version (`agenda.stet`, `search.stet`).
 - **Her own trial is judged against the right version:** the one that she's looking at, or the one that a rejected trial on the screen failed to beat. No version beats the one that's picked for the star (`search.stet`).
 - **The reason picked for an unplaced stop is true if she leaves at the time that it's given:** it would still fit, or it has no place on the route, or it fails even as the only stop. Those last two are true from her earliest time too. Or else it names a sooner time to leave by, and the stop then fits if she leaves at any minute from her earliest to that one, and at none after. That the printout gives it the printed time is only tested. The printout's list has each unplaced stop once, with the due ones first (`unplaced.stet`, `departure.stet`).
-- **Names and corners stay apart** when a restaurant is saved or a place is moved on the map, and no other restaurant changes. The checks on a file and on the stored round pass none in which two restaurants share a name or a corner (`draft.stet`, `day.stet`, `reading.stet`).
+- **Names and corners stay apart** when a restaurant is saved or a place is moved on the map, and no other restaurant changes. The checks on a file and on the stored round pass none in which two restaurants share a name or a corner (`draft.stet`, `day_draft.stet`, `day.stet`, `reading.stet`).
 - **A restaurant is saved as it was typed,** if the form accepts it, and replaces none but the one that the form showed her. Reading a time such as 09:30 is only tested (`draft.stet`).
 - **A removal takes the restaurant that she saw, and no other,** and is refused just when the day no longer has that one as she saw it. What she's then told is only tested (`day.stet`).
 - **Undo and Redo pick the right round.** Undo hands back the round that the latest change replaced, and Redo the one that Undo took, with every other round left in its place. A new change drops all that was waiting for Redo, versions of her own included. Of the rounds for Undo it drops only the oldest, once there are 1,000. Storing and sharing those rounds, and rebuilding one, are only tested (`history.stet`).
@@ -142,7 +142,7 @@ One claim is about the page itself, and rests on Stet's experimental model of pa
 - Which of two equally short moves is tried first. Saved rounds depend on that order, so `saved.tests` pins one.
 - That a saved round comes back as it was, the count of trials that couldn't be made again, files, damaged or short storage and the use of two tabs. `undo.tests` compares Undo and Redo with what was on the screen, in drawn sessions with two tabs and reloads. Changing the day replaces the whole search, so no proof covers getting the old versions back, or keeping them when a name or the box changes. That the round outlasts a crash, and Undo a restart of the browser itself, has only been tried by hand.
 - That scrolling, zooming and stepping through trials never change the day. `touch.tests` draws gestures of one and two fingers on an emulated phone, and `marker_keys.tests` presses the arrows after each way of pointing at a marker. That a pinch really zooms has only been tried by hand, also emulated.
-- Dragging, the keys, that the forms accept what's valid, and that *Your day* saves what was typed. So is refusing a name that differs from another only in case.
+- Dragging, the keys, and that the forms accept what's valid. So is refusing a name that differs from another only in case.
 - That the page as a whole keeps names and corners apart, *Your day* included, and never shows a step past the last. Those are two `tested claim`s in `planner.stet`, which the page tests check after every event.
 
 The search, its trades included, the time that she leaves and the reasons for unplaced stops are also compared with the plain model on generated days, in case a claim shares a mistake with the code.
