@@ -151,7 +151,7 @@ Speed has only been measured by hand. In Chromium, on 45 days of 30 restaurants,
 
 ## The code
 
-It's all in site/src. The rules have no vars or views, and are best read in the order `day`, `timetable`, `order`, `verdict`, `trades`, `agenda`, `search`, `steps`, `departure`. `drives` and `gaps` only make the search quick. `planner` has the open round, `changes` edits it, `kept_round` and `shared_undo` keep it and its Undo in the browser, and `app` lays out the views.
+It's all in site/src. The rules have no vars or views, and are best read in the order `day`, `timetable`, `order`, `rank`, `verdict`, `trades`, `agenda`, `search`, `steps`, `departure`. `drives` and `gaps` only make the search quick. `planner` has the open round, `changes` edits it, `kept_round` and `shared_undo` keep it and its Undo in the browser, and `app` lays out the views.
 
 The page uses Stet's look, data tables, sortable lists, dialogs, popover, toasts, tooltips, shortcuts, file button and icons. It leaves out these parts:
 

@@ -2,13 +2,16 @@
 import ./agenda { as_listed, is_best_trade, is_trade_for, is_worth_trying, may_precede, turn }
 import ./day { Day }
 import ./order { Move, Order, Trade, applies }
+import ./rank { Rank }
 import ./timetable { Timetable, driving_along }
 import ./trades { counts }
-import ./verdict { Verdict, due_along, gains, improves, is_workable, judge, tally }
+import ./verdict { Verdict, due_along, gains, improves, is_workable, judge }
 
 // An accepted route. `parent` is the version that it improved on, and `step` is the number of the
 // trial that made it, counting from 1. Both are 0 for the empty route that a search begins with.
 pub data Version { order: Order, driving: Int, parent: Size, step: Size }
+
+fn Version.rank(self, day: Day) -> Rank { Rank(day, @order.route, @driving) }
 
 // `order` is the result of the move, and `against` is the version that it had to beat. If she
 // made the move herself, `own_from` is the step that she was looking at.
@@ -178,10 +181,10 @@ pub fn Search.best(self) -> Size {
     improves(@day, @versions[later].order.route, @versions[result].order.route)
   }
 
-  ranks = @versions.map(version => (tally(@day, version.order.route), -version.driving))
+  ranks = @versions.map(version => version.rank(@day))
   var best: Size = 0
   for number in 1..ranks.size {
-    if ranks[number] >= ranks[best] { best = number }
+    if not ranks[best].beats(ranks[number]) { best = number }
   }
 
   best
@@ -343,10 +346,10 @@ fn Search.record(
 ) -> Verdict {
   proved require order.count == @day.restaurants.size and against < @versions.size
 
-  is_growing = tally(@day, order.route) > tally(@day, @versions[against].order.route)
   outcome = judge(@day, @versions[against].order.route, order.route)
   driving = Timetable(@day, order.route).driving()
   if outcome == :kept {
+    is_growing = Rank(@day, order.route, driving).gains_on(@versions[against].rank(@day))
     @versions.push(Version { order, driving, parent: against, step: @trials.size + 1 })
     prove is_growing == has_grown(@day, @versions)
     @waiting = agenda.moves_to_try(@day, order, is_growing).reversed()

@@ -4,8 +4,9 @@ import ./day { Day }
 import ./drives { Drives }
 import ./gaps { Gap, adds_stop, are_gaps_of, gaps_in, stop_adds_its_detour, workable_stop_has_room }
 import ./order { Order, Placing, Trade, can_trade, moved, second_is_an_insertion }
+import ./rank { Rank }
 import ./timetable { driving_along }
-import ./verdict { due_along, gains, is_workable, judge, tally }
+import ./verdict { due_along, gains, is_workable, keeps_the_hours }
 
 // With `is_due_only`, it looks as if the restaurants that aren't due weren't there.
 pub fn best_trade(day: Day, order: Order, is_due_only: Bool) -> Trade? {
@@ -19,14 +20,24 @@ pub fn best_trade(day: Day, order: Order, is_due_only: Bool) -> Trade? {
     }
   }
 
-  var hunt = Hunt { day, drives: Drives(day), order, is_due_only }
+  drives = Drives(day)
+  current = Rank(day, order.route, drives.along(order.route))
+  var hunt = Hunt { day, drives, order, current, is_due_only }
   for off in 0..order.route.size {
     invariant every other: Trade {
       if other.off < off { is_covered(hunt, other) }
     }
 
     shorter = order.after(:leave_out(off)) else panic("There's a visit there.")
+    prove every other: Trade {
+      if other.off == off and can_trade(order, other) {
+        shorter.unplaced.has(other.first.restaurant)
+      }
+    }
+
+    spec before_visit = hunt
     for done, restaurant in shorter.unplaced {
+      invariant has_gone_on(before_visit, hunt)
       invariant every other: Trade {
         if other.off == off and shorter.unplaced[..done].has(other.first.restaurant) {
           is_covered(hunt, other)
@@ -74,22 +85,31 @@ pub spec fn standing(day: Day, order: Order, trade: Trade) -> (Int, Int, Int, [S
   (-due_along(day, route), -route.size, driving_along(day, route), route)
 }
 
-data Offer { trade: Trade, route: List<Size>, due: Int, driving: Int }
+data Offer { trade: Trade, route: List<Size>, rank: Rank }
 
-// Whether it's better than any route with these figures.
-fn Offer.beats(self, due: Int, stops: Int, driving: Int) -> Bool {
-  (@due, @route.size, driving) > (due, stops, @driving)
+// `current` is the rank of `order`. `best` is the best of the trades that count, of those that have
+// been considered so far.
+type Hunt {
+  day: Day,
+  drives: Drives,
+  order: Order,
+  current: Rank,
+  is_due_only: Bool,
+  best: Offer? = none,
 }
-
-// `best` is the best of the trades that count, of those that have been considered so far.
-type Hunt { day: Day, drives: Drives, order: Order, is_due_only: Bool, best: Offer? = none }
   claim @order.count == @day.restaurants.size and identical(@drives.day, @day)
+  claim is_rank_of(@day, @order.route, @current)
   claim if @best is some(best) {
     is_wanted(@day, @order, @is_due_only, best.trade)
       and best.route == moved(@order, :trade(best.trade))
-      and best.due == due_along(@day, best.route)
-      and best.driving == driving_along(@day, best.route)
+      and is_rank_of(@day, best.route, best.rank)
   }
+
+spec fn is_rank_of(day: Day, route: [Size], rank: Rank) -> Bool {
+  rank.due == due_along(day, route)
+    and rank.stops == route.size
+    and rank.driving == driving_along(day, route)
+}
 
 // The trade isn't wanted, or is no better than the best so far.
 spec fn is_covered(hunt: Hunt, trade: Trade) -> Bool {
@@ -122,7 +142,6 @@ fn Hunt.consider_all(edit self, single: Trade) {
   halfway = @order.after(:trade(single)) else panic("The trade was made for this order.")
   gaps = gaps_in(@day, @drives, halfway.route)
   (due, driving) = (@day.count_due(halfway.route), @drives.along(halfway.route))
-  to_keep = @day.count_due(@order.route)
   spec before_pairs = self
   for done, restaurant in halfway.unplaced {
     invariant has_gone_on(before_pairs, self)
@@ -134,7 +153,7 @@ fn Hunt.consider_all(edit self, single: Trade) {
 
     is_due = @day.is_due(restaurant)
     due_after = if is_due { due + 1 } else { due }
-    if due_after < to_keep or (@is_due_only and not is_due) { continue }
+    if due_after < @current.due or (@is_due_only and not is_due) { continue }
     spec before_restaurant = self
     for at in single.first.at + 1..gaps.size {
       invariant has_gone_on(before_restaurant, self)
@@ -147,7 +166,8 @@ fn Hunt.consider_all(edit self, single: Trade) {
       proof gaps_measure_pair(self, single, halfway, gaps, Placing { restaurant, at })
       if not gaps[at].has_room_for(@day, @drives, restaurant) { continue }
       driving_after = driving + gaps[at].detour(@drives, restaurant)
-      if @best is some(best) and best.beats(due_after, gaps.size, driving_after) { continue }
+      rank = Rank { due: due_after, stops: gaps.size, driving: driving_after }
+      if @best is some(best) and best.rank.beats(rank) { continue }
       @consider(Trade { ..single, second: Placing { restaurant, at } })
     }
   }
@@ -202,11 +222,18 @@ fn Hunt.consider(edit self, trade: Trade) {
   claim has_gone_on(old self, self) and is_covered(self, trade)
 
   after = @order.after(:trade(trade)) else panic("The trade was made for this order.")
-  if tally(@day, after.route) <= tally(@day, @order.route) { return }
-  (due, driving) = (@day.count_due(after.route), @drives.along(after.route))
-  offer = Offer { trade, route: after.route, due, driving }
-  if @best is some(best) and best.rank() <= offer.rank() { return }
-  if judge(@day, @order.route, after.route) == :kept { @best = offer }
+  rank = Rank(@day, after.route, @drives.along(after.route))
+  if not rank.gains_on(@current) { return }
+  offer = Offer { trade, route: after.route, rank }
+  if @best is some(best) and not offer.replaces(best) { return }
+  prove if @best is some(best) {
+    standing(@day, @order, trade) <= standing(@day, @order, best.trade)
+  }
+
+  if keeps_the_hours(@day, after.route) { @best = offer }
 }
 
-fn Offer.rank(self) -> (Int, Int, Int, [Size]) { (-@due, -@route.size, @driving, @route[..]) }
+// A tie goes to the route whose restaurant was entered earlier where they first differ.
+fn Offer.replaces(self, best: Offer) -> Bool {
+  if @rank == best.rank { @route < best.route } else { @rank.beats(best.rank) }
+}

@@ -3,7 +3,7 @@ import ./clock { Minute }
 import ./day { Day }
 import ./departure { last_departure, leaving_at, works_from_earliest }
 import ./order { Order }
-import ./verdict { is_workable, judge }
+import ./verdict { is_workable, keeps_the_hours }
 
 pub type Reason = would_fit | leave_by(Minute) | no_room | impossible
 
@@ -50,7 +50,7 @@ pub fn reason(day: Day, order: Order, restaurant: Size, leaves_at: Minute) -> Re
   claim if result == :no_room { not fits_leaving_at(day, order, restaurant, leaves_at) }
   claim if result == :impossible { not is_workable(leaving_at(day, leaves_at), [restaurant]) }
 
-  if judge(day, [], [restaurant]) != :kept { return :impossible }
+  if not keeps_the_hours(day, [restaurant]) { return :impossible }
   var leave_by: Minute? = none
   for at in 0..=order.route.size {
     invariant (leave_by is none)
@@ -73,7 +73,7 @@ pub fn reason(day: Day, order: Order, restaurant: Size, leaves_at: Minute) -> Re
       if day.leaves_at <= minute <= day.back_by { works_from_earliest(day, longer.route, minute) }
     }
 
-    if judge(day, order.route, longer.route) != :kept { continue }
+    if not keeps_the_hours(day, longer.route) { continue }
     last = last_departure(day, longer.route)
     if last >= leaves_at { return :would_fit }
     leave_by = max(last, leave_by else last)

@@ -1,5 +1,6 @@
 // Decides whether a trial is kept. The search's trials and the inspector's own both come here.
 import ./day { Day }
+import ./rank { Rank }
 import ./timetable { Timetable, driving_along, is_route_of, keeps_all_hours, starts_in_hours }
 
 pub type Verdict = kept | misses_hours | back_late | fewer_due | fewer_stops | no_shorter
@@ -36,16 +37,27 @@ pub fn judge(day: Day, current: [Size], proposed: [Size]) -> Verdict {
   }
 
   timetable = Timetable(day, proposed)
-  if timetable.visits.any(visit => visit.is_late) { return :misses_hours }
-  if timetable.back_at > day.back_by { return :back_late }
-  if day.count_due(proposed) < day.count_due(current) { return :fewer_due }
-  if tally(day, proposed) < tally(day, current) { return :fewer_stops }
-  if tally(day, proposed) > tally(day, current) { return :kept }
-  if timetable.driving() < Timetable(day, current).driving() { :kept } else { :no_shorter }
+  if broken_hours(day, timetable) is some(rejection) { return rejection }
+  rank = Rank(day, proposed, timetable.driving())
+  to_beat = Rank(day, current, Timetable(day, current).driving())
+  if rank.beats(to_beat) { return :kept }
+  if rank.due < to_beat.due { return :fewer_due }
+  if rank.stops < to_beat.stops { :fewer_stops } else { :no_shorter }
 }
 
-// What a route is judged by before its driving: its due stops, and then all of its stops.
-pub fn tally(day: Day, route: [Size]) -> (Int, Int) { (day.count_due(route), route.size) }
+// Whether a route keeps the kitchens' hours and her own, however it ranks.
+pub fn keeps_the_hours(day: Day, route: [Size]) -> Bool {
+  proved require is_route_of(day, route)
+  claim never panics
+  claim result == is_workable(day, route)
+
+  broken_hours(day, Timetable(day, route)) is none
+}
+
+fn broken_hours(day: Day, timetable: Timetable) -> Verdict? {
+  if timetable.visits.any(visit => visit.is_late) { return :misses_hours }
+  if timetable.back_at > day.back_by { :back_late } else { none }
+}
 
 // Every visit starts in its kitchen's hours, and she's back at the office in time.
 pub spec fn is_workable(day: Day, route: [Size]) -> Bool {

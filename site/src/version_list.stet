@@ -20,11 +20,11 @@ view VersionButton(number: Size) {
   version = planner.search.versions.get(number) else return
   stops = version.order.route.size.with_noun("stop", "stops")
   due = planner.today.count_due(version.order.route).with_noun("due stop", "due stops")
-  tally = if planner.today.has_any_due() { "{stops}, {due}" } else { stops }
+  counts = if planner.today.has_any_due() { "{stops}, {due}" } else { stops }
 
   <button
     class="plain"
-    aria-label="Version {number}: {tally}, {version.driving} min of driving"
+    aria-label="Version {number}: {counts}, {version.driving} min of driving"
     aria-pressed={planner.shown.version == number}
     data-tip={origin(planner.search, number)}
     on.click={planner.go_to(version.step)}
