@@ -1,6 +1,7 @@
 import random
 import test_tabs { BrowserTab, css, open_tab, role, wait }
 import ./helpers { kitchen, with_due }
+import ./map_helpers { corner, move_mouse }
 import ./page_helpers { open_day }
 import ./sample { sample_day }
 
@@ -57,7 +58,7 @@ test "a name that's showing isn't cut off, and doesn't stand in the way of the m
   tab.hover("{long}, 5 east and 10 north")
   wait(1s)
   expect tab.texts(role(:tooltip)) == [long] and not tab.overflows_horizontally(role(:tooltip))
-  tab.point_at(css(".map"), 152.0, 272.0)
+  move_mouse(tab, corner(5, 8))
   wait(1s)
   expect tab.texts(role(:tooltip)) == ["Grill"]
 }

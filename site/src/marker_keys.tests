@@ -1,20 +1,16 @@
 // Whether an arrow key goes to a marker on the map, or steps through the trials.
-import test_tabs { BrowserTab, css, role, wait }
+import test_tabs { BrowserTab, css, role }
 import ./app
 import ./day { Spot }
 import ./helpers { noon_day }
-import ./map_layout { x_of, y_of }
+import ./map_helpers {
+  corner, drag_finger, drag_mouse, grill, hold_finger, hold_mouse, open_noon_result,
+}
 import ./page_helpers { entry, headline, kept_day, open_day }
 
 with test_tabs
 
-const grill = "Grill, 5 east and 6 north"
-
-fn open_noon_result() -> BrowserTab {
-  tab = open_day(noon_day())
-  tab.click("Skip to result")
-  tab
-}
+const grill_marker = "Grill, 5 east and 6 north"
 
 fn tab_to(tab: BrowserTab, marker: Str) {
   for _ in 0..40 {
@@ -25,16 +21,9 @@ fn tab_to(tab: BrowserTab, marker: Str) {
   panic("Tab never reaches it.")
 }
 
-fn drag(tab: BrowserTab, marker: Str, east: Int, north: Int) {
-  tab.hover(marker)
-  tab.pointer_down()
-  tab.point_at(css(".map"), F64(x_of(east)), F64(y_of(north)))
-  tab.pointer_up()
-}
-
 test "after a click on a marker, the left arrow shows the previous trial" {
   tab = open_noon_result()
-  tab.click(grill)
+  tab.click(grill_marker)
   if each(false, true) { tab.click("Cancel") } else { tab.press("escape") }
   tab.press("left")
   expect entry(tab, "Grill").ends_with("30 5 6") and tab.texts(css(".tally b")) == ["Trial 4"]
@@ -43,7 +32,7 @@ test "after a click on a marker, the left arrow shows the previous trial" {
 
 test "so it does after a drag" {
   tab = open_noon_result()
-  drag(tab, grill, 8, 6)
+  drag_mouse(tab, [grill, corner(8, 6)])
   expect tab.texts(css(".tally b")) == ["4 trials"]
   tab.press("left")
   expect entry(tab, "Grill").ends_with("30 8 6") and tab.texts(css(".tally b")) == ["Trial 4"]
@@ -51,7 +40,7 @@ test "so it does after a drag" {
 
 test "a marker that she has reached by Tab takes a plain arrow, and leaves a shortcut alone" {
   tab = open_day(noon_day())
-  tab_to(tab, grill)
+  tab_to(tab, grill_marker)
   tab.press("shift+right")
   expect entry(tab, "Grill").ends_with("30 5 6")
   expect headline(tab) == "Kept Drive to Bakery and back"
@@ -62,7 +51,7 @@ test "a marker that she has reached by Tab takes a plain arrow, and leaves a sho
 
 test "it keeps the keys, and shows that, when a form that she opened by keyboard closes" {
   tab = open_noon_result()
-  tab_to(tab, grill)
+  tab_to(tab, grill_marker)
   tab.press("enter")
   tab.type("Name", "Diner")
   tab.click("Save")
@@ -104,15 +93,15 @@ type Pointing = click | right_click | tap | slow_tap | mouse_drag | finger_drag 
 // The drags go to the next corner, which for a finger can end in a click.
 fn point_at_grill(tab: BrowserTab, way: Pointing) {
   match way {
-    :click => tab.click(grill)
-    :right_click => tab.right_click(grill)
-    :tap => tab.tap(grill)
-    :mouse_drag => drag(tab, grill, 6, 6)
-    :slow_tap | :finger_drag | :canceled_drag => {
-      tab.finger_down(css(".map"), F64(x_of(5)), F64(y_of(6)))
-      wait(1s)
-      if way != :slow_tap { tab.finger_move(css(".map"), F64(x_of(6)), F64(y_of(6))) }
-      if way == :canceled_drag { tab.cancel_touch() } else { tab.finger_up() }
+    :click => tab.click(grill_marker)
+    :right_click => tab.right_click(grill_marker)
+    :tap => tab.tap(grill_marker)
+    :slow_tap => drag_finger(tab, [grill])
+    :mouse_drag => drag_mouse(tab, [grill, corner(6, 6)])
+    :finger_drag => drag_finger(tab, [grill, corner(6, 6)])
+    :canceled_drag => {
+      hold_finger(tab, [grill, corner(6, 6)])
+      tab.cancel_touch()
     }
   }
 }
@@ -123,7 +112,7 @@ test "no way of pointing at a marker leaves it the keys, whatever had them befor
   tab = open_noon_result()
   for (before, closing) in [
     ("Replay", "Cancel"),
-    (grill, "escape"),
+    (grill_marker, "escape"),
     ("Office, 2 east and 2 north", "Save"),
     ("Speed", "enter"),
   ] {
@@ -141,14 +130,13 @@ test "no way of pointing at a marker leaves it the keys, whatever had them befor
 
 test "nor does a marker have them while the mouse is holding it" {
   tab = open_noon_result()
-  tab.hover(grill)
-  tab.pointer_down()
+  hold_mouse(tab, [grill])
   expect_arrows_only_step(tab)
 }
 
 test "a restaurant that's removed doesn't pass the keys to the next" {
   tab = open_noon_result()
-  tab_to(tab, grill)
+  tab_to(tab, grill_marker)
   tab.press("enter")
   tab.press_in("Remove", "enter")
   expect_arrows_only_step(tab)
@@ -156,7 +144,7 @@ test "a restaurant that's removed doesn't pass the keys to the next" {
 
 test "no arrow with Shift, Alt, Ctrl or Command moves a marker" {
   tab = open_noon_result()
-  tab_to(tab, each(grill, "Office, 2 east and 2 north"))
+  tab_to(tab, each(grill_marker, "Office, 2 east and 2 north"))
   for held in ["shift", "alt", "ctrl", "meta", "ctrl+shift"] {
     for arrow in arrows {
       tab.press("{held}+{arrow}")

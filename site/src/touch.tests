@@ -1,44 +1,15 @@
 // The map under her fingers, on a phone.
-import json
 import random
-import test_tabs { BrowserTab, css, becomes_true, open_blank_tab, role, wait }
+import test_tabs { BrowserTab, css, becomes_true, role, wait }
 import ./app
 import ./day { Day, Spot }
 import ./helpers { noon_day }
-import ./map_layout { width, x_of, y_of }
+import ./map_helpers { MapPoint, corner, grill, land_finger, open_noon_result, slide_finger }
 import ./page_helpers { entry, figures, kept_day }
-import ./saved { Saved }
 
 with test_tabs
 
-fn open_noon_result() -> BrowserTab {
-  tab = open_blank_tab()
-  tab.add_touch_screen()
-  tab.resize(390, 800)
-  tab.visit("/")
-  tab.store(:unsent, "round", json.encode(Saved { day: noon_day() }))
-  tab.click("Skip to result")
-  tab
-}
-
-const grill = (5, 6)
-const empty_corner = (12, 12)
-
-// The point of the map that's this many pixels to the right of a corner, and below it.
-fn near(tab: BrowserTab, corner: (Int, Int), pixels: (Int, Int)) -> (F64, F64) {
-  scale = F64(width) / tab.bounding_box(css(".map")).width
-  (F64(x_of(corner.0)) + F64(pixels.0) * scale, F64(y_of(corner.1)) + F64(pixels.1) * scale)
-}
-
-fn land(tab: BrowserTab, corner: (Int, Int), off: (Int, Int) = (0, 0), finger: Int = 1) {
-  (x, y) = near(tab, corner, off)
-  tab.finger_down(css(".map"), x, y, finger: finger)
-}
-
-fn slide(tab: BrowserTab, corner: (Int, Int), off: (Int, Int) = (0, 0), finger: Int = 1) {
-  (x, y) = near(tab, corner, off)
-  tab.finger_move(css(".map"), x, y, finger: finger)
-}
+const empty_corner = corner(12, 12)
 
 fn expect_no_change(tab: BrowserTab) {
   expect entry(tab, "Grill").ends_with("30 5 6") and figures(tab)[0] == "28 min"
@@ -46,47 +17,48 @@ fn expect_no_change(tab: BrowserTab) {
 }
 
 test "a pinch with one finger on a restaurant doesn't move it" {
-  tab = open_noon_result()
+  tab = open_noon_result(on_phone: true)
   (on_grill, other) = each((1, 2), (2, 1))
   for finger in 1..=2 {
-    land(tab, if finger == on_grill { grill } else { empty_corner }, finger: finger)
+    land_finger(tab, if finger == on_grill { grill } else { empty_corner }, finger: finger)
   }
 
-  slide(tab, grill, off: (-26, 26), finger: on_grill)
-  slide(tab, empty_corner, off: (26, -26), finger: other)
+  slide_finger(tab, grill.plus_pixels(tab, -26, 26), finger: on_grill)
+  slide_finger(tab, empty_corner.plus_pixels(tab, 26, -26), finger: other)
   for finger in 1..=2 { tab.finger_up(finger) }
   expect_no_change(tab)
 }
 
 test "a swipe from a restaurant, or from beside it, scrolls the page" {
-  tab = open_noon_result()
+  tab = open_noon_result(on_phone: true)
   right = each(0, 13)
-  land(tab, grill, off: (right, 0))
+  land_finger(tab, grill.plus_pixels(tab, right, 0))
   top = tab.bounding_box(css(".map")).y
-  slide(tab, grill, off: (right, -200))
+  slide_finger(tab, grill.plus_pixels(tab, right, -200))
   tab.finger_up()
   expect_no_change(tab)
   expect tab.bounding_box(css(".map")).y < top - 150.0
 }
 
-fn pick_up(tab: BrowserTab, corner: (Int, Int)) {
-  land(tab, corner)
+// Rests on a marker until the ring shows, which it mustn't at once.
+fn pick_up(tab: BrowserTab, marker: MapPoint) {
+  land_finger(tab, marker)
   expect not tab.is_visible(css(".picked-up"))
   expect becomes_true(1s, () => tab.is_visible(css(".picked-up")))
 }
 
 test "a finger that rests on a restaurant picks it up, and carries it" {
-  tab = open_noon_result()
+  tab = open_noon_result(on_phone: true)
   expect tab.is_visible(
     "Click to add a restaurant. Drag one to move it. With a finger, rest on it first."
   )
   pick_up(tab, grill)
   top = tab.bounding_box(css(".map")).y
-  for corner in [(5, 16), (8, 6)] {
-    slide(tab, corner)
+  for point in [corner(5, 16), corner(8, 6)] {
+    slide_finger(tab, point)
     expect tab.bounding_box(css(".map")).y == top
-    expect tab.attribute(css(".picked-up"), "cx") == "{x_of(corner.0)}"
-    expect tab.attribute(css(".picked-up"), "cy") == "{y_of(corner.1)}"
+    expect tab.attribute(css(".picked-up"), "cx") == point.x.to_fixed(0)
+    expect tab.attribute(css(".picked-up"), "cy") == point.y.to_fixed(0)
   }
 
   tab.finger_up()
@@ -95,35 +67,35 @@ test "a finger that rests on a restaurant picks it up, and carries it" {
 }
 
 test "it carries the office too, even by one block" {
-  tab = open_noon_result()
-  pick_up(tab, (2, 2))
-  slide(tab, (2, 1))
+  tab = open_noon_result(on_phone: true)
+  pick_up(tab, corner(2, 2))
+  slide_finger(tab, corner(2, 1))
   tab.finger_up()
   expect kept_day(tab) == Day { ..noon_day(), office: Spot { east: 2, north: 1 } }
 }
 
 test "a second finger puts it back, whichever finger she then moves or lifts" {
-  tab = open_noon_result()
+  tab = open_noon_result(on_phone: true)
   pick_up(tab, grill)
-  slide(tab, (8, 6))
-  land(tab, empty_corner, finger: 2)
+  slide_finger(tab, corner(8, 6))
+  land_finger(tab, empty_corner, finger: 2)
   expect not tab.is_visible(css(".picked-up")) and tab.is_visible("Grill, 5 east and 6 north")
   (lifted, moved) = each((1, 2), (2, 1))
   tab.finger_up(lifted)
-  slide(tab, (10, 6), finger: moved)
+  slide_finger(tab, corner(10, 6), finger: moved)
   tab.finger_up(moved)
   expect_no_change(tab)
 
   // The next drag is none the worse for it.
   pick_up(tab, grill)
-  slide(tab, (8, 6))
+  slide_finger(tab, corner(8, 6))
   tab.finger_up()
   expect entry(tab, "Grill").ends_with("30 8 6")
 }
 
 test "a tap opens the form, even a slow one" {
-  tab = open_noon_result()
-  land(tab, grill, off: (each(0, 13), 0))
+  tab = open_noon_result(on_phone: true)
+  land_finger(tab, grill.plus_pixels(tab, each(0, 13), 0))
   wait(each(0s, 1s))
   tab.finger_up()
   expect tab.value("Name") == "Grill" and kept_day(tab) == noon_day()
@@ -135,24 +107,28 @@ type Landing = by_marker | empty_corner | off_map
 
 fn land_on(tab: BrowserTab, landing: Landing, finger: Int, edit dice: random.Rng) {
   marker = noon_day().spots()[dice.below(4)]
-  off = (dice.below(21) - 10, dice.below(21) - 10)
+  (right, down) = (dice.below(21) - 10, dice.below(21) - 10)
   match landing {
-    :by_marker => land(tab, (marker.east, marker.north), off: off, finger: finger)
-    :empty_corner => land(tab, empty_corner, off: off, finger: finger)
+    :by_marker => land_finger(
+      tab,
+      corner(marker.east, marker.north).plus_pixels(tab, right, down),
+      finger: finger,
+    )
+    :empty_corner => land_finger(tab, empty_corner.plus_pixels(tab, right, down), finger: finger)
     :off_map => tab.finger_down(css(".beside h2"), 5.0, 5.0, finger: finger)
   }
 }
 
 // This is far enough from every landing not to be a tap.
 fn slide_away(tab: BrowserTab, finger: Int, edit dice: random.Rng) {
-  slide(tab, (17 + dice.below(8), dice.below(7)), finger: finger)
+  slide_finger(tab, corner(17 + dice.below(8), dice.below(7)), finger: finger)
 }
 
 test "no finger changes the day unless it rests first, and is alone until it lifts" {
   set_time_limit(120s)
   (first, second) = (Landing.all[each(0..3)], Landing.all[each(0..3)])
   var dice = random.new(u32(3 * Int(first) + Int(second)))
-  tab = open_noon_result()
+  tab = open_noon_result(on_phone: true)
   tab.resize(390, 1200)  // The gestures scroll the page, and the map has to stay in reach.
   tab.set_frame_rate(10)
   for gesture in 0..6 {
