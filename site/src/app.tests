@@ -2,7 +2,7 @@ import json
 import test_tabs { css, open_tab }
 import ./day { Day }
 import ./helpers { at, kitchen, with_due }
-import ./page_helpers { figures, fill_in, headline, leave_later, open_day }
+import ./page_helpers { figures, headline, open_day, toggle_leave_later }
 import ./saved { Saved }
 
 with test_tabs
@@ -95,7 +95,7 @@ test "the largest round keeps its result when she leaves later" {
   tab = open_day(Day { ..crowded_day(), leaves_at: at("04:00") })
   tab.click("Skip to result")
   expect figures(tab) == ["471 min", "241 min", "30 of 30", "04:00", "20:52"]
-  fill_in(tab, "Your day", leave_later, "")
+  toggle_leave_later(tab)
   expect headline(tab) == "Result Version 44 makes 30 stops in 471 min of driving"
   expect figures(tab) == ["471 min", "29 min", "30 of 30", "07:32", "20:52"]
 }

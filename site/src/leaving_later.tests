@@ -5,11 +5,10 @@ import ./day { Day }
 import ./helpers { kitchen, noon_day }
 import ./page_helpers {
   choose_file, detail, figures, fill_in, headline, leave_later, move_row, notices, open_day, step,
+  toggle_leave_later,
 }
 
 with test_tabs
-
-fn toggle(tab: BrowserTab) { fill_in(tab, "Your day", leave_later, "") }
 
 fn is_ticked(tab: BrowserTab) -> Bool {
   tab.click("Your day")
@@ -33,7 +32,7 @@ const noon_result = "Result Version 3 makes 3 stops in 28 min of driving"
 fn open_noon_result_and_tick() -> BrowserTab {
   tab = open_day(noon_day())
   tab.click("Skip to result")
-  toggle(tab)
+  toggle_leave_later(tab)
   tab
 }
 
@@ -43,10 +42,10 @@ test "the box is unticked at first, and ticking it has her arrive as the kitchen
   tab = open_day(Day { ..noon_day(), restaurants: [bakery] })
   tab.click("Skip to result")
   expect figures(tab) == ["12 min", "114 min", "1 of 1", "08:00", "10:36"]
-  toggle(tab)
+  toggle_leave_later(tab)
   expect figures(tab) == ["12 min", "0 min", "1 of 1", "09:54", "10:36"]
   expect lanes(tab) == ["1 Bakery 10:00", "Back at the office 10:36"]
-  toggle(tab)
+  toggle_leave_later(tab)
   expect figures(tab) == ["12 min", "114 min", "1 of 1", "08:00", "10:36"]
 }
 
@@ -55,7 +54,7 @@ test "ticking the box keeps her at the result, with later times on the screen an
   tab = open_day(noon_day())
   tab.click("Skip to result")
   expect figures(tab) == ["28 min", "220 min", "3 of 3", "08:00", "13:38"]
-  toggle(tab)
+  toggle_leave_later(tab)
   expect headline(tab) == noon_result and tab.texts(css(".tally b")) == ["4 trials"]
   expect figures(tab) == ["28 min", "0 min", "3 of 3", "11:40", "13:38"]
   expect lanes(tab)
@@ -84,7 +83,7 @@ test "a rejected trial is drawn and explained from her earliest time" {
   tab = open_day(noon_day())
   step(tab, 2)
   before = tab.texts(css("main"))
-  toggle(tab)
+  toggle_leave_later(tab)
   expect tab.texts(css("main")) == before and headline(tab).starts_with("Rejected")
   expect figures(tab) == ["24 min", "230 min", "2 of 3", "08:00", "13:14"]
   expect lanes(tab)[..2] == ["1 Grill 08:10 waits 230 min", "2 Bakery 12:38 8 min late"]
@@ -123,7 +122,7 @@ test "her own version outlasts the box, but not a new earliest time" {
   set_time_limit(120s)
   tab = open_day(noon_day())
   move_row(tab, "Cafe", ["left"])
-  toggle(tab)
+  toggle_leave_later(tab)
   expect headline(tab) == "Kept Your trial: Drive to Cafe and back" and notices(tab).is_empty()
   expect figures(tab) == ["16 min", "0 min", "1 of 3", "12:52", "13:38"]
   expect lanes(tab) == ["1 Cafe 13:00", "Back at the office 13:38"]

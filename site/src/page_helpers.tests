@@ -81,21 +81,45 @@ pub fn shows_her_version(tab: BrowserTab) -> Bool {
 
 pub const leave_later = "Leave later to cut waiting"
 
-// A box takes no text, and is ticked or cleared.
-pub fn change_field(tab: BrowserTab, field: Str, text: Str) {
-  if field == "Due today" or field == leave_later {
-    tab.click(field)
-  } else {
-    tab.type(field, text)
+pub type FieldEdit = fill(field: Text, text: Text) | toggle(box: Text)
+
+pub fn change_field(tab: BrowserTab, change: FieldEdit) {
+  match change {
+    :fill(field, text) => tab.type(field, text)
+    :toggle(box) => tab.click(box)
   }
 }
 
 // Opens a form by its button, changes one field, and saves.
-pub fn fill_in(tab: BrowserTab, form: Str, field: Str, text: Str) {
+pub fn save_edit(tab: BrowserTab, form: Str, change: FieldEdit) {
   tab.click(form)
-  change_field(tab, field, text)
+  change_field(tab, change)
   tab.click("Save")
 }
 
-// Ticks or clears a restaurant's box.
-pub fn toggle_due(tab: BrowserTab, name: Str) { fill_in(tab, "Edit {name}", "Due today", "") }
+pub fn fill_in(tab: BrowserTab, form: Str, field: Str, text: Str) {
+  save_edit(tab, form, :fill(field, text))
+}
+
+pub fn toggle_due(tab: BrowserTab, name: Str) {
+  save_edit(tab, "Edit {name}", :toggle("Due today"))
+}
+
+pub fn toggle_leave_later(tab: BrowserTab) { save_edit(tab, "Your day", :toggle(leave_later)) }
+
+// Every field of the two forms: the button that opens its form, and a change to it.
+pub const field_edits: List<(Text, FieldEdit)> = [
+  ("Edit Grill", :fill("Name", "Steak House")),
+  ("Edit Grill", :fill("Visit (minutes)", "11")),
+  ("Edit Grill", :fill("Blocks east", "6")),
+  ("Edit Grill", :fill("Blocks north", "7")),
+  ("Edit Grill", :fill("Period 1 from", "00:01")),
+  ("Edit Grill", :fill("Period 1 until", "23:58")),
+  ("Edit Grill", :toggle("Due today")),
+  ("Your day", :fill("Leave the office at", "08:01")),
+  ("Your day", :fill("Be back by", "16:59")),
+  ("Your day", :toggle(leave_later)),
+  ("Your day", :fill("Office, blocks east", "1")),
+  ("Your day", :fill("Office, blocks north", "1")),
+  ("Your day", :fill("Minutes to drive a block", "3")),
+]

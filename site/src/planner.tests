@@ -3,8 +3,9 @@ import test_tabs { BrowserTab, css, open_blank_tab, open_tab, role, wait }
 import ./day { Day }
 import ./helpers { kitchen, long_day, noon_day, rectangle, small_day, with_her_own_version }
 import ./page_helpers {
-  change_field, entry, fill_in, headline, kept_day, leave_later, make_her_version, notices,
-  open_day, open_kept, problem, reverse_stretch, route, shows_her_version, step, unplaced,
+  change_field, entry, field_edits, fill_in, headline, kept_day, leave_later, make_her_version,
+  notices, open_day, open_kept, problem, reverse_stretch, route, save_edit, shows_her_version, step,
+  unplaced,
 }
 import ./sample { sample_day }
 import ./search { Search }
@@ -220,32 +221,15 @@ test "what she has undone stays undone after a reload" {
   expect unplaced(tab).has("Golden Wok")
 }
 
-// Every field of the two forms: the button that opens it, its label, and a new value for it.
-const edits: List<(Text, Text, Text)> = [
-  ("Edit Grill", "Name", "Steak House"),
-  ("Edit Grill", "Visit (minutes)", "11"),
-  ("Edit Grill", "Blocks east", "6"),
-  ("Edit Grill", "Blocks north", "7"),
-  ("Edit Grill", "Period 1 from", "00:01"),
-  ("Edit Grill", "Period 1 until", "23:58"),
-  ("Edit Grill", "Due today", ""),
-  ("Your day", "Leave the office at", "08:01"),
-  ("Your day", "Be back by", "16:59"),
-  ("Your day", leave_later, ""),
-  ("Your day", "Office, blocks east", "1"),
-  ("Your day", "Office, blocks north", "1"),
-  ("Your day", "Minutes to drive a block", "3"),
-]
-
 test "an edit keeps her versions unless the search depends on it, and then Undo has them" {
-  (form, field, text) = edits[each(0..edits.size)]
+  (form, change) = field_edits[each(0..field_edits.size)]
   tab = open_kept(json.encode(with_her_own_version()))
   versions = tab.texts(css(".versions li"))
   tab.click(form)
-  expect tab.count(css("dialog input")) == edits.count(other => other.0 == form)
-  change_field(tab, field, text)
+  expect tab.count(css("dialog input")) == field_edits.count(other => other.0 == form)
+  change_field(tab, change)
   tab.click("Save")
-  if field != "Name" and field != leave_later {
+  if change is not :fill("Name", _) and change != :toggle(leave_later) {
     expect tab.count(css(".versions li")) == 1
     tab.click("Undo")
   }
@@ -255,10 +239,10 @@ test "an edit keeps her versions unless the search depends on it, and then Undo 
 }
 
 test "a form that was left open writes over no field that another tab has changed" {
-  (form, field, text) = edits[each(0..edits.size)]
+  (form, change) = field_edits[each(0..field_edits.size)]
   (first, second) = (open_day(rectangle()), open_tab("/"))
   for tab in [first, second] { tab.click(form) }
-  change_field(second, field, text)
+  change_field(second, change)
   second.click("Save")
   changed = second.stored(:unsent, "round")
   first.click("Save")
@@ -270,8 +254,8 @@ test "she's told of a removal just when it took the restaurant that she saw, and
   set_time_limit(120s)
   before = json.encode(Saved { day: rectangle() })
   (tab, other) = (open_kept(before), open_kept(before, browser: "other"))
-  if edits.get(each(0..=edits.size)) is some((form, field, text)) {
-    fill_in(other, form, field, text)
+  if field_edits.get(each(0..=field_edits.size)) is some((form, change)) {
+    save_edit(other, form, change)
   } else {
     other.click(each("Remove Grill", "Remove Bakery", "New round", "Load the sample"))
   }
@@ -369,8 +353,8 @@ fn with_own_trials(kept: Int, step: Size) -> Saved {
 
 // Every way to change the day: each field of the forms, the map's keys and drag, and both Removes.
 fn change_by(tab: BrowserTab, way: Int) {
-  if edits.get(way) is some((form, field, text)) { return fill_in(tab, form, field, text) }
-  match way - edits.size {
+  if field_edits.get(way) is some((form, change)) { return save_edit(tab, form, change) }
+  match way - field_edits.size {
     0 => tab.press_in("Grill, 5 east and 6 north", "up")
     1 => tab.press_in("Office, 2 east and 2 north", "up")
     2 => tab.drag("Grill, 5 east and 6 north", css(".map"))
@@ -386,7 +370,7 @@ fn change_by(tab: BrowserTab, way: Int) {
 
 test "a change to the day brings the notice just when a version of her own is gone" {
   set_time_limit(120s)
-  way = each(0..edits.size + 6)
+  way = each(0..field_edits.size + 6)
   tab = open_tab("/")
   for kept in 0..=2 {
     // She's looking at the search's first version, at the result, or at a trial of her own.

@@ -2,8 +2,8 @@ import test_tabs { BrowserTab, css, open_blank_tab, open_tab, wait }
 import ./day { Restaurant }
 import ./helpers { kitchen, noon_day, small_day }
 import ./page_helpers {
-  choose_file, detail, fill_in, route, figures, headline, kept_day, leave_later, make_her_version,
-  notices, open_day, open_kept, shows_her_version, unplaced,
+  choose_file, detail, figures, fill_in, headline, kept_day, leave_later, make_her_version, notices,
+  open_day, open_kept, route, shows_her_version, toggle_leave_later, unplaced,
 }
 import ./saved { OwnTrial }
 
@@ -222,7 +222,7 @@ test "an earlier release's result outlasts a new name or the box, and another ed
   tab = open_kept(earlier_morning())
   fill_in(tab, "Edit Cafe", "Name", "Diner")
   expect shows_earlier_result(tab)
-  fill_in(tab, "Your day", leave_later, "")
+  toggle_leave_later(tab)
   expect shows_earlier_result(tab)
   fill_in(tab, "Edit Diner", "Visit (minutes)", "59")
   expect headline(tab) == "Result Version 3 makes 3 stops in 52 min of driving"

@@ -6,8 +6,8 @@ import ./app
 import ./day { Day }
 import ./helpers { noon_day, small_day, with_her_own_version }
 import ./page_helpers {
-  choose_file, entry, fill_in, headline, leave_later, make_her_version, open_day, open_kept,
-  reverse_stretch, route, shows_her_version, step, unplaced,
+  choose_file, entry, fill_in, headline, make_her_version, open_day, open_kept, reverse_stretch,
+  route, shows_her_version, step, toggle_leave_later, unplaced,
 }
 import ./saved { Saved }
 
@@ -55,7 +55,7 @@ fn make(tab: BrowserTab, change: Change, number: Int) -> Bool {
     :lengthen => fill_in(tab, "Edit {name else return false}", "Visit (minutes)", "{41 + number}")
     :remove => tab.click("Remove {name else return false}")
     :leave_earlier => fill_in(tab, "Your day", "Leave the office at", "07:{number.zero_pad(2)}")
-    :toggle_box => fill_in(tab, "Your day", leave_later, "")
+    :toggle_box => toggle_leave_later(tab)
     :new_round if name is not none => tab.click("New round")
     :sample if tab.is_enabled("Load the sample") => tab.click("Load the sample")
     :file => choose_file(tab, "{number}.json", json.encode(with_her_own_version()))
