@@ -136,10 +136,10 @@ One claim is about the page itself, and rests on Stet's experimental model of pa
 
 - All that's drawn, said or printed, and that the views and buttons pass the rules the right version, step or move. `screen.tests` works out every trial of two days again with a plain model, with and without *Leave later to cut waiting*, and compares the screen with that. The printout is read back with print styles. It has been looked at as a PDF on A4, but not on paper.
 - That the search begins with just the trials that it would make if only the due restaurants were there, and so ends with at least as many due stops, on generated days.
-- That rounds from earlier releases have the same trials and open on the same version. `saved.tests` pins twelve that the last release without trades made.
+- That rounds from earlier releases have the same trials and open on the same version. `earlier_releases.tests` pins twelve that the last release without trades made.
 - That Play makes the same trials as the search does by itself, on generated days.
 - That the search makes the same trials and versions with the box as without it, on generated days.
-- Which of two equally short moves is tried first. Saved rounds depend on that order, so `saved.tests` pins one.
+- Which of two equally short moves is tried first. Saved rounds depend on that order, so `earlier_releases.tests` pins one.
 - That a saved round comes back as it was, the count of trials that couldn't be made again, files, damaged or short storage and the use of two tabs. `undo.tests` compares Undo and Redo with what was on the screen, in drawn sessions with two tabs and reloads. Changing the day replaces the whole search, so no proof covers getting the old versions back, or keeping them when a name or the box changes. That the round outlasts a crash, and Undo a restart of the browser itself, has only been tried by hand.
 - That scrolling, zooming and stepping through trials never change the day. `touch.tests` draws gestures of one and two fingers on an emulated phone, and `marker_keys.tests` presses the arrows after each way of pointing at a marker. That a pinch really zooms has only been tried by hand, also emulated.
 - Dragging, the keys, and that the forms accept what's valid. So is refusing a name that differs from another only in case.

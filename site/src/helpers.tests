@@ -1,6 +1,7 @@
 // Short ways for tests to describe a day.
 import ./clock { Minute }
 import ./day { Day, East, North, Period, Restaurant, Spot, VisitLength }
+import ./reading
 import ./saved { Saved }
 import ./search { Search }
 
@@ -96,4 +97,10 @@ pub fn noon_day() -> Day {
       kitchen("Cafe", 2, 6, hours: "13:00-15:00", visit_minutes: 30),
     ],
   }
+}
+
+// The route of each trial of a stored round.
+pub fn routes_tried(text: Str) -> List<List<Size>> {
+  round = reading.from_storage(text) else return []
+  round.replay().trials.map(trial => trial.order.route)
 }

@@ -1,6 +1,6 @@
 // Steps and questions that several of the page's tests share.
 import json
-import test_tabs { BrowserTab, css, open_tab }
+import test_tabs { BrowserTab, css, open_blank_tab, open_tab }
 import ./day { Day }
 import ./saved { Saved }
 
@@ -123,3 +123,30 @@ pub const field_edits: List<(Text, FieldEdit)> = [
   ("Your day", :fill("Office, blocks north", "1")),
   ("Your day", :fill("Minutes to drive a block", "3")),
 ]
+
+pub const unreadable =
+  "The round that this browser had kept couldn't be read, so this is the sample."
+
+// The ways in which a round can come into the page.
+pub type Door = file | kept | earlier_release | other_tab | undo
+
+pub fn open_by(door: Door, text: Str) -> BrowserTab {
+  tab = open_blank_tab()
+  if door == :earlier_release { tab.store(:local, "round", text) }
+  tab.visit("/")
+  match door {
+    :file => choose_file(tab, "round.json", text)
+    :kept => {
+      tab.store(:unsent, "round", text, is_heard: false)
+      tab.reload()
+    }
+    :earlier_release => {}
+    :other_tab => tab.store(:unsent, "round", text)
+    :undo => {
+      tab.store(:unsent, "undo", "\{\"past\":[{text}]}")
+      tab.click("Undo")
+    }
+  }
+
+  tab
+}

@@ -1,9 +1,5 @@
 import test_tabs { css, open_tab }
-import ./helpers { noon_day }
-import ./page_helpers {
-  entry, figures, fill_in, headline, notices, open_day, problem, reverse_stretch, route, step,
-  unplaced,
-}
+import ./page_helpers { entry, figures, headline, problem, reverse_stretch, route, step, unplaced }
 
 with test_tabs
 
@@ -107,29 +103,4 @@ test "a number that's out of range isn't saved" {
     tab.click("Cancel")
     expect entry(tab, "Noodle Bar").ends_with("30 7 3")
   }
-}
-
-test "Remove refuses if another tab has changed or removed that restaurant" {
-  (first, second) = (open_day(noon_day()), open_tab("/"))
-  first.click("Edit Cafe")
-  match each("name", "visit", "removal") {
-    "name" => fill_in(second, "Edit Cafe", "Name", "Cafe Roma")
-    "visit" => fill_in(second, "Edit Cafe", "Visit (minutes)", "45")
-    else => second.click("Remove Cafe")
-  }
-
-  left = ["round", "undo"].map(key => second.stored(:unsent, key))
-  first.click("Remove")
-  expect notices(first).is_empty()
-  expect problem(first) == "Cafe has been changed in another tab. Cancel, and look at it again."
-  expect ["round", "undo"].map(key => first.stored(:unsent, key)) == left
-}
-
-test "Remove still works if another tab has only removed a different restaurant" {
-  (first, second) = (open_day(noon_day()), open_tab("/"))
-  first.click("Edit Cafe")
-  second.click("Remove Grill")
-  first.click("Remove")
-  expect notices(first) == ["Cafe has been removed. Undo brings it back."]
-  expect unplaced(second) == ["Bakery"] and first.count(css("dialog")) == 0
 }

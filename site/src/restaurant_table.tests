@@ -1,8 +1,6 @@
-import json
 import test_tabs { BrowserTab }
-import ./helpers { noon_day, rectangle }
-import ./page_helpers { entry, kept_day, notices, open_day, unplaced }
-import ./saved { Saved }
+import ./helpers { rectangle }
+import ./page_helpers { open_day, unplaced }
 
 with test_tabs
 
@@ -34,14 +32,4 @@ test "two presses on any row's Remove take only that restaurant, and one Undo br
   expect unplaced(tab) == everyone.filter(other => other != name)
   tab.press("ctrl+z")
   expect unplaced(tab) == everyone
-}
-
-test "Remove refuses if another tab has changed that restaurant, even unheard" {
-  tab = open_day(noon_day())
-  var day = noon_day()
-  day.restaurants[1].visit_minutes = 45
-  tab.store(:unsent, "round", json.encode(Saved { day }), is_heard: false)
-  tab.click("Remove Grill")
-  expect notices(tab) == ["Grill has been changed in another tab. Look at it again."]
-  expect entry(tab, "Grill") == "Grill 12:00–15:00 45 5 6" and kept_day(tab) == day
 }

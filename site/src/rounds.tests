@@ -1,9 +1,9 @@
-import test_tabs { BrowserTab, css, open_blank_tab, open_tab, wait }
+import test_tabs { css, open_tab, wait }
 import ./day { Restaurant }
 import ./helpers { kitchen, noon_day, small_day }
 import ./page_helpers {
-  choose_file, detail, figures, fill_in, headline, kept_day, leave_later, make_her_version, notices,
-  open_day, open_kept, route, shows_her_version, toggle_leave_later, unplaced,
+  Door, choose_file, figures, headline, kept_day, make_her_version, notices, open_by, open_day,
+  open_kept, shows_her_version, unplaced,
 }
 import ./saved { OwnTrial }
 
@@ -117,29 +117,6 @@ test "she's told the same of the round that the browser kept" {
   expect notices(tab) == [shortfall(2, 5)]
 }
 
-type Door = file | kept | earlier_release | other_tab | undo
-
-fn open_by(door: Door, text: Str) -> BrowserTab {
-  tab = open_blank_tab()
-  if door == :earlier_release { tab.store(:local, "round", text) }
-  tab.visit("/")
-  match door {
-    :file => choose_file(tab, "round.json", text)
-    :kept => {
-      tab.store(:unsent, "round", text, is_heard: false)
-      tab.reload()
-    }
-    :earlier_release => {}
-    :other_tab => tab.store(:unsent, "round", text)
-    :undo => {
-      tab.store(:unsent, "undo", "\{\"past\":[{text}]}")
-      tab.click("Undo")
-    }
-  }
-
-  tab
-}
-
 test "however a round comes in, each of its trials is either made or counted in a notice" {
   good = OwnTrial { earlier: 3, from: 1, move: :insert(2, 1) }
   bad = OwnTrial { earlier: 0, from: 0, move: :leave_out(0) }
@@ -160,83 +137,4 @@ test "however a round comes in, each of its trials is either made or counted in 
   made = tab.texts(css(".tally b"))[0].cut(' ').0.to_int() else panic("It counts the trials.")
   wait(1m)  // She may not be looking at the tab when it opens.
   expect notices(tab) == if made == listed { [] } else { [shortfall(listed - made, listed)] }
-}
-
-// The morning day as the last release without trades saved it. `rest` has its trials and its step.
-fn earlier_morning(rest: Str = `"trials":5,"own":[],"step":6`) -> Text {
-  concat([
-    `{"day":{"office":{"east":2,"north":2},"leaves_at":480,"back_by":1020,"minutes_per_block":2,`,
-    `"restaurants":[{"name":"Bakery","spot":{"east":5,"north":2},"visit_minutes":60,`,
-    `"hours":[{"from":480,"until":600}]},{"name":"Grill","spot":{"east":5,"north":6},`,
-    `"visit_minutes":60,"hours":[{"from":480,"until":960}]},{"name":"Cafe",`,
-    `"spot":{"east":2,"north":10},"visit_minutes":60,"hours":[{"from":480,"until":510}]}]},`,
-    rest,
-    `}`,
-  ]).utf8_lossy()
-}
-
-fn shows_earlier_result(tab: BrowserTab) -> Bool {
-  headline(tab) == "Saved result Version 2 makes 2 stops in 24 min of driving"
-    and route(tab) == ["Grill", "Bakery"]
-    and tab.is_enabled("Print version 2")
-}
-
-const morning_trade = "Kept Trade: Move Grill to bring in Cafe"
-
-test "however an earlier release's result comes in, it opens on its version" {
-  tab = open_by(Door.all[each(0..Door.all.size)], earlier_morning())
-  wait(1m)
-  expect shows_earlier_result(tab) and notices(tab).is_empty() and tab.count(css(".due-tag")) == 0
-  tab.click("Your day")
-  expect not tab.is_checked(leave_later)
-  tab.click("Cancel")
-  expect detail(tab)
-    == "Cafe doesn't fit anywhere on it. A trade can now make room for more. Play on to see it."
-  expect tab.texts(css(".tally > *")) == ["5 trials", "2 kept", "3 rejected"]
-  tab.reload()
-  expect shows_earlier_result(tab)
-  tab.click("Next trial")
-  expect headline(tab) == morning_trade and route(tab) == ["Cafe", "Bakery", "Grill"]
-}
-
-test "an earlier release's result is ready to print, and Play becomes Replay only at the new one" {
-  tab = open_kept(earlier_morning())
-  expect shows_earlier_result(tab) and tab.texts(css(".play")) == ["Play"]
-  expect tab.texts(css(".primary")) == ["Print version 2", "Play"]
-  tab.click("Skip to result")
-  expect headline(tab) == "Result Version 3 makes 3 stops in 52 min of driving"
-  expect tab.texts(css(".tally b")) == ["10 trials"] and tab.texts(css(".play")) == ["Replay"]
-  expect tab.texts(css(".primary")) == ["Print version 3"]
-}
-
-test "no way forward from an earlier release's result misses the trade" {
-  tab = open_kept(earlier_morning())
-  for button in [["Play"], ["Next kept move"], ["Previous trial", "Next trial"]][each(0..3)] {
-    tab.click(button)
-  }
-
-  expect headline(tab) == morning_trade and tab.count(css(".story b")) == 0
-}
-
-test "an earlier release's result outlasts a new name or the box, and another edit gets a result at once" {
-  tab = open_kept(earlier_morning())
-  fill_in(tab, "Edit Cafe", "Name", "Diner")
-  expect shows_earlier_result(tab)
-  toggle_leave_later(tab)
-  expect shows_earlier_result(tab)
-  fill_in(tab, "Edit Diner", "Visit (minutes)", "59")
-  expect headline(tab) == "Result Version 3 makes 3 stops in 52 min of driving"
-  tab.click("Undo")
-  expect shows_earlier_result(tab)
-}
-
-test "a trial that she made from an earlier release's result is made again" {
-  tab = open_kept(
-    earlier_morning(`"trials":6,"own":[{"earlier":5,"from":6,"move":{"reverse":[0,1]}}],"step":7`)
-  )
-  expect shows_earlier_result(tab) and notices(tab).is_empty()
-  tab.click("Previous trial")
-  expect headline(tab) == "Rejected Your trial: Reverse the stretch from Grill to Bakery"
-  tab.click("Next trial")
-  expect headline(tab) == morning_trade
 }

@@ -27,6 +27,14 @@ test "Undo and Redo outlast a reload" {
   expect headline(tab) == "Start No restaurants yet"
 }
 
+test "what she has undone stays undone after a reload" {
+  tab = open_tab("/")
+  tab.click("Remove Golden Wok")
+  tab.click("Undo")
+  tab.reload()
+  expect unplaced(tab).has("Golden Wok")
+}
+
 test "tabs share one Undo, which outlasts closing them" {
   (first, second) = (open_day(small_day()), open_tab("/"))
   first.click("Remove Grill")
