@@ -1,20 +1,52 @@
 # Untangling an Inspection Round
 
-A page that plans a grease trap inspector's day one move at a time, and shows why shorter orders fail when kitchens can only receive her at certain hours. It runs in the browser, with no server. It's written in Stet.
+This page plans a grease trap inspector's day. She places restaurants on a grid, and says when each kitchen can receive her. The page then builds her route one move at a time, and shows why a shorter order fails when it misses a kitchen's hours. She prints the route that she likes best.
 
-    stet run --watch    # serves the page, and prints its address
-    stet test           # runs the tests, some of them in Chromium
+## Running it
+
+The page is written in Stet, and runs in the browser with no server. You need `stet` and Node 22.15 or later, and the tests need Chromium. Run the first command in this folder, and open the address that it prints.
+
+    stet run --watch    # serves the page
+    stet test           # runs the tests
     stet prove          # proves the claims
     stet release        # writes the site to site/dist
 
-## Using it
+## The words that it uses
 
-- **Enter a day.** The page opens on a sample, which *New round* clears. Click the grid to place a restaurant, drag one to move it (with a finger, rest on it first), point at one to see its name, and click one to change its visit length and hours, or to tick *Due today*. *Your day* has your own hours, your speed and your office, and the box *Leave later to cut waiting*.
-- **Watch the search.** Press *Play*, or step a trial at a time. Each trial is drawn on the map and against the permitted hours, with a sentence on why it was kept or rejected.
-- **Try your own moves.** Drag a row of the timeline, or use *Reverse a stretch*.
-- **Step back and print.** Every accepted route is a version. Choose one, and print it with its unplaced stops.
+- A **trial** tries one move on the route: inserting a stop, reversing a stretch or moving one visit. It's kept if it keeps everyone's hours and gives a better route, and is rejected otherwise.
+- A **version** is a route that was kept. Version 0 is the empty route, and she can step back to any of them.
+- A **trade** takes one visit off the route and puts one or two restaurants on. It can make room where no single move does.
+- The **search** is the series of trials that the page makes by itself, and its last version is the **result**. A restaurant that isn't on the route is **unplaced**.
+- A restaurant is **due** if she has ticked *Due today* in its form. Due restaurants get their places first.
 
-The round is kept in the browser, with Undo and Redo, and can be downloaded as a file. `?` lists the keyboard shortcuts.
+## Planning and printing a day
+
+1. The page opens on a sample. Press *New round* to clear it.
+2. Press *Your day*, put the office at 2 blocks east and 2 north, and save. You leave at 08:00, are back by 17:00, and drive a block in 2 minutes.
+3. Press *Add restaurant* for each of these, and save it. Leave each visit at 30 minutes.
+
+   | Name | Blocks east | Blocks north | A visit may start |
+   |-|-|-|-|
+   | Bakery | 5 | 2 | 08:00 to 12:30 |
+   | Grill | 5 | 6 | 12:00 to 15:00 |
+   | Cafe | 2 | 6 | 13:00 to 15:00 |
+
+4. Press *Next trial*, the single arrow to the right of *Play*. The first trial drives to Bakery and back, and is kept. Press it again, and the page tries Grill before Bakery, and rejects that: "This would add 12 min of driving, but you'd reach Bakery at 12:38, 8 min after its last permitted start at 12:30."
+5. Press *Skip to result*, the last arrow. The page says "Version 3 makes 3 stops in 28 min of driving", and shows 220 minutes of waiting.
+6. In *Your day*, tick *Leave later to cut waiting*, and save. You now leave at 11:40, and don't wait at all.
+7. Press *Print version 3*. The sheet has a map, any unplaced stops, and these times:
+
+   > 3 stops and 28 min of driving. Leave the office at 11:40, and be back at 13:38 after a last drive of 8 min.
+
+   | Stop | Drive | Arrive | Start | Leave | May start |
+   |-|-|-|-|-|-|
+   | 1. Bakery | 6 min | 11:46 | 11:46 | 12:16 | 08:00–12:30 |
+   | 2. Grill | 8 min | 12:24 | 12:24 | 12:54 | 12:00–15:00 |
+   | 3. Cafe | 6 min | 13:00 | 13:00 | 13:30 | 13:00–15:00 |
+
+To print an earlier route, choose it under *Versions* first. *Play* steps through the trials for you. To make a trial of your own, drag a row of the timeline beside the map, or press *Reverse a stretch*. On the map, you can click a corner to add a restaurant, click one to change it, or drag one to move it.
+
+The browser keeps your round, which is the day and its trials, and *Download* saves it as a file. Press `?` for the keyboard shortcuts.
 
 ## The rules
 
